@@ -1,0 +1,25 @@
+// The row of teeth, which is a major scale that rises from left to right.
+
+pub const count = 12
+
+pub type Tooth = Int where 0 <= it < count
+
+// Only one of the four front teeth can be the loose one.
+pub type Incisor = Int where 4 <= it <= 7
+
+pub const low_do = 3
+pub const high_do = 10
+
+const scale = [-5, -3, -1, 0, 2, 4, 5, 7, 9, 11, 12, 14]
+const names: List<Text> = ["do", "re", "mi", "fa", "sol", "la", "ti"]
+
+// How far a tooth's note is above the keynote.
+pub fn semitones(tooth: Tooth) -> Int { scale[tooth] }
+
+// A tooth's place in the scale, from 0 for do to 6 for ti.
+pub fn degree(tooth: Tooth) -> Int { (tooth - low_do).floor_mod(7) }
+
+pub fn name(tooth: Tooth) -> Text { names[degree(tooth)] }
+
+expect name(0) == "sol" and name(low_do) == "do" and name(11) == "re"
+expect semitones(low_do) == 0 and semitones(7) == 7 and semitones(high_do) == 12
