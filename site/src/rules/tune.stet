@@ -7,6 +7,8 @@ import ./teeth { Incisor, Tooth }
 // One step of the tune. A note is held for `length` steps.
 pub data Slot { chord: Chord, note: Tooth? = none, length: Int = 0 }
 
+pub fn Slot.ends_phrase(self) -> Bool { @length == longest_note }
+
 // The ways to fill a beat: nothing new, one note, long and short, or three even notes.
 type Rhythm = hold | plain | skip | run
 

@@ -1,0 +1,61 @@
+// Where the tongue wants to go next. The pencil arrows draw these same odds.
+import ./plan { Scene }
+import ./teeth { Incisor, Tooth }
+import ./tune { Slot }
+
+// How strongly each tooth draws the tongue. A tooth's chance is its share of the total.
+pub type Pulls = List<u16> where it.size == teeth.count
+
+const tune_pull = 100
+const whim_pull = 7
+const gap_pull = 22
+const sprinkle_pull = 2000
+
+// With the tune's own pull at 100, the loose tooth wins half the time once it leans 13 degrees.
+pub fn itch(scene: Scene, looseness: Size) -> u16 {
+  degrees = min(looseness / 100, 40)
+  match scene {
+    :lining_up | :march => u16(degrees * degrees * 3 / 5)
+    :obsession | :countdown => u16(degrees * degrees * 3 / 4)
+    :drop | :photograph | :triumph => gap_pull
+  }
+}
+
+pub fn no_pulls() -> Pulls { List.filled(teeth.count, u16(0)) }
+
+// The pulls on a tongue that's about to play `slot`.
+pub fn weigh(slot: Slot, scene: Scene, loose: Incisor, looseness: Size, sprinkle: Tooth?) -> Pulls {
+  var pulls = no_pulls()
+  written = slot.note else return pulls
+  pulls[written] += tune_pull
+
+  // By the countdown, nothing can distract it.
+  if scene == :countdown { return pulls }
+  if sprinkle is some(tooth) { pulls[tooth] += sprinkle_pull }
+
+  // Whims spare the long note that ends a phrase, and so does the gap. The loose tooth doesn't.
+  if not slot.ends_phrase() or scene != :triumph { pulls[loose] += itch(scene, looseness) }
+  if not slot.ends_phrase() {
+    for place in [written - 2, written + 2] { pulls[slot.chord.nearest(place)] += whim_pull }
+  }
+
+  pulls
+}
+
+pub fn total(pulls: Pulls) -> Int { pulls.sum(pull => Int(pull)) }
+
+pub fn share(pulls: Pulls, tooth: Tooth) -> F64 { F64(pulls[tooth]) / F64(max(1, total(pulls))) }
+
+// Draws a tooth by lot, given a random number.
+pub fn choose(pulls: Pulls, luck: u32) -> Tooth? {
+  claim if result is some(tooth) { pulls[tooth] > 0 } else { total(pulls) == 0 }
+
+  if total(pulls) == 0 { return none }
+  var ticket = Int(luck) % total(pulls)
+  for tooth, pull in pulls {
+    if ticket < pull { return tooth }
+    ticket -= pull
+  }
+
+  none
+}
