@@ -11,12 +11,16 @@ const whim_pull = 7
 const gap_pull = 22
 const sprinkle_pull = 2000
 
-// With the tune's own pull at 100, the loose tooth wins half the time once it leans 13 degrees.
-pub fn itch(scene: Scene, looseness: Size) -> u16 {
-  degrees = min(looseness / 100, 40)
+// What's on the tongue's mind besides the tune.
+pub data Urges { loose: Incisor, looseness: Size, notes_away: Size, sprinkle: Tooth? = none }
+
+// The loose tooth's pull grows with its lean, and with each note that the tongue stays away.
+fn itch(scene: Scene, urges: Urges) -> u16 {
+  degrees = min(urges.looseness / 100, 30)
+  away = min(urges.notes_away, 4)
   match scene {
-    :lining_up | :march => u16(degrees * degrees * 3 / 5)
-    :obsession | :countdown => u16(degrees * degrees * 3 / 4)
+    :lining_up | :march => u16(degrees * degrees * (1 + away) / 5)
+    :obsession | :countdown => u16(degrees * degrees * (1 + 4 * away) / 2)
     :drop | :photograph | :triumph => gap_pull
   }
 }
@@ -24,17 +28,17 @@ pub fn itch(scene: Scene, looseness: Size) -> u16 {
 pub fn no_pulls() -> Pulls { List.filled(teeth.count, u16(0)) }
 
 // The pulls on a tongue that's about to play `slot`.
-pub fn weigh(slot: Slot, scene: Scene, loose: Incisor, looseness: Size, sprinkle: Tooth?) -> Pulls {
+pub fn weigh(slot: Slot, scene: Scene, urges: Urges) -> Pulls {
   var pulls = no_pulls()
   written = slot.note else return pulls
   pulls[written] += tune_pull
 
   // By the countdown, nothing can distract it.
   if scene == :countdown { return pulls }
-  if sprinkle is some(tooth) { pulls[tooth] += sprinkle_pull }
+  if urges.sprinkle is some(tooth) { pulls[tooth] += sprinkle_pull + 4 * itch(scene, urges) }
 
   // Whims spare the long note that ends a phrase, and so does the gap. The loose tooth doesn't.
-  if not slot.ends_phrase() or scene != :triumph { pulls[loose] += itch(scene, looseness) }
+  if not slot.ends_phrase() or scene != :triumph { pulls[urges.loose] += itch(scene, urges) }
   if not slot.ends_phrase() {
     for place in [written - 2, written + 2] { pulls[slot.chord.nearest(place)] += whim_pull }
   }

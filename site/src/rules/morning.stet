@@ -1,0 +1,150 @@
+// The morning as it happens, a step at a time. The picture and the sound only read its steps.
+import random
+import ./mishaps { Mishap, Underway }
+import ./plan { Plan, Seed, beat }
+import ./teeth { Tooth }
+import ./temptation { Pulls, Urges }
+import ./tune { Slot }
+import ./wobble { Sway, Wobble, ticks_per_step }
+
+const touch_force = 9
+
+pub data Step {
+  number: Size,
+  slot: Slot,
+  touch: Tooth? = none,  // Where the tongue lands as the step begins.
+  sway: Sway?,           // This is none once the tooth has gone.
+  looseness: Size,
+  mishap: Underway? = none,
+  sprinkle: Tooth? = none,
+  pulls: Pulls,  // What tempts the tongue next.
+}
+
+pub type Morning {
+  pub readonly plan: Plan,
+  pub readonly steps: List<Step>,
+  pub readonly sprinkle: Tooth? = none,
+  waiting: List<Mishap> = [],
+  notes_away: Size = 0,  // Since the tongue was last at the loose tooth.
+  slots: List<Slot>,
+  wobble: Wobble,
+  rng: random.Rng,
+}
+  claim 0 < @steps.size <= @plan.length()
+  claim every i, step in @steps { step.number == i }
+  // The tooth is in its place until the pop, whatever is done to it, and never after that.
+  claim every i, step in @steps { (step.sway is none) == (i >= @plan.pop()) }
+  claim every i in 1..@steps.size { follows(@steps[i - 1], @steps[i], @plan.loose) }
+  claim @steps[@steps.size - 1].looseness == @wobble.looseness
+
+// Every touch loosens the tooth, and so does every mishap. Nothing else does, and nothing tightens
+// it. The tongue only goes where it was tempted.
+spec fn follows(before: Step, step: Step, loose: Tooth) -> Bool {
+  is_struck = step.mishap is some(underway) and underway.age == mishaps.strike_age
+  is_knocked = step.sway is not none and (step.touch == loose or is_struck)
+  (if is_knocked { step.looseness > before.looseness } else { step.looseness == before.looseness })
+    and (if step.touch is some(tooth) { before.pulls[tooth] > 0 } else { true })
+}
+
+pub fn Morning.new(seed: Seed) -> Morning {
+  plan = Plan(seed)
+  slots = tune.compose(plan)
+  var wobble = Wobble(plan.side)
+  first = Step {
+    number: 0,
+    slot: slots[0],
+    sway: wobble.swing(),
+    looseness: wobble.looseness,
+    pulls: temptation.no_pulls(),
+  }
+
+  Morning { plan, steps: [first], slots, wobble, rng: random.stream(seed, 2) }
+}
+
+pub fn Morning.is_complete(self) -> Bool { @steps.size == @plan.length() }
+
+// Composes one more step, unless the morning is complete.
+pub fn Morning.advance(edit self) {
+  claim @steps.size == min(old @steps.size + 1, @plan.length())
+  claim every i, step in old @steps { identical(@steps[i], step) }
+  claim identical(@plan, old @plan)
+
+  if @is_complete() { return }
+  number = @steps.size
+  mishap = @next_mishap()
+  touch = @next_touch(mishap)
+  if touch == @sprinkle { @sprinkle = none }
+  if touch is some(tooth) {
+    @notes_away = if tooth == @plan.loose { 0 } else { @notes_away + 1 }
+  }
+
+  var sway: Sway? = none
+  if number < @plan.pop() {
+    if touch == @plan.loose { @wobble.knock(touch_force) }
+    if mishap is some(underway) and underway.is_striking() { @wobble.knock(underway.mishap.force) }
+    sway = @wobble.swing()
+  }
+
+  looseness = @wobble.looseness
+  urges = Urges { loose: @plan.loose, looseness, notes_away: @notes_away, sprinkle: @sprinkle }
+  pulls = next_pulls(@plan, @slots, number, urges)
+  @steps.push(Step {
+    number,
+    slot: @slots[number],
+    touch,
+    sway,
+    looseness,
+    mishap,
+    sprinkle: @sprinkle,
+    pulls,
+  })
+}
+
+// Mishaps take turns, and each begins on a beat.
+fn Morning.next_mishap(edit self) -> Underway? {
+  number = @steps.size
+  if @plan.bookings.first_where(booking => booking.due == number) is some(booking) {
+    @waiting.push(booking.mishap)
+  }
+
+  if @steps[number - 1].mishap is some(underway) and underway.age + 1 < mishaps.length {
+    return Underway { ..underway, age: underway.age + 1 }
+  }
+
+  if @waiting.is_empty() or number % beat != 0 { return none }
+  Underway { mishap: @waiting.remove(0), age: 0 }
+}
+
+fn Morning.next_touch(edit self, mishap: Underway?) -> Tooth? {
+  number = @steps.size
+  if @slots[number].note is none { return none }
+  if mishap is some(underway) and underway.scares_tongue() { return none }
+  temptation.choose(@steps[number - 1].pulls, u32.wrap(@rng.next()))
+}
+
+fn next_pulls(plan: Plan, slots: [Slot], after: Size, urges: Urges) -> Pulls {
+  rests =
+    slots[after + 1..].find_where(slot => slot.note is not none) else return temptation.no_pulls()
+  next = after + 1 + rests
+  temptation.weigh(slots[next], plan.scene_at(next), urges)
+}
+
+// Puts a sprinkle of sugar on a tooth, where it stays until the tongue has had it.
+pub fn Morning.tempt(edit self, tooth: Tooth) {
+  claim identical(self, Morning { ..old self, sprinkle: tooth })
+
+  @sprinkle = tooth
+}
+
+// There's only room for a mishap if no other is in the way, and it would end before the countdown.
+pub fn Morning.has_room_for_mishap(self) -> Bool {
+  @waiting.is_empty()
+    and @steps[@steps.size - 1].mishap is none
+    and @steps.size + beat + mishaps.length <= @plan.countdown()
+}
+
+pub fn Morning.provoke(edit self, mishap: Mishap) {
+  claim identical(self, Morning { ..old self, waiting: @waiting })
+
+  if @has_room_for_mishap() { @waiting.push(mishap) }
+}
