@@ -1,0 +1,47 @@
+// What the teeth sound like in a step. The synthesizer has no other source of melody.
+import ./morning { Morning, Step }
+import ./plan { Plan }
+import ./teeth { Tooth }
+import ./wobble
+
+pub type Timbre = prim | sour | whistle
+
+// `pitch` is a MIDI note number, and `length` is in steps.
+pub data Note { tooth: Tooth, timbre: Timbre, pitch: Int, length: Int }
+
+pub fn note(plan: Plan, step: Step) -> Note? {
+  // Every touch makes that tooth's note, and there's no note without a touch.
+  claim result?.tooth == step.touch
+  claim if result is some(played) { played.pitch == plan.keynote + teeth.semitones(played.tooth) }
+
+  tooth = try step.touch
+  timbre = timbre_of(tooth == plan.loose, step.sway is none)
+  Note { tooth, timbre, pitch: plan.keynote + teeth.semitones(tooth), length: step.slot.length }
+}
+
+table timbre_of(is_loose_place: Bool, has_dropped: Bool) -> Timbre {
+  false | _     => :prim
+  true  | false => :sour
+  true  | true  => :whistle
+}
+
+// How far sour notes are bent at each tick of the step, including those that are still ringing.
+pub fn bend(step: Step) -> List<Int>? {
+  claim (result is none) == (step.sway is none)
+  claim if step.sway is some(leans) and result is some(bends) {
+    bends.size == leans.size and every tick, lean in leans { bends[tick] == 3 * lean }
+  }
+
+  (try step.sway).map(wobble.sourness)
+}
+
+// In any morning, the loose tooth is sour until it pops, and its place only whistles afterward. No
+// other tooth ever does either.
+pub proof fn the_gap_only_whistles(morning: Morning, number: Size) {
+  require number < morning.steps.size
+  claim if note(morning.plan, morning.steps[number]) is some(played) {
+    is_loose_place = played.tooth == morning.plan.loose
+    (played.timbre == :whistle) == (is_loose_place and number >= morning.plan.pop())
+      and (played.timbre == :sour) == (is_loose_place and number < morning.plan.pop())
+  }
+}
