@@ -83,7 +83,7 @@ pub fn Sketch.slab(
   core: Color,
 ) {
   depth = frame.front * -thickness
-  front = outline.map(corner => frame.at(corner.x, corner.y, 0.0))
+  front = frame.outline(outline)
   for i, from in front {
     to = front[(i + 1) % front.size]
     normal = (to - from).cross(frame.front)

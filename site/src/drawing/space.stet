@@ -21,6 +21,15 @@ pub fn Frame.at(self, x: F64, y: F64, z: F64) -> Point {
   @origin + @right * x + @up * y + @front * z
 }
 
+pub fn Frame.outline(self, corners: [Pixel]) -> List<Point> {
+  corners.map(corner => @at(corner.x, corner.y, 0.0))
+}
+
+// A frame for something that lies flat, with its front to the sky.
+pub fn lying_at(origin: Point) -> Frame {
+  Frame { origin, up: point(0.0, 0.0, -1.0), front: up(1.0) }
+}
+
 // Swings the front toward the right. Angles are in radians.
 pub fn Frame.turned(self, angle: F64) -> Frame {
   (front, right) = rotated(@front, @right, angle)
@@ -44,7 +53,7 @@ fn rotated(from: Point, toward: Point, angle: F64) -> (Point, Point) {
   (from * cos + toward * sin, toward * cos - from * sin)
 }
 
-const camera_distance = 52.0
+const camera_distance = 80.0
 
 // The camera looks at its frame's origin, from the front. That point is drawn at `center`, where a
 // unit is `scale` pixels long.
@@ -64,6 +73,10 @@ pub fn Camera.project(self, place: Point) -> Pixel {
 // Whether it sees the outside of a surface that faces along `normal`.
 pub fn Camera.sees(self, place: Point, normal: Point) -> Bool {
   (@frame.origin + @frame.front * camera_distance - place).dot(normal) > 0.0
+}
+
+pub fn rectangle(left: F64, bottom: F64, right: F64, top: F64) -> List<Pixel> {
+  [pixel(left, bottom), pixel(right, bottom), pixel(right, top), pixel(left, top)]
 }
 
 pub fn ellipse(width: F64, height: F64, corners: Int) -> List<Pixel> {

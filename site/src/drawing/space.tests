@@ -8,7 +8,7 @@ const head_on = Camera {
 
 test "a point at half the distance is drawn twice as far from the center" {
   expect head_on.project(point(2.0, 1.0, 0.0)) == pixel(420.0, 290.0)
-  expect head_on.project(point(2.0, 1.0, 26.0)) == pixel(440.0, 280.0)
+  expect head_on.project(point(2.0, 1.0, 40.0)) == pixel(440.0, 280.0)
 }
 
 test "a frame turns, rolls and bows the way that it says" {

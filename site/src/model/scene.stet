@@ -1,0 +1,17 @@
+// The whole model, drawn from back to front.
+import ../drawing/sketch { Mark, Sketch }
+import ../drawing/space { Camera, Frame, Pixel, point }
+import ./desk
+import ./pavilion
+
+pub fn camera(size: Pixel) -> Camera {
+  frame = Frame { origin: point(0.0, 0.0, 6.4) }.bowed(-0.6)
+  Camera { frame, center: size / 2.0, scale: min(size.x / 23.0, size.y / 17.5) }
+}
+
+pub fn marks(camera: Camera) -> List<Mark> {
+  var sketch = Sketch { camera }
+  desk.draw(edit sketch)
+  pavilion.draw(edit sketch)
+  sketch.marks
+}
