@@ -3,12 +3,16 @@ import browser
 import ./drawing/paint
 import ./drawing/space { pixel }
 import ./model/scene
+import ./player
 
 fn keep_painted(canvas: HTMLCanvasElement) {
   pen = canvas.get_context("2d", alpha: false) else return
   loop {
     fit_to_screen(canvas)
-    paint.paint(pen, scene.marks(scene.camera(pixel(F64(canvas.width), F64(canvas.height)))))
+    paint.paint(
+      pen,
+      scene.marks(player.now, scene.camera(pixel(F64(canvas.width), F64(canvas.height)))),
+    )
     _ = await Window.next_frame()
   }
 }

@@ -1,6 +1,8 @@
 // The whole model, drawn from back to front.
 import ../drawing/sketch { Mark, Sketch }
 import ../drawing/space { Camera, Frame, Pixel, point }
+import ../rules/instant { Instant }
+import ./colonnade
 import ./desk
 import ./pavilion
 
@@ -9,9 +11,10 @@ pub fn camera(size: Pixel) -> Camera {
   Camera { frame, center: size / 2.0, scale: min(size.x / 23.0, size.y / 17.5) }
 }
 
-pub fn marks(camera: Camera) -> List<Mark> {
+pub fn marks(now: Instant, camera: Camera) -> List<Mark> {
   var sketch = Sketch { camera }
   desk.draw(edit sketch)
   pavilion.draw(edit sketch)
+  colonnade.draw(edit sketch, now)
   sketch.marks
 }

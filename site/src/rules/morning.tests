@@ -1,10 +1,5 @@
+import ./mornings { played }
 import ./plan { march_start, strain }
-
-pub fn played(seed: Seed) -> Morning {
-  var morning = Morning(seed)
-  while not morning.is_complete() { morning.advance() }
-  morning
-}
 
 // How many in a hundred of a strain's notes are played on the loose tooth or its gap.
 fn loose_percent(morning: Morning, start: Int) -> Int {
