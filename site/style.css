@@ -2,8 +2,53 @@
 
 @palette { color: #c8372d; gray: warm }
 
-main { display: grid; grid-template: minmax(0, 1fr) auto / minmax(0, 1fr); height: 100dvh }
+:root {
+  --mat: #24564e;
+  --paper: #faf6ec;
+  --graphite: #33333c;
+  --faint-pencil: #6b6870;
+  --red-pencil: #c8372d;
+  --blue-pencil: #1f6cb8;
+  --radius: 4px;
+  --font-sans: "Avenir Next", Avenir, "Century Gothic", "Segoe UI", system-ui, sans-serif;
+  --font-heading: Georgia, "Times New Roman", serif;
+}
 
-.stage { position: relative; overflow: hidden; background: #24564e }
-#model { display: block; width: 100%; height: 100% }
-.stage > header { position: absolute; top: 1.25rem; left: 1.5rem; color: #fffdf7 }
+main {
+  display: grid;
+  grid-template: minmax(20rem, 1fr) auto / minmax(0, 1fr);
+  min-height: 100dvh;
+  color: var(--graphite);
+  background: var(--paper);
+}
+
+.stage { position: relative; overflow: hidden; background: var(--mat) }
+
+.stage > header {
+  position: absolute;
+  top: 1.25rem;
+  left: 1.5rem;
+  width: 14rem;
+  color: var(--paper);
+  pointer-events: none;
+}
+
+h1 { margin: 0; font: italic 700 2.5rem/0.98 var(--font-heading); letter-spacing: -0.02em }
+h1 + p { margin: 0.6rem 0 0; font-size: 0.85rem; line-height: 1.35; opacity: 0.85 }
+
+.caption {
+  position: absolute;
+  inset: auto 1rem 0.75rem;
+  width: fit-content;
+  margin: 0 auto;
+  padding: 0.35rem 1.1rem;
+  font: italic 1.15rem/1.3 var(--font-heading);
+  text-align: center;
+  background: #fbf0cd;
+  box-shadow: 0 2px 6px #0004;
+  rotate: -0.4deg;
+  pointer-events: none;
+}
+
+.drawing-sheet { display: grid; gap: 0.4rem; grid-template-columns: minmax(0, 1fr); padding: 0.4rem 1.5rem 0.8rem }
+.controls { display: flex; flex-wrap: wrap; gap: 0.6rem 1.5rem; align-items: end; justify-content: space-between }

@@ -1,10 +1,21 @@
-import ./stage { Stage }
+import ./player
+import ./rules/story
+import ./views/controls { Chapters, Transport }
+import ./views/stage { Stage }
 
 view Page() {
   <main class="light">
     <div class="stage">
       <Stage/>
-      <header><h1>"Smile for the Camera"</h1></header>
+      <header>
+        <h1>"Smile for the Camera"</h1>
+        <p>"March no. {player.morning.plan.seed}, for twelve teeth, one of them loose"</p>
+      </header>
+      <p class="caption" role="status">{story.caption(player.now)}</p>
+    </div>
+    <div class="drawing-sheet">
+      <Chapters/>
+      <div class="controls"><Transport/></div>
     </div>
   </main>
 }

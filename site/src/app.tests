@@ -1,9 +1,83 @@
-import test_tabs { css, open_tab }
+import test_tabs { css, open_tab, wait }
+import ./visits { caption, open_morning_seven }
 
 with test_tabs
 
+const lining_up = "Picture day. Line up by height, and leave that tooth alone."
+const marching = "A prim little march. Only “mi” is a tiny bit loose."
+
 test "the model stands on a green cutting mat" {
-  tab = open_tab("/")
-  mat = tab.color_at(css("#model"), 5.0, 5.0)
+  mat = open_morning_seven().color_at(css("#model"), 5.0, 5.0)
   expect mat.g > mat.r + 30
+}
+
+test "the morning only moves on while it's playing" {
+  tab = open_morning_seven()
+  wait(3s)
+  expect caption(tab) == lining_up
+  tab.click("Start the march")
+  wait(1.6s)
+  tab.click("Pause")
+  wait(3s)
+  expect caption(tab) == lining_up
+  tab.click("Carry on")
+  wait(1.6s)
+  expect caption(tab) == marching
+}
+
+test "a hidden tab misses nothing" {
+  tab = open_morning_seven()
+  tab.click("Start the march")
+  wait(500ms)
+  tab.hide()
+  wait(1m)
+  tab.show()
+  wait(500ms)
+  expect caption(tab) == lining_up
+}
+
+test "the chapters skip forward and back" {
+  tab = open_morning_seven()
+  expect tab.texts(css(".chapters button"))
+    == ["March", "Hiccup", "Apple", "Sneeze", "Obsession", "Countdown", "Triumph"]
+  tab.click("Skip to Obsession")
+  expect caption(tab) == "The tongue can think of nothing but “mi”."
+  tab.click("Skip to Apple")
+  expect caption(tab) == "Somebody has packed an apple."
+  expect tab.texts(css("[aria-current=step]")) == ["Apple"]
+}
+
+test "the photographer counts down, the tooth pops, and then the shutter clicks" {
+  tab = open_morning_seven()
+  tab.click("Skip to Countdown")
+  wait(700ms)
+  var captions = List<Text>()
+  for _ in 0..6 {
+    captions.push(caption(tab))
+    wait(1152ms)
+  }
+
+  expect captions == [
+    "“Big smile now! Three…”",
+    "“Big smile now! Three… two…”",
+    "“Big smile now! Three… two… one…”",
+    "Pop. Down the stairs it goes.",
+    "Pop. Down the stairs it goes.",
+    "Click. That one’s going on the fridge.",
+  ]
+}
+
+test "a new morning starts from the top, and its address brings it back" {
+  tab = open_morning_seven()
+  tab.click("Skip to Triumph")
+  tab.click("New morning")
+  subtitle = tab.texts(css("h1 + p"))
+  expect caption(tab) == lining_up and tab.address() != "/?morning=7"
+  tab.reload()
+  expect tab.texts(css("h1 + p")) == subtitle
+}
+
+test "an address with no such morning gets some other one" {
+  tab = open_tab("/?morning={each("0", "10000", "tooth")}")
+  expect caption(tab) == lining_up
 }

@@ -1,10 +1,10 @@
 import ./wobble { Force }
 
-pub table Mishap | force: Force {
-  apple          | 150
-  sneeze         | 190
-  hiccup         | 70
-  paper_plane    | 90
+pub table Mishap | label: Str    | force: Force {
+  apple          | "Apple"       | 150
+  sneeze         | "Sneeze"      | 190
+  hiccup         | "Hiccup"      | 70
+  paper_plane    | "Paper plane" | 90
 }
 
 // Every mishap takes three bars. It winds up for two, and strikes at the start of the third.

@@ -1,9 +1,9 @@
 // The canvas that shows the model.
 import browser
-import ./drawing/paint
-import ./drawing/space { pixel }
-import ./model/scene
-import ./player
+import ../drawing/paint
+import ../drawing/space { pixel }
+import ../model/scene
+import ../player
 
 fn keep_painted(canvas: HTMLCanvasElement) {
   pen = canvas.get_context("2d", alpha: false) else return

@@ -1,0 +1,21 @@
+.transport { display: flex; gap: 0.4rem }
+.play { min-width: 10rem }
+
+.chapters { display: flex }
+
+.chapters button {
+  display: block;
+  flex: 1 1 auto;
+  padding: 0.3rem 0 0.1rem;
+  border-radius: 0;
+  font-size: 0.7rem;
+  letter-spacing: 0.08em;
+  text-align: left;
+  text-transform: uppercase;
+  white-space: nowrap;
+  color: var(--faint-pencil);
+}
+
+.chapters button:hover, .chapters [aria-current="step"] { color: var(--red-pencil) }
+.bar { display: block; height: 7px; margin: 0 -1px 0.15rem 0; border: 1px solid var(--graphite) }
+.bar span { display: block; height: 100%; background: currentColor }

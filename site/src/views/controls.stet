@@ -1,0 +1,45 @@
+import icons { Icon }
+import ../player { Phase }
+import ../rules/story
+
+table play_label(phase: Phase) -> Str {
+  :ready    => "Start the march"
+  :playing  => "Pause"
+  :paused   => "Carry on"
+  :finished => "Play it again"
+}
+
+pub view Transport() {
+  <div class="transport">
+    <button class="primary play" autofocus on.click={player.play_or_pause()}>
+      <Icon name={if player.phase == :playing { icons.pause } else { icons.play }}/>
+      {play_label(player.phase)}
+    </button>
+    <button on.click={player.start_another_morning()}>
+      <Icon name={icons.dices}/>"New morning"
+    </button>
+  </div>
+}
+
+// A scale bar of the morning, which fills in as it goes.
+pub view Chapters() {
+  live plan = player.morning.plan
+  live chapters = story.chapters(@plan)
+  live step = player.now.step.number
+
+  <nav class="chapters" aria-label="The morning">
+    for i, chapter in @chapters {
+      end = @chapters.get(i + 1)?.start else @plan.length()
+      percent = (100 * (@step - chapter.start) / (end - 1 - chapter.start)).clamp(0, 100)
+      <button
+        class="plain"
+        aria-label="Skip to {chapter.title}"
+        aria-current={if chapter.start <= @step < end { "step" } else { "false" }}
+        on.click={player.skip_to(chapter.start)}
+      >
+        <span class="bar"><span style.width="{percent}%"></span></span>
+        {chapter.title}
+      </button>
+    }
+  </nav>
+}
