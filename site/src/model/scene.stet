@@ -5,6 +5,7 @@ import ../rules/instant { Instant }
 import ./colonnade
 import ./desk
 import ./pavilion
+import ./tongue
 
 pub fn camera(size: Pixel) -> Camera {
   frame = Frame { origin: point(0.0, 0.0, 6.4) }.bowed(-0.6)
@@ -15,6 +16,8 @@ pub fn marks(now: Instant, camera: Camera) -> List<Mark> {
   var sketch = Sketch { camera }
   desk.draw(edit sketch)
   pavilion.draw(edit sketch)
+  tongue.draw_shadow(edit sketch, tongue.tip(now))
   colonnade.draw(edit sketch, now)
+  tongue.draw(edit sketch, tongue.tip(now))
   sketch.marks
 }

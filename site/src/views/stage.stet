@@ -1,18 +1,22 @@
 // The canvas that shows the model.
 import browser
 import ../drawing/paint
-import ../drawing/space { pixel }
+import ../drawing/space { Camera, pixel }
 import ../model/scene
 import ../player
+import ../rules/instant { Instant }
 
 fn keep_painted(canvas: HTMLCanvasElement) {
   pen = canvas.get_context("2d", alpha: false) else return
+  var painted: (Instant, Camera)? = none
   loop {
     fit_to_screen(canvas)
-    paint.paint(
-      pen,
-      scene.marks(player.now, scene.camera(pixel(F64(canvas.width), F64(canvas.height)))),
-    )
+    camera = scene.camera(pixel(F64(canvas.width), F64(canvas.height)))
+    if painted != (player.now, camera) {
+      paint.paint(pen, scene.marks(player.now, camera))
+      painted = (player.now, camera)
+    }
+
     _ = await Window.next_frame()
   }
 }
