@@ -45,7 +45,10 @@ pub fn socket(tooth: Tooth) -> Frame {
 
 pub fn leaning(tooth: Tooth, degrees: F64) -> Frame {
   heading = -lean_heading.copysign(degrees)
-  socket(tooth).turned(heading).rolled(degrees.to_radians()).turned(-heading)
+  tipped = socket(tooth).turned(heading).rolled(degrees.to_radians()).turned(-heading)
+
+  // It rocks on one root, and the other lifts.
+  Frame { ..tipped, origin: tipped.origin + space.up(0.55 * degrees.to_radians().sin().abs()) }
 }
 
 // How a tooth stands now, or none if it has left the row.

@@ -2,6 +2,7 @@
 import ../drawing/sketch { Mark, Sketch }
 import ../drawing/space { Camera, Frame, Pixel, point }
 import ../rules/instant { Instant }
+import ./arrows
 import ./colonnade
 import ./desk
 import ./pavilion
@@ -14,10 +15,12 @@ pub fn camera(size: Pixel) -> Camera {
 
 pub fn marks(now: Instant, camera: Camera) -> List<Mark> {
   var sketch = Sketch { camera }
+  tip = tongue.tip(now)
   desk.draw(edit sketch)
   pavilion.draw(edit sketch)
-  tongue.draw_shadow(edit sketch, tongue.tip(now))
+  tongue.draw_shadow(edit sketch, tip)
+  arrows.draw(edit sketch, now, tip)
   colonnade.draw(edit sketch, now)
-  tongue.draw(edit sketch, tongue.tip(now))
+  tongue.draw(edit sketch, tip)
   sketch.marks
 }

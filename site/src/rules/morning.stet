@@ -50,12 +50,13 @@ pub fn Morning.new(seed: Seed) -> Morning {
   plan = Plan(seed)
   slots = tune.compose(plan)
   var wobble = Wobble(plan.side)
+  urges = Urges { loose: plan.loose, looseness: wobble.looseness, notes_away: 0 }
   first = Step {
     number: 0,
     slot: slots[0],
     sway: wobble.swing(),
     looseness: wobble.looseness,
-    pulls: temptation.no_pulls(),
+    pulls: next_pulls(plan, slots, 0, urges),
   }
 
   Morning { plan, steps: [first], slots, wobble, rng: random.stream(seed, 2) }

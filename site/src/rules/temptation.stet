@@ -20,7 +20,8 @@ fn itch(scene: Scene, urges: Urges) -> u16 {
   away = min(urges.notes_away, 4)
   match scene {
     :lining_up | :march => u16(degrees * degrees * (1 + away) / 5)
-    :obsession | :countdown => u16(degrees * degrees * (1 + 4 * away) / 2)
+    :obsession => u16(degrees * degrees * (1 + 4 * away) / 2)
+    :countdown => u16(degrees * degrees * 9)
     :drop | :photograph | :triumph => gap_pull
   }
 }
@@ -33,12 +34,12 @@ pub fn weigh(slot: Slot, scene: Scene, urges: Urges) -> Pulls {
   written = slot.note else return pulls
   pulls[written] += tune_pull
 
-  // By the countdown, nothing can distract it.
+  // The gap spares the long note that ends a phrase, as whims do. The loose tooth doesn't.
+  if not slot.ends_phrase() or scene != :triumph { pulls[urges.loose] += itch(scene, urges) }
+
+  // By the countdown, nothing can distract the tongue.
   if scene == :countdown { return pulls }
   if urges.sprinkle is some(tooth) { pulls[tooth] += sprinkle_pull + 4 * itch(scene, urges) }
-
-  // Whims spare the long note that ends a phrase, and so does the gap. The loose tooth doesn't.
-  if not slot.ends_phrase() or scene != :triumph { pulls[urges.loose] += itch(scene, urges) }
   if not slot.ends_phrase() {
     for place in [written - 2, written + 2] { pulls[slot.chord.nearest(place)] += whim_pull }
   }
