@@ -1,7 +1,10 @@
+import ./music/speaker { Speaker, WebAudio }
 import ./player
 import ./rules/story
 import ./views/controls { Chapters, Transport }
 import ./views/stage { Stage }
+
+with Speaker = WebAudio {}
 
 view Page() {
   <main class="light">

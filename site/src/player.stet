@@ -1,5 +1,6 @@
 // The morning that's on show, and how far it has got.
 import router
+import ./music/speaker { Speaker }
 import ./rules/instant { Instant }
 import ./rules/morning { Morning }
 import ./rules/plan { Seed }
@@ -13,6 +14,8 @@ const longest_frame_ms = 250.0
 pub var morning = Morning(seed_in_address() else random_seed())
 pub var phase = Phase.ready
 var time = 0.0  // In steps.
+pub var is_muted = false
+var next_to_sound = 0
 pub live now = Instant(@morning, @time)
 
 fn seed_in_address() -> Seed? { Seed.of(try (try router.query("morning")).to_int()) }
@@ -27,6 +30,7 @@ task keep_time {
     elapsed = min(frame - last_frame, longest_frame_ms) / F64(@morning.plan.step_ms)
     last_frame = frame
     move_to(min(@time + elapsed, F64(@morning.plan.length())))
+    sound_ahead()
   }
 
   @phase = :finished
@@ -34,11 +38,35 @@ task keep_time {
 
 // The morning is composed a step ahead, so that the tongue has time to reach its next tooth.
 fn move_to(later: F64) {
-  while F64(@morning.steps.size) <= later + 1.0 and not @morning.is_complete() {
-    @morning.advance()
-  }
-
+  compose_through(later.to_int_clamped() + 1)
   @time = later
+}
+
+fn compose_through(step: Int) {
+  while @morning.steps.size <= step and not @morning.is_complete() { @morning.advance() }
+}
+
+// Each step goes to the speaker a step early, or earlier still for wireless headphones.
+fn sound_ahead() {
+  plan = @morning.plan
+  horizon = @time + 1.0 + Speaker.latency() / plan.step_seconds()
+  while F64(@next_to_sound) <= horizon and @next_to_sound < plan.length() {
+    compose_through(@next_to_sound)
+    delay = (F64(@next_to_sound) - @time) * plan.step_seconds()
+    if not @is_muted { Speaker.play(plan, @morning.steps[@next_to_sound], delay) }
+    @next_to_sound += 1
+  }
+}
+
+fn restart_sound() {
+  Speaker.hush()
+  Speaker.wake()
+  @next_to_sound = @time.ceil().to_int_clamped()
+}
+
+pub fn toggle_sound() {
+  @is_muted = not @is_muted
+  restart_sound()
 }
 
 fn rewind(seed: Seed) {
@@ -48,12 +76,16 @@ fn rewind(seed: Seed) {
 
 fn play() {
   @phase = :playing
+  restart_sound()
   router.replace("?morning={@morning.plan.seed}")
 }
 
 pub fn play_or_pause() {
   match @phase {
-    :playing => @phase = :paused
+    :playing => {
+      @phase = :paused
+      Speaker.hush()
+    }
     :ready | :paused => play()
     :finished => skip_to(0)
   }

@@ -4,7 +4,9 @@ import ../rules/morning { Step }
 import ../rules/plan { Plan }
 import ../rules/teeth
 import ../rules/wobble
+import ./band { Sound }
 import ./instruments
+import ./noises
 import ./voice { Request, Samples, Voice }
 
 // A note stops this much of a step early, to leave some air before the next one.
@@ -22,11 +24,16 @@ pub fn Synth.new(sample_rate: F64) -> Synth { Synth { sample_rate } }
 // The sound of one step, including whatever is still ringing from those before it.
 pub fn Synth.render(edit self, plan: Plan, step: Step) -> Samples {
   @start_melody(plan, step)
-  silence = List.filled((plan.step_seconds() * @sample_rate).round().to_int_clamped(1), F32(0.0))
-  var out = Samples { left: silence, right: silence }
+  for sound in band.sounds(plan, step) + noises.sounds(plan, step) { @start_backing(plan, sound) }
+  @mix(plan, step)
+}
+
+fn Synth.mix(edit self, plan: Plan, step: Step) -> Samples {
+  count = (plan.step_seconds() * @sample_rate).round().to_int_clamped(1)
+  var out = Samples { left: List.filled(count, F32(0.0)), right: List.filled(count, F32(0.0)) }
   for edit playing in @true_voices { playing.play(edit out, []) }
   if melody.bend(step) is some(bends) {
-    ratios = frequency_ratios(bends, silence.size)
+    ratios = frequency_ratios(bends, count)
     for edit playing in @sour_voices { playing.play(edit out, ratios) }
   } else {
     // The pop cuts off the tooth's last note.
@@ -50,6 +57,15 @@ fn Synth.start_melody(edit self, plan: Plan, step: Step) {
     started =
       @voice_for(Request { patch, pitch: note.pitch, delay: 0.0, held_for, loudness: 1.0, pan })
     if note.timbre == :sour { @sour_voices.push(started) } else { @true_voices.push(started) }
+  }
+}
+
+fn Synth.start_backing(edit self, plan: Plan, sound: Sound) {
+  (delay, held_for) = (sound.delay * plan.step_seconds(), sound.length * plan.step_seconds())
+  Sound { instrument, pitch, loudness, .. } = sound
+  for patch in instrument.patches {
+    request = Request { patch, pitch, delay, held_for, loudness, pan: instrument.pan }
+    @true_voices.push(@voice_for(request))
   }
 }
 

@@ -86,7 +86,8 @@ pub fn Voice.play(edit self, edit out: Samples, bend: [F64]) {
 // `stride` is the frequency, in cycles to a sample.
 fn Voice.next_sample(edit self, stride: F64) -> F64 {
   match @request.patch.source {
-    :noise(focus) => @hiss.next(stride, focus)
+    // At a low sample rate, as on a headset, more of the noise falls within the filter's band.
+    :noise(focus) => @hiss.next(stride, focus) * (@sample_rate / 48000.0).sqrt()
     :tone(ratio, brightness) => {
       @phase += stride
       sine(@phase + brightness / tau * @overtones * sine(@phase * ratio))

@@ -18,6 +18,14 @@ pub view Transport() {
     <button on.click={player.start_another_morning()}>
       <Icon name={icons.dices}/>"New morning"
     </button>
+    <button
+      class="icon"
+      aria-label="Mute"
+      aria-pressed={player.is_muted}
+      on.click={player.toggle_sound()}
+    >
+      <Icon name={if player.is_muted { icons.volume_x } else { icons.volume_2 }}/>
+    </button>
   </div>
 }
 

@@ -1,0 +1,132 @@
+// Plays the synthesizer's steps end to end through Web Audio, in a small school hall.
+import browser
+import random
+import ../rules/morning { Step }
+import ../rules/plan { Plan }
+import ./synth { Synth }
+import ./voice { Samples }
+
+pub port Speaker {
+  // Gets ready to play. A browser only allows that in a click or a key press.
+  wake()
+
+  // How many seconds a sound takes to reach the ear.
+  latency() -> F64
+
+  // Plays a step, so that it's heard in `delay` seconds.
+  play(plan: Plan, step: Step, delay: F64)
+
+  // Drops whatever hasn't been heard yet.
+  hush()
+}
+
+// The sound card's clock and the screen's may drift this many seconds apart.
+const tolerance = 0.06
+
+// Steps that play without a break. They share a fader, so that they can be stopped together.
+data Run { fader: GainNode, end: F64 }
+
+data Hall { context: AudioContext, entrance: GainNode, synth: Synth, run: Run? = none }
+
+var hall: Hall? = none
+
+pub data WebAudio {}
+
+pub WebAudio is Speaker {
+  fn wake(self) { open_hall() }
+  fn latency(self) -> F64 { hall_latency() }
+  fn play(self, plan: Plan, step: Step, delay: F64) { play_in_hall(plan, step, delay) }
+  fn hush(self) { hush_hall() }
+}
+
+fn open_hall() {
+  if @hall is none and window.supports("AudioContext") { @hall = Hall(AudioContext()) }
+  if @hall is some(hall) { resume(hall.context) }
+}
+
+fn hall_latency() -> F64 { @hall?.latency() else 0.0 }
+
+fn play_in_hall(plan: Plan, step: Step, delay: F64) {
+  if edit @hall is some(hall) and hall.context.state == :running { hall.play(plan, step, delay) }
+}
+
+fn hush_hall() {
+  if edit @hall is some(hall) {
+    hall.end_run(hall.context.current_time)
+    hall.synth = Synth(hall.context.sample_rate)
+  }
+}
+
+action resume(context: AudioContext) {
+  overlap if running
+
+  // If the browser refuses, the morning plays in silence until the next press tries again.
+  await context.resume() catch _ {}
+}
+
+fn Hall.new(context: AudioContext) -> Hall {
+  entrance = GainNode(context, gain: 0.9)
+  echo = ConvolverNode(context, buffer: buffer_of(context, echo_of_a_clap(context.sample_rate)))
+  echo_level = GainNode(context, gain: 0.3)
+  entrance.connect(context.destination)
+  entrance.connect(echo)
+  echo.connect(echo_level)
+  echo_level.connect(context.destination)
+  Hall { context, entrance, synth: Synth(context.sample_rate) }
+}
+
+fn echo_of_a_clap(sample_rate: F64) -> Samples {
+  var rng = random.new(1), clap = Samples { left: [], right: [] }
+  for i in 0..sample_rate.to_int_clamped() {
+    loudness = (-6.0 * F64(i) / sample_rate).exp()
+    clap.left.push(F32(loudness * (rng.float() - 0.5)))
+    clap.right.push(F32(loudness * (rng.float() - 0.5)))
+  }
+
+  clap
+}
+
+fn buffer_of(context: AudioContext, samples: Samples) -> AudioBuffer {
+  buffer = context.create_buffer(2, samples.left.size, context.sample_rate)
+  buffer.copy_to_channel(Float32Array(samples.left), 0)
+  buffer.copy_to_channel(Float32Array(samples.right), 1)
+  buffer
+}
+
+fn Hall.latency(self) -> F64 {
+  if @context.supports("outputLatency") { @context.output_latency } else { 0.0 }
+}
+
+fn Hall.play(edit self, plan: Plan, step: Step, delay: F64) {
+  wanted = @context.current_time + delay - @latency()
+  buffer = buffer_of(@context, @synth.render(plan, step))
+  start = start_time(@run?.end, wanted, @context.current_time)
+  if @run?.end != start { @end_run(start) }
+  fader = @run?.fader else @new_fader()
+  source = AudioBufferSourceNode(@context, buffer: buffer)
+  source.connect(fader)
+  source.start(start)
+  @run = Run { fader, end: start + buffer.duration }
+}
+
+// A step joins on to the one before, unless that would put it out of time with the picture.
+fn start_time(previous_end: F64?, wanted: F64, now: F64) -> F64 {
+  if previous_end is some(end) and end > now and end.is_near(wanted, tolerance) { return end }
+
+  // A fiftieth of a second is a whole number of samples at every usual rate, so joins don't click.
+  (max(wanted - 0.01, now + 0.005) * 50.0).ceil() / 50.0
+}
+
+expect start_time(2.53, 2.5, 2.3) == 2.53
+expect start_time(2.7, 2.5, 2.3) == 2.5 and start_time(none, 2.5, 2.3) == 2.5
+expect start_time(2.28, 2.27, 2.3) == 2.32
+
+fn Hall.new_fader(self) -> GainNode {
+  fader = GainNode(@context)
+  fader.connect(@entrance)
+  fader
+}
+
+fn Hall.end_run(edit self, at: F64) {
+  if @run.take() is some(run) { run.fader.gain.set_target_at_time(0, at, 0.01) }
+}
