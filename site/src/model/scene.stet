@@ -4,7 +4,9 @@ import ../drawing/space { Camera, Frame, Pixel, point }
 import ../rules/instant { Instant }
 import ./arrows
 import ./colonnade
+import ./crowd
 import ./desk
+import ./furniture
 import ./pavilion
 import ./tongue
 
@@ -17,10 +19,20 @@ pub fn marks(now: Instant, camera: Camera) -> List<Mark> {
   var sketch = Sketch { camera }
   tip = tongue.tip(now)
   desk.draw(edit sketch)
+  furniture.draw_trees(edit sketch)
   pavilion.draw(edit sketch)
   tongue.draw_shadow(edit sketch, tip)
   arrows.draw(edit sketch, now, tip)
   colonnade.draw(edit sketch, now)
   tongue.draw(edit sketch, tip)
+  draw_crowd(edit sketch, now)
+  furniture.draw_camera(edit sketch)
   sketch.marks
+}
+
+fn draw_crowd(edit sketch: Sketch, now: Instant) {
+  figures =
+    crowd.figures(now).sorted_by(figure => sketch.camera.nearness(figure.feet).ordered_bits())
+  for figure in figures { figure.draw_shadow(edit sketch) }
+  for figure in figures { figure.draw(edit sketch) }
 }
