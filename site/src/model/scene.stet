@@ -8,6 +8,7 @@ import ./crowd
 import ./desk
 import ./furniture
 import ./pavilion
+import ./props
 import ./tongue
 
 pub fn camera(size: Pixel) -> Camera {
@@ -27,6 +28,7 @@ pub fn marks(now: Instant, camera: Camera) -> List<Mark> {
   tongue.draw(edit sketch, tip)
   draw_crowd(edit sketch, now)
   furniture.draw_camera(edit sketch)
+  props.draw(edit sketch, now)
   sketch.marks
 }
 
