@@ -76,13 +76,7 @@ pub fn draw(edit sketch: Sketch, now: Instant) {
     is_loose = tooth == now.plan.loose
     ringing = 1.0 - ramp(now.since_touch(tooth) else 9.0, 0.3, 3.0)
     face = card.mix(if is_loose { hex(0xff8f7a) } else { glow }, 0.75 * ringing)
-    draw_tooth(
-      edit sketch,
-      tooth,
-      frame,
-      face,
-      if is_loose { red_pencil } else { graphite.faded(0.6) },
-    )
+    draw_tooth(edit sketch, tooth, frame, face, is_loose)
   }
 }
 
@@ -102,11 +96,17 @@ fn draw_plinth(edit sketch: Sketch, tooth: Tooth) {
   }
 }
 
-pub fn draw_tooth(edit sketch: Sketch, tooth: Tooth, frame: Frame, face: Color, ink: Color) {
+pub fn draw_tooth(edit sketch: Sketch, tooth: Tooth, frame: Frame, face: Color, is_loose: Bool) {
   front = Frame { ..frame, origin: frame.at(0.0, 0.0, thickness / 2.0) }
   sketch.slab(front, outline_of(tooth), thickness, face, face)
   if not sketch.camera.sees(front.origin, front.front) { return }
 
+  if is_loose {
+    edge = front.outline(outline_of(tooth))
+    sketch.line(edge + [edge[0]], red_pencil.faded(0.85), 0.045)
+  }
+
+  ink = if is_loose { red_pencil } else { graphite.faded(0.6) }
   cornice = [1.16, 1.26].map(y => front.outline([pixel(-0.67, y), pixel(0.67, y)]))
   sketch.lines(cornice, graphite.faded(0.22), 0.022)
   sketch.words(teeth.name(tooth), Frame { ..front, origin: front.at(0.0, 1.9, 0.0) }, 0.52, ink)

@@ -6,7 +6,9 @@ import ./arrows
 import ./colonnade
 import ./crowd
 import ./desk
+import ./finale
 import ./furniture
+import ./notes
 import ./pavilion
 import ./props
 import ./tongue
@@ -26,9 +28,12 @@ pub fn marks(now: Instant, camera: Camera) -> List<Mark> {
   arrows.draw(edit sketch, now, tip)
   colonnade.draw(edit sketch, now)
   tongue.draw(edit sketch, tip)
+  finale.draw_confetti(edit sketch, now)
   draw_crowd(edit sketch, now)
   furniture.draw_camera(edit sketch)
+  notes.draw(edit sketch, now)
   props.draw(edit sketch, now)
+  finale.draw(edit sketch, now)
   sketch.marks
 }
 

@@ -1,0 +1,33 @@
+import ../rules/mornings { played }
+import ../rules/plan { Seed }
+import ./sketches { blank_sketch, words_on }
+
+test "the tooth is on each stair as its clatter is heard, and in the air in between" (seed: Seed) {
+  plan = Plan(seed)
+  for step in plan.pop()..plan.shutter() {
+    some(:clatter(stair)) = plan.event_at(step) else continue
+    (ground, height) = flight(plan, F64(step - plan.pop()))
+    expect height == 0.0 and ground.y.is_near(-0.22 * F64(stair), 0.001)
+    expect flight(plan, F64(step - plan.pop()) - 0.5).1 > 0.4
+  }
+}
+
+test "the tooth lies still on the plaza by the time of the shutter" (seed: Seed) {
+  plan = Plan(seed)
+  lying = tumbling(plan, F64(plan.shutter() - plan.pop()))
+  expect lying == tumbling(plan, 100.0)
+  expect lying.front.y.is_near(1.0, 0.001)
+  expect lying.origin.y.is_near(plaza + colonnade.thickness / 2.0, 0.001)
+}
+
+test "the model shows three, two, one, and then the tooth in the air" {
+  morning = played(7)
+  var shown = List<Text>()
+  for step in [299, 300, 306, 312, 318, 340] {
+    var sketch = blank_sketch()
+    draw(edit sketch, Instant(morning, F64(step) + 0.5))
+    shown.push(words_on(sketch).join(" "))
+  }
+
+  expect shown == ["", "3", "2", "1", "Pop! mi", "mi"]
+}
