@@ -6,11 +6,6 @@ with test_tabs
 const lining_up = "Picture day. Line up by height, and leave that tooth alone."
 const marching = "A prim little march. Only “mi” is a tiny bit loose."
 
-test "the model stands on a green cutting mat" {
-  mat = open_morning_seven().color_at(css("#model"), 5.0, 5.0)
-  expect mat.g > mat.r + 30
-}
-
 test "the morning only moves on while it's playing" {
   tab = open_morning_seven()
   wait(3s)

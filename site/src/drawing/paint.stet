@@ -8,6 +8,7 @@ import ./space { Pixel }
 const font_size = 40.0
 
 pub fn paint(pen: CanvasRenderingContext2D, marks: [Mark]) {
+  pen.clear_rect(0, 0, pen.canvas.width, pen.canvas.height)
   pen.line_cap = :round
   pen.line_join = :round
   pen.text_align = :center

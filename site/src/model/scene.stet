@@ -1,6 +1,6 @@
 // The whole model, drawn from back to front.
 import ../drawing/sketch { Mark, Sketch }
-import ../drawing/space { Camera, Frame, Pixel, point }
+import ../drawing/space { Camera }
 import ../rules/instant { Instant }
 import ./arrows
 import ./colonnade
@@ -13,17 +13,18 @@ import ./pavilion
 import ./props
 import ./tongue
 
-pub fn camera(size: Pixel) -> Camera {
-  frame = Frame { origin: point(0.0, 0.0, 6.4) }.bowed(-0.6)
-  Camera { frame, center: size / 2.0, scale: min(size.x / 23.0, size.y / 17.5) }
-}
-
-pub fn marks(now: Instant, camera: Camera) -> List<Mark> {
+// The parts that never move.
+pub fn backdrop(camera: Camera) -> List<Mark> {
   var sketch = Sketch { camera }
-  tip = tongue.tip(now)
   desk.draw(edit sketch)
   furniture.draw_trees(edit sketch)
   pavilion.draw(edit sketch)
+  sketch.marks
+}
+
+pub fn foreground(now: Instant, camera: Camera) -> List<Mark> {
+  var sketch = Sketch { camera }
+  tip = tongue.tip(now)
   tongue.draw_shadow(edit sketch, tip)
   arrows.draw(edit sketch, now, tip)
   colonnade.draw(edit sketch, now)

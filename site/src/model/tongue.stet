@@ -73,7 +73,7 @@ pub fn draw_shadow(edit sketch: Sketch, end: Point) {
 
 pub fn draw(edit sketch: Sketch, end: Point) {
   body = ribs(end)
-  rim = outline(body, -1.0, 1.0)
+  rim = outline(body[3..], -1.0, 1.0)
   sketch.shape(rim.map(place => place - up(thickness)), underside, underside)
   sketch.line(rim.map(place => place - up(thickness / 2.0)), underside, 0.1)
   for i in 1..body.size {

@@ -1,39 +1,67 @@
-// The canvas that shows the model.
+// The two canvases that show the model. The one behind is only painted when the camera moves.
 import browser
-import ../drawing/paint
+import extra/gestures
+import ../drawing/paint { paint }
 import ../drawing/space { Camera, pixel }
 import ../model/scene
+import ../model/viewpoint { Orbit }
 import ../player
 import ../rules/instant { Instant }
 
-fn keep_painted(canvas: HTMLCanvasElement) {
-  pen = canvas.get_context("2d", alpha: false) else return
-  var painted: (Instant, Camera)? = none
-  loop {
-    fit_to_screen(canvas)
-    camera = scene.camera(pixel(F64(canvas.width), F64(canvas.height)))
-    if painted != (player.now, camera) {
-      paint.paint(pen, scene.marks(player.now, camera))
-      painted = (player.now, camera)
-    }
+var orbit = Orbit {}
+var pointers = gestures.Pointers()
 
-    _ = await Window.next_frame()
-  }
+fn camera_for(width: F64, height: F64) -> Camera {
+  is_still = Window.matches_media("(prefers-reduced-motion: reduce)")
+  viewpoint.camera(player.now, @orbit, pixel(width, height), is_still: is_still)
 }
 
-fn fit_to_screen(canvas: HTMLCanvasElement) {
+// Gives the canvas a pixel for each of the screen's, and returns its camera.
+fn fit_to_screen(canvas: HTMLCanvasElement) -> Camera {
   density = min(window.device_pixel_ratio, 2.0)
   width = (F64(canvas.client_width) * density).to_int_clamped(1, 8000)
   height = (F64(canvas.client_height) * density).to_int_clamped(1, 8000)
   if canvas.width != width { canvas.width = width }
   if canvas.height != height { canvas.height = height }
+  camera_for(F64(width), F64(height))
+}
+
+fn keep_backdrop_painted(canvas: HTMLCanvasElement) {
+  pen = canvas.get_context("2d") else return
+  var painted: Camera? = none
+  loop {
+    camera = fit_to_screen(canvas)
+    if painted != camera { paint(pen, scene.backdrop(camera)) }
+    painted = camera
+    _ = await Window.next_frame()
+  }
+}
+
+fn keep_foreground_painted(canvas: HTMLCanvasElement) {
+  pen = canvas.get_context("2d") else return
+  var painted: (Instant, Camera)? = none
+  loop {
+    camera = fit_to_screen(canvas)
+    if painted != (player.now, camera) { paint(pen, scene.foreground(player.now, camera)) }
+    painted = (player.now, camera)
+    _ = await Window.next_frame()
+  }
+}
+
+fn drag(event: PointerEvent) {
+  if @pointers.move(event) is some(motion) { @orbit = @orbit.dragged(motion.dx, motion.dy) }
 }
 
 pub view Stage() {
+  <canvas id="backdrop" aria-hidden="true" on.mount={await keep_backdrop_painted(element)}></canvas>
   <canvas
     id="model"
     role="img"
-    aria-label="A smile, built as an architect's model"
-    on.mount={await keep_painted(element)}
+    aria-label="An architect's model of a smile: a curved colonnade of card teeth, played by a felt tongue"
+    on.mount={await keep_foreground_painted(element)}
+    on.pointerdown={@pointers.press(event)}
+    on.pointermove={drag(event)}
+    on.pointerup={@pointers.lift(event)}
+    on.pointercancel={@pointers.cancel(event)}
   ></canvas>
 }

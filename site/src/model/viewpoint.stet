@@ -1,0 +1,53 @@
+// Where the model is seen from.
+import ../drawing/easing { ease, hop, ramp }
+import ../drawing/space { Camera, Frame, Pixel, pixel, point }
+import ../rules/instant { Instant }
+import ../rules/plan { bar }
+import ../rules/teeth { Tooth }
+import ./colonnade
+
+// How the viewer has turned the model, in radians. It only goes as far as keeps every tooth in
+// sight, and keeps the parts in the order that they're drawn in.
+pub data Orbit { turn: F64 = 0.0, elevation: F64 = 0.6 }
+
+pub fn Orbit.dragged(self, right: F64, down: F64) -> Orbit {
+  Orbit {
+    turn: (@turn - right / 400.0).clamp(-0.42, 0.42),
+    elevation: (@elevation + down / 400.0).clamp(0.48, 1.0),
+  }
+}
+
+// The camera closes in for the obsession, and is jolted by mishaps, unless it's held still.
+pub fn camera(now: Instant, orbit: Orbit, size: Pixel, is_still: Bool = false) -> Camera {
+  closeness = if is_still { 0.0 } else { closeness_at(now) }
+  scale = min(size.x / (21.5 - 2.5 * closeness), size.y / (16.8 - 2.6 * closeness))
+  focus = point(0.0, 0.0, 6.4 + 0.9 * closeness)
+  Camera {
+    frame: Frame { origin: focus }.turned(orbit.turn).bowed(-orbit.elevation),
+    center: size / 2.0 + pixel(0.0, if is_still { 0.0 } else { jolt(now) * scale }),
+    scale,
+  }
+}
+
+fn closeness_at(now: Instant) -> F64 {
+  ease(now.since(now.plan.obsession()), 0.0, F64(3 * bar))
+    - ease(now.since(now.plan.shutter()), 0.0, F64(2 * bar))
+}
+
+// How far the whole model is knocked down the screen.
+fn jolt(now: Instant) -> F64 {
+  if now.since_strike(:hiccup) is some(since) { return -0.7 * hop(since, 0.0, 2.0) }
+  since = now.since_strike(:sneeze) else now.since_strike(:apple) else return 0.0
+  if since < 0.0 { 0.0 } else { 0.3 * (since * 7.0).sin() * ramp(since, 3.0, 0.0) }
+}
+
+// The tooth that's drawn at this place on the screen, or its gap.
+pub fn tooth_at(seen_by: Camera, place: Pixel) -> Tooth? {
+  var found: Tooth? = none, least = 1.35 * seen_by.scale
+  for tooth in 0..teeth.count {
+    distance = (seen_by.project(colonnade.socket(tooth).at(0.0, 1.5, 0.0)) - place).length()
+    if distance < least { (found, least) = (tooth, distance) }
+  }
+
+  found
+}

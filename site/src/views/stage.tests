@@ -1,0 +1,29 @@
+import test_tabs { BrowserTab, TestColor, css, wait }
+import ../visits { open_morning_seven }
+
+with test_tabs
+
+const model = "#model"
+
+// A row of pixels across the middle of the backdrop.
+fn cross_section(tab: BrowserTab) -> List<TestColor> {
+  wait(300ms)
+  List.filled_by(8, i => tab.color_at(css("#backdrop"), 20.0 + 150.0 * F64(i), 420.0))
+}
+
+test "the model stands on a green cutting mat" {
+  mat = open_morning_seven().color_at(css("#backdrop"), 5.0, 5.0)
+  expect mat.g > mat.r + 30
+}
+
+test "dragging turns the model, until the drag is interrupted" {
+  tab = open_morning_seven()
+  head_on = cross_section(tab)
+  tab.finger_down(css(model), 600.0, 450.0)
+  tab.finger_move(css(model), 700.0, 450.0)
+  tab.cancel_touch()
+  turned = cross_section(tab)
+  expect turned != head_on
+  tab.point_at(css(model), 300.0, 300.0)
+  expect cross_section(tab) == turned
+}
