@@ -2,12 +2,14 @@ import ./music/speaker { Speaker, WebAudio }
 import ./player
 import ./rules/story
 import ./views/controls { Chapters, Transport }
+import ./views/help
+import ./views/meddling { Mishaps, Sprinkles }
 import ./views/stage { Stage }
 
 with Speaker = WebAudio {}
 
 view Page() {
-  <main class="light">
+  <main class="light" on.keydown={help.press(event)}>
     <div class="stage">
       <Stage/>
       <header>
@@ -18,7 +20,7 @@ view Page() {
     </div>
     <div class="drawing-sheet">
       <Chapters/>
-      <div class="controls"><Transport/></div>
+      <div class="controls"><Transport/><Sprinkles/><Mishaps/></div>
     </div>
   </main>
 }

@@ -2,8 +2,10 @@
 import router
 import ./music/speaker { Speaker }
 import ./rules/instant { Instant }
+import ./rules/mishaps { Mishap }
 import ./rules/morning { Morning }
 import ./rules/plan { Seed }
+import ./rules/teeth { Tooth }
 
 pub type Phase = ready | playing | paused | finished
 
@@ -103,4 +105,17 @@ pub fn start_another_morning() {
   while seed == @morning.plan.seed { seed = random_seed() }
   rewind(seed)
   play()
+}
+
+// Meddling sets a waiting morning going, so that there's something to see.
+pub fn tempt(tooth: Tooth) {
+  if @phase == :finished { return }
+  @morning.tempt(tooth)
+  if @phase != :playing { play() }
+}
+
+pub fn provoke(mishap: Mishap) {
+  if not @morning.has_room_for_mishap() { return }
+  @morning.provoke(mishap)
+  if @phase != :playing { play() }
 }

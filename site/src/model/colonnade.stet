@@ -1,6 +1,6 @@
 // The teeth. Each is cut from thick card, and its two roots make one arch of the colonnade.
 import ../drawing/color { Color, card, graphite, hex, red_pencil }
-import ../drawing/easing { ramp }
+import ../drawing/easing { ramp, scatter }
 import ../drawing/sketch { Sketch }
 import ../drawing/space { Frame, Pixel, Point, lying_at, pixel, rectangle }
 import ../rules/instant { Instant }
@@ -78,6 +78,8 @@ pub fn draw(edit sketch: Sketch, now: Instant) {
     face = card.mix(if is_loose { hex(0xff8f7a) } else { glow }, 0.75 * ringing)
     draw_tooth(edit sketch, tooth, frame, face, is_loose)
   }
+
+  if now.sprinkle is some(tooth) { draw_sprinkles(edit sketch, now, tooth) }
 }
 
 // Some slices through a tooth, which between them cast its shadow.
@@ -110,4 +112,15 @@ pub fn draw_tooth(edit sketch: Sketch, tooth: Tooth, frame: Frame, face: Color, 
   cornice = [1.16, 1.26].map(y => front.outline([pixel(-0.67, y), pixel(0.67, y)]))
   sketch.lines(cornice, graphite.faded(0.22), 0.022)
   sketch.words(teeth.name(tooth), Frame { ..front, origin: front.at(0.0, 1.9, 0.0) }, 0.52, ink)
+}
+
+// They lie on top of a tooth, or on its plinth once it has gone.
+fn draw_sprinkles(edit sketch: Sketch, now: Instant, tooth: Tooth) {
+  heap = stance(now, tooth)?.at(0.0, height, 0.0) else socket(tooth).origin
+  for i in 0..12 {
+    place = heap + space.point(scatter(i, 1) - 0.5, 0.035 * F64(i), 0.5 * scatter(i, 2) - 0.25)
+    strand = Frame { origin: place }.rolled(2.1 * F64(i))
+    sugar = hex([0x1fb6ff, 0xffc61a, 0x3fc44f, 0xb45cff][i % 4])
+    sketch.line([strand.at(-0.14, 0.0, 0.0), strand.at(0.14, 0.0, 0.0)], sugar, 0.13)
+  }
 }

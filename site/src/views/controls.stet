@@ -1,6 +1,7 @@
 import icons { Icon }
 import ../player { Phase }
 import ../rules/story
+import ./help { Help }
 
 table play_label(phase: Phase) -> Str {
   :ready    => "Start the march"
@@ -26,6 +27,7 @@ pub view Transport() {
     >
       <Icon name={if player.is_muted { icons.volume_x } else { icons.volume_2 }}/>
     </button>
+    <Help/>
   </div>
 }
 

@@ -1,2 +1,3 @@
 canvas { position: absolute; inset: 0; width: 100%; height: 100% }
 #model { cursor: grab; touch-action: pan-y }
+#model.over-tooth { cursor: pointer }

@@ -7,9 +7,11 @@ import ../model/scene
 import ../model/viewpoint { Orbit }
 import ../player
 import ../rules/instant { Instant }
+import ../rules/teeth { Tooth }
 
 var orbit = Orbit {}
 var pointers = gestures.Pointers()
+var is_over_tooth = false
 
 fn camera_for(width: F64, height: F64) -> Camera {
   is_still = Window.matches_media("(prefers-reduced-motion: reduce)")
@@ -48,20 +50,31 @@ fn keep_foreground_painted(canvas: HTMLCanvasElement) {
   }
 }
 
-fn drag(event: PointerEvent) {
+fn tooth_under(event: PointerEvent) -> Tooth? {
+  viewpoint.tooth_at(camera_for(event.width, event.height), pixel(event.x, event.y))
+}
+
+fn move_pointer(event: PointerEvent) {
   if @pointers.move(event) is some(motion) { @orbit = @orbit.dragged(motion.dx, motion.dy) }
+  @is_over_tooth = tooth_under(event) is not none
+}
+
+fn lift_pointer(event: PointerEvent) {
+  was_tap = @pointers.lift(event)
+  if was_tap and tooth_under(event) is some(tooth) { player.tempt(tooth) }
 }
 
 pub view Stage() {
   <canvas id="backdrop" aria-hidden="true" on.mount={await keep_backdrop_painted(element)}></canvas>
   <canvas
     id="model"
+    class.over-tooth={@is_over_tooth}
     role="img"
     aria-label="An architect's model of a smile: a curved colonnade of card teeth, played by a felt tongue"
     on.mount={await keep_foreground_painted(element)}
     on.pointerdown={@pointers.press(event)}
-    on.pointermove={drag(event)}
-    on.pointerup={@pointers.lift(event)}
+    on.pointermove={move_pointer(event)}
+    on.pointerup={lift_pointer(event)}
     on.pointercancel={@pointers.cancel(event)}
   ></canvas>
 }

@@ -27,3 +27,19 @@ test "dragging turns the model, until the drag is interrupted" {
   tab.point_at(css(model), 300.0, 300.0)
   expect cross_section(tab) == turned
 }
+
+test "clicking a tooth sprinkles it, but dragging from one doesn't" {
+  tab = open_morning_seven()
+  canvas = tab.bounding_box(css(model))
+
+  // "Fa" is just to the right of the middle.
+  (x, y) = (canvas.width / 2.0 + 30.0, canvas.height / 2.0)
+  tab.point_at(css(model), x - 15.0, y)
+  tab.pointer_down()
+  tab.point_at(css(model), x, y)
+  tab.pointer_up()
+  expect tab.count(css(".teeth [aria-pressed=true]")) == 0
+  tab.pointer_down()
+  tab.pointer_up()
+  expect tab.texts(css(".teeth [aria-pressed=true]")) == ["fa"]
+}

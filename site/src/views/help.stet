@@ -1,0 +1,58 @@
+// The keyboard's shortcuts, and the sheet that explains the page.
+import icons { Icon }
+import widgets/dialog
+import widgets/shortcuts { Command }
+import ../player
+import ../rules/mishaps { Mishap }
+
+type Shortcut = play_or_pause | mute | new_morning | provoke(Mishap)
+
+const commands: List<Command<Shortcut>> = [
+  Command { id: :play_or_pause, label: "Play or pause", keys: "p" },
+  Command { id: :mute, label: "Sound on or off", keys: "m" },
+  Command { id: :new_morning, label: "Start a new morning", keys: "n" },
+  Command { id: :provoke(:apple), label: "Bite an apple", keys: "a" },
+  Command { id: :provoke(:sneeze), label: "Bring on a sneeze", keys: "s" },
+  Command { id: :provoke(:hiccup), label: "Bring on a hiccup", keys: "h" },
+  Command { id: :provoke(:paper_plane), label: "Throw a paper plane", keys: "t" },
+]
+
+var listener = shortcuts.Listener()
+
+pub fn press(event: KeyEvent) {
+  if event.repeat { return }
+  shortcut = @listener.press(event, commands) else return
+  match shortcut {
+    :play_or_pause => player.play_or_pause()
+    :mute => player.toggle_sound()
+    :new_morning => player.start_another_morning()
+    :provoke(mishap) => player.provoke(mishap)
+  }
+}
+
+pub view Help() {
+  var is_open = false
+
+  <button class="icon" aria-label="How it works" on.click={@is_open = true}>
+    <Icon name={icons.info}/>
+  </button>
+  if @is_open {
+    <dialog.Dialog aria-label="Notes on the model" on.close={@is_open = false}>
+      <h2>"Notes on the model"</h2>
+      <p>
+        "Each tooth is a note, and the tongue plays the tune. The pencil arrows show where it’s "
+        "tempted next: the thicker, the likelier."
+      </p>
+      <p>
+        "The tooth that’s marked in red is loose. It goes three cents out of tune for each degree "
+        "that it leans, and a hundred cents make a semitone."
+      </p>
+      <p>
+        "Click a tooth to put sprinkles on it, and drag the model to turn it. You can distract the "
+        "tongue, but you can’t save the tooth."
+      </p>
+      <shortcuts.Sheet commands={commands}/>
+      <button type="button" on.click={@is_open = false}>"Close"</button>
+    </dialog.Dialog>
+  }
+}

@@ -1,0 +1,25 @@
+import test_tabs { role }
+import ../visits { open_morning_seven }
+
+with test_tabs
+
+test "the keys play, pause, mute and start a new morning, and one that's held down counts once" {
+  tab = open_morning_seven()
+  tab.key_down("p")
+  tab.key_repeat("p")
+  tab.key_up("p")
+  expect tab.is_visible("Pause")
+  tab.press("p")
+  tab.press("m")
+  expect tab.is_visible("Carry on") and tab.attribute("Mute", "aria-pressed") == "true"
+  tab.press("n")
+  expect tab.address() != "/?morning=7"
+}
+
+test "the notes open and close" {
+  tab = open_morning_seven()
+  tab.click("How it works")
+  expect tab.has_text(role(:dialog), "Throw a paper plane")
+  tab.click("Close")
+  expect tab.count(role(:dialog)) == 0
+}
