@@ -26,15 +26,18 @@ main {
 
 .stage > header {
   position: absolute;
-  top: 1.25rem;
+  top: 1.1rem;
   left: 1.5rem;
-  width: 14rem;
-  color: var(--paper);
+  width: 13.6em;
+  padding: 0.7em 0.9em;
+  font-size: 1rem;
+  background: var(--paper);
+  box-shadow: 0 2px 8px #0005;
   pointer-events: none;
 }
 
-h1 { margin: 0; font: italic 700 2.5rem/0.98 var(--font-heading); letter-spacing: -0.02em }
-h1 + p { margin: 0.6rem 0 0; font-size: 0.85rem; line-height: 1.35; opacity: 0.85 }
+h1 { margin: 0; font: italic 700 2em/0.95 var(--font-heading); letter-spacing: -0.02em }
+h1 + p { margin: 0.5em 0 0; font: italic 0.85em/1.25 var(--font-heading) }
 
 .caption {
   position: absolute;
@@ -52,3 +55,10 @@ h1 + p { margin: 0.6rem 0 0; font-size: 0.85rem; line-height: 1.35; opacity: 0.8
 
 .drawing-sheet { display: grid; gap: 0.4rem; grid-template-columns: minmax(0, 1fr); padding: 0.4rem 1.5rem 0.8rem }
 .controls { display: flex; flex-wrap: wrap; gap: 0.6rem 1.5rem; align-items: end; justify-content: space-between }
+
+@media (width < 56rem), (height < 36rem) {
+  .stage > header { top: 0.75rem; left: 0.75rem; width: 12.6em; font-size: 0.82rem }
+  h1 { font-size: 1.7em }
+  .caption { font-size: 0.95rem }
+  .drawing-sheet { padding-inline: 0.75rem }
+}

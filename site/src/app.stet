@@ -2,9 +2,11 @@ import ./music/speaker { Speaker, WebAudio }
 import ./player
 import ./rules/story
 import ./views/controls { Chapters, Transport }
+import ./views/gauge { Gauge }
 import ./views/help
 import ./views/meddling { Mishaps, Sprinkles }
 import ./views/stage { Stage }
+import ./views/stave { Stave }
 
 with Speaker = WebAudio {}
 
@@ -16,9 +18,11 @@ view Page() {
         <h1>"Smile for the Camera"</h1>
         <p>"March no. {player.morning.plan.seed}, for twelve teeth, one of them loose"</p>
       </header>
+      <Gauge/>
       <p class="caption" role="status">{story.caption(player.now)}</p>
     </div>
     <div class="drawing-sheet">
+      <Stave/>
       <Chapters/>
       <div class="controls"><Transport/><Sprinkles/><Mishaps/></div>
     </div>

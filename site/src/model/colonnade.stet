@@ -24,7 +24,7 @@ const root = [
 
 const molar = silhouette([(0.77, 2.25), (0.66, 2.5), (0.45, 2.6), (0.22, 2.54), (0.0, 2.42)])
 const canine = silhouette([(0.76, 2.2), (0.62, 2.42), (0.36, 2.58), (0.14, 2.7), (0.0, 2.73)])
-const incisor = silhouette([(0.79, 2.34), (0.74, 2.51), (0.6, 2.6), (0.0, 2.62)])
+pub const incisor = silhouette([(0.79, 2.34), (0.74, 2.51), (0.6, 2.6), (0.0, 2.62)])
 
 fn silhouette(crown: [(F64, F64)]) -> List<Pixel> {
   half = (root + crown).map(((x, y)) => pixel(x, y))

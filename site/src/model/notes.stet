@@ -35,9 +35,13 @@ pub fn draw(edit sketch: Sketch, now: Instant) {
 }
 
 fn draw_quaver(edit sketch: Sketch, frame: Frame, ink: color.Color) {
-  sketch.shape(frame.rolled(-0.4).outline(ellipse(0.34, 0.24, 10)), ink)
-  stem = [pixel(0.14, 0.04), pixel(0.14, 0.72), pixel(0.34, 0.5), pixel(0.33, 0.32)]
-  sketch.line(frame.outline(stem), ink, 0.055)
+  stem = frame.outline([pixel(0.14, 0.04), pixel(0.14, 0.72), pixel(0.34, 0.5), pixel(0.33, 0.32)])
+
+  // A pale edge lets it be seen against the felt.
+  edge = color.card.faded(ink.opacity)
+  sketch.line(stem, edge, 0.11)
+  sketch.shape(frame.rolled(-0.4).outline(ellipse(0.38, 0.28, 10)), ink, edge)
+  sketch.line(stem, ink, 0.055)
 }
 
 // Three curls of breath blow out through the gap.

@@ -12,7 +12,7 @@ pub fn chapters(plan: Plan) -> List<Chapter> {
     + [
       Chapter { title: "Obsession", start: plan.obsession() },
       Chapter { title: "Countdown", start: plan.countdown() },
-      Chapter { title: "Triumph", start: plan.triumph() },
+      Chapter { title: "Triumph", start: plan.shutter() },
     ]
 }
 

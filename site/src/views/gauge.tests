@@ -1,0 +1,32 @@
+import test_tabs { css, open_tab, wait }
+import ../visits { open_morning_seven }
+
+with test_tabs
+
+test "the tooth begins three degrees over and nine cents off, toward the side that it leans to" {
+  // Of the first note's pulls, the tune has 100, two whims have 7 each, and the itch has 1.
+  expect open_morning_seven().texts(css(".gauge p"))
+    == ["3.0° of lean", "9 cents sharp", "7% tempted"]
+  leftward = open_tab("/?morning=4")
+  expect leftward.texts(css(".gauge p"))[1] == "9 cents flat"
+  expect leftward.attribute(css(".gauge .tooth"), "transform") == "rotate(-3.0)"
+}
+
+test "the sourness and the drawing keep up with the lean as the tooth wobbles" {
+  tab = open_morning_seven()
+  tab.click("Skip to Obsession")
+  for _ in 0..5 {
+    wait(300ms)
+    figures = tab.texts(css(".gauge b")).map(text => text.replace("°", ""))
+    [some(degrees), some(cents), _] = figures.map(text => text.to_float()) else panic("no figures")
+    expect degrees > 12.0 and cents.is_near(3.0 * degrees, 0.66)
+    expect tab.attribute(css(".gauge .tooth"), "transform") == "rotate({figures[0]})"
+  }
+}
+
+test "there's no lean to measure once the tooth has gone" {
+  tab = open_morning_seven()
+  tab.click("Skip to Triumph")
+  expect tab.texts(css(".gauge p"))[..2] == ["Omitted on site.", "Now whistles."]
+  expect tab.count(css(".gauge .tooth")) == 0
+}
