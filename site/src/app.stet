@@ -5,6 +5,7 @@ import ./views/controls { Chapters, Transport }
 import ./views/gauge { Gauge }
 import ./views/help
 import ./views/meddling { Mishaps, Sprinkles }
+import ./views/photograph { Photograph }
 import ./views/stage { Stage }
 import ./views/stave { Stave }
 
@@ -19,6 +20,7 @@ view Page() {
         <p>"March no. {player.morning.plan.seed}, for twelve teeth, one of them loose"</p>
       </header>
       <Gauge/>
+      <Photograph/>
       <p class="caption" role="status">{story.caption(player.now)}</p>
     </div>
     <div class="drawing-sheet">

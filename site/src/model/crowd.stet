@@ -70,7 +70,7 @@ fn bystanders() -> List<Figure> {
 }
 
 // One takes notes on the loose tooth. The other tries to hold it up, and leans as it does.
-fn builders(now: Instant) -> List<Figure> {
+pub fn builders(now: Instant) -> List<Figure> {
   (site, side) = (bearing_of(now.plan.loose), F64(now.plan.side.sign))
   surveyor = Figure {
     feet: on_stair(1, site - side * 0.1),

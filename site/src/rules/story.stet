@@ -1,6 +1,7 @@
 // The morning in words.
 import ./instant { Instant }
 import ./mishaps { Mishap }
+import ./morning { Morning }
 import ./plan { Plan, bar }
 import ./teeth
 
@@ -52,4 +53,13 @@ table mishap_caption(mishap: Mishap, has_struck: Bool) -> Str {
   :hiccup      | true  => "Hic! Pardon."
   :paper_plane | false => "Somebody in the queue is getting bored."
   :paper_plane | true  => "Tock. A direct hit."
+}
+
+// What's written under the photograph. The morning has to have reached the pop.
+pub fn epitaph(morning: Morning) -> Text {
+  loose = morning.plan.loose
+  before_pop = morning.steps[..morning.plan.pop()]
+  touches = before_pop.count(step => step.touch == loose)
+  strikes = before_pop.count(step => step.mishap?.is_striking() == true)
+  "It took {touches} prods of the tongue and {strikes} mishaps to shift “{teeth.name(loose)}”."
 }

@@ -15,3 +15,10 @@ test "the chapters are in order" (seed: Seed) {
   starts = chapters(Plan(seed)).map(chapter => chapter.start)
   expect starts.size == 7 and starts == starts.sorted()
 }
+
+test "the epitaph counts a mishap that the viewer brought on" {
+  var morning = Morning(7)
+  morning.provoke(:hiccup)
+  while not morning.is_complete() { morning.advance() }
+  expect epitaph(morning).ends_with("and 4 mishaps to shift “mi”.")
+}

@@ -1,0 +1,34 @@
+canvas { display: block; width: 100%; height: auto; box-shadow: 0 4px 14px #0006 }
+
+.print {
+  position: absolute;
+  bottom: 3.5rem;
+  left: 2.5%;
+  width: clamp(5.5rem, min(15vw, 28vh), 18rem);
+  height: auto;
+  padding: 0;
+  rotate: -5deg;
+  cursor: zoom-in;
+}
+
+.album { width: fit-content; text-align: center; background: var(--paper) }
+.album canvas { width: 48dvh; max-width: 100%; margin: 0.5rem auto 0; rotate: -1.5deg }
+
+.album p {
+  max-width: 22rem;
+  margin: 1.2rem auto 1rem;
+  font: italic 1.1rem/1.35 var(--font-heading);
+  color: var(--graphite);
+}
+
+.choices { display: flex; flex-wrap: wrap; gap: 0.4rem; justify-content: center }
+
+@media (prefers-reduced-motion: no-preference) {
+  .print { transform-origin: bottom left; animation: land 1.9s ease-in-out }
+}
+
+/* The print is held up for a look while the melody rests, and then put down out of the way. */
+@keyframes land {
+  0% { translate: 10vw 0; scale: 1.9; opacity: 0; filter: brightness(3) }
+  20%, 75% { translate: 10vw 0; scale: 1.9; opacity: 1; filter: none }
+}

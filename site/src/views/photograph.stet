@@ -1,0 +1,65 @@
+// The print that lands on the desk after the shutter, and opens when the morning ends.
+import browser
+import icons { Icon }
+import widgets/dialog
+import ../drawing/paint { paint }
+import ../model/portrait
+import ../player
+import ../rules/instant { Instant }
+import ../rules/story
+import ../rules/teeth
+
+pub view Photograph() {
+  if player.now.step.number > player.now.plan.shutter() { <Print/> }
+}
+
+view Print() {
+  var is_open = false
+
+  task open_at_the_end {
+    run while player.phase == :finished
+
+    @is_open = true
+  }
+
+  <button class="plain print" aria-label="Look at the photograph" on.click={@is_open = true}>
+    <Portrait/>
+  </button>
+  if @is_open {
+    <dialog.Dialog class="album" aria-label="The photograph" on.close={@is_open = false}>
+      <Portrait/>
+      <p>{story.epitaph(player.morning)}</p>
+      <div class="choices">
+        <button type="button" class="primary" on.click={player.start_another_morning()}>
+          "Next, please!"
+        </button>
+        <button type="button" on.click={await save()}>
+          <Icon name={icons.download}/>"Save it"
+        </button>
+        <button type="button" autofocus on.click={@is_open = false}>"Close"</button>
+      </div>
+    </dialog.Dialog>
+  }
+}
+
+view Portrait() {
+  <canvas
+    width={portrait.width}
+    height={portrait.height}
+    role="img"
+    aria-label="A school portrait, with a gap where “{teeth.name(player.now.plan.loose)}” was"
+    on.mount={develop(element)}
+  ></canvas>
+}
+
+fn develop(canvas: HTMLCanvasElement) {
+  pen = canvas.get_context("2d") else return
+  paint(pen, portrait.marks(Instant(player.morning, F64(player.morning.plan.shutter()))))
+}
+
+fn save() {
+  name = "picture-day-{player.morning.plan.seed}.png"
+  canvas = document.element("dialog canvas")
+  picture = await canvas.blob("image/png") else return
+  Files.download(Files.from_bytes(name, "image/png", (await picture.array_buffer()).list()))
+}
