@@ -16,7 +16,7 @@
 
 main {
   display: grid;
-  grid-template: minmax(20rem, 1fr) auto / minmax(0, 1fr);
+  grid-template: minmax(min(22rem, 100dvh - 4.5rem), 1fr) auto / minmax(0, 1fr);
   min-height: 100dvh;
   color: var(--graphite);
   background: var(--paper);
@@ -37,7 +37,7 @@ main {
 }
 
 h1 { margin: 0; font: italic 700 2em/0.95 var(--font-heading); letter-spacing: -0.02em }
-h1 + p { margin: 0.5em 0 0; font: italic 0.85em/1.25 var(--font-heading) }
+h1 + p { margin: 0.5em 0 0; font: italic 0.85em/1.25 var(--font-heading); text-wrap: balance }
 
 .caption {
   position: absolute;
@@ -54,11 +54,16 @@ h1 + p { margin: 0.5em 0 0; font: italic 0.85em/1.25 var(--font-heading) }
 }
 
 .drawing-sheet { display: grid; gap: 0.4rem; grid-template-columns: minmax(0, 1fr); padding: 0.4rem 1.5rem 0.8rem }
-.controls { display: flex; flex-wrap: wrap; gap: 0.6rem 1.5rem; align-items: end; justify-content: space-between }
+.controls { display: flex; flex-wrap: wrap; gap: 0.6rem 1rem; align-items: end; justify-content: space-between }
 
 @media (width < 56rem), (height < 36rem) {
   .stage > header { top: 0.75rem; left: 0.75rem; width: 12.6em; font-size: 0.82rem }
   h1 { font-size: 1.7em }
   .caption { font-size: 0.95rem }
   .drawing-sheet { padding-inline: 0.75rem }
+}
+
+/* On a phone that's held sideways, the buttons come before the stave, so that they're in sight. */
+@media (height < 36rem) {
+  .controls { order: -1 }
 }

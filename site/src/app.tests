@@ -76,3 +76,13 @@ test "an address with no such morning gets some other one" {
   tab = open_tab("/?morning={each("0", "10000", "tooth")}")
   expect caption(tab) == lining_up
 }
+
+test "it fits a phone, either way up, with the start button in sight" {
+  (width, height) = each((320, 640), (390, 780), (844, 390))
+  tab = open_tab("/?morning=4")
+  tab.resize(width, height)
+  expect not tab.overflows_horizontally(css("html"))
+  expect not tab.bounding_box(css("header")).overlaps(tab.bounding_box(css(".gauge")))
+  start = tab.bounding_box("Start the march")
+  expect start.y + start.height <= F64(height)
+}

@@ -22,9 +22,12 @@ pub fn camera(now: Instant, orbit: Orbit, size: Pixel, is_still: Bool = false) -
   closeness = if is_still { 0.0 } else { closeness_at(now) }
   scale = min(size.x / (21.5 - 2.5 * closeness), size.y / (16.8 - 2.6 * closeness))
   focus = point(0.0, 0.0, 6.4 + 0.9 * closeness)
+
+  // In a tall window the model sits a little low, clear of the title.
+  middle = size / 2.0 + pixel(0.0, 0.2 * max(0.0, size.y - 0.8 * size.x))
   Camera {
     frame: Frame { origin: focus }.turned(orbit.turn).bowed(-orbit.elevation),
-    center: size / 2.0 + pixel(0.0, if is_still { 0.0 } else { jolt(now) * scale }),
+    center: middle + pixel(0.0, if is_still { 0.0 } else { jolt(now) * scale }),
     scale,
   }
 }

@@ -19,3 +19,11 @@
 .chapters button:hover, .chapters [aria-current="step"] { color: var(--red-pencil) }
 .bar { display: block; height: 7px; margin: 0 -1px 0.15rem 0; border: 1px solid var(--graphite) }
 .bar span { display: block; height: 100%; background: currentColor }
+
+@media (width < 40rem) {
+  .transport { flex: 1 1 100%; flex-wrap: wrap }
+  .transport button { font-size: 0.85rem }
+  .transport button:not(.icon) { padding-inline: 0.5rem }
+  .play { flex: 1; min-width: 9.2rem }
+  .chapters button { font: italic 3.1vw/1.6 var(--font-heading); letter-spacing: 0; text-transform: none }
+}

@@ -23,9 +23,13 @@ legend { margin: 0 0 0.2rem; padding: 0; font: italic 0.9rem/1.2 var(--font-head
 .teeth button.gone { border: 1px dashed var(--blue-pencil); color: var(--blue-pencil); background: none }
 .teeth button[aria-pressed="true"] { box-shadow: inset 0 5px #b45cff }
 
+@media (width < 72rem) {
+  .mishaps button { padding-inline: 0.5rem }
+  .mishaps :global(svg) { display: none }
+}
+
 @media (width < 40rem) {
   fieldset, .teeth { flex: 1 1 100%; max-width: none }
   .teeth button { height: 2.5rem }
   .mishaps button { flex: 1 1 auto; padding-inline: 0.3rem; font-size: 0.85rem }
-  .mishaps :global(svg) { display: none }
 }

@@ -2,8 +2,8 @@ canvas { display: block; width: 100%; height: auto; box-shadow: 0 4px 14px #0006
 
 .print {
   position: absolute;
-  bottom: 3.5rem;
-  left: 2.5%;
+  bottom: 4.4rem;
+  left: 3.5%;
   width: clamp(5.5rem, min(15vw, 28vh), 18rem);
   height: auto;
   padding: 0;

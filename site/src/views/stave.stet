@@ -34,7 +34,7 @@ pub view Stave() {
       }
     </svg>
     if @latest < march_start {
-      <p>"Sound on, please. The tongue will write its march here."</p>
+      <p>"Sound on, please. The march goes here."</p>
     }
   </div>
 }
