@@ -17,8 +17,11 @@ pub var morning = Morning(seed_in_address() else random_seed())
 pub var phase = Phase.ready
 var time = 0.0  // In steps.
 pub var is_muted = false
-var next_to_sound = 0
 pub live now = Instant(@morning, @time)
+var next_to_sound = 0
+
+// After a start or a skip, the picture waits this many seconds, so that the first note isn't late.
+var wait_for_sound = 0.0
 
 fn seed_in_address() -> Seed? { Seed.of(try (try router.query("morning")).to_int()) }
 fn random_seed() -> Seed { 1 + Random.below(9999) }
@@ -29,13 +32,19 @@ task keep_time {
   var last_frame = await Window.next_frame()
   while @time < F64(@morning.plan.length()) {
     frame = await Window.next_frame()
-    elapsed = min(frame - last_frame, longest_frame_ms) / F64(@morning.plan.step_ms)
+    let_pass(min(frame - last_frame, longest_frame_ms) / 1000.0)
     last_frame = frame
-    move_to(min(@time + elapsed, F64(@morning.plan.length())))
     sound_ahead()
   }
 
   @phase = :finished
+}
+
+fn let_pass(seconds: F64) {
+  waited = min(seconds, @wait_for_sound)
+  @wait_for_sound -= waited
+  later = @time + (seconds - waited) / @morning.plan.step_seconds()
+  move_to(min(later, F64(@morning.plan.length())))
 }
 
 // The morning is composed a step ahead, so that the tongue has time to reach its next tooth.
@@ -51,10 +60,10 @@ fn compose_through(step: Int) {
 // Each step goes to the speaker a step early, or earlier still for wireless headphones.
 fn sound_ahead() {
   plan = @morning.plan
-  horizon = @time + 1.0 + Speaker.latency() / plan.step_seconds()
-  while F64(@next_to_sound) <= horizon and @next_to_sound < plan.length() {
+  while @next_to_sound < plan.length() {
+    delay = @wait_for_sound + (F64(@next_to_sound) - @time) * plan.step_seconds()
+    if delay > plan.step_seconds() + Speaker.latency() { return }
     compose_through(@next_to_sound)
-    delay = (F64(@next_to_sound) - @time) * plan.step_seconds()
     if not @is_muted { Speaker.play(plan, @morning.steps[@next_to_sound], delay) }
     @next_to_sound += 1
   }
@@ -79,6 +88,7 @@ fn rewind(seed: Seed) {
 fn play() {
   @phase = :playing
   restart_sound()
+  @wait_for_sound = 0.07 + Speaker.latency()
   router.replace("?morning={@morning.plan.seed}")
 }
 
