@@ -86,3 +86,8 @@ test "it fits a phone, either way up, with the start button in sight" {
   start = tab.bounding_box("Start the march")
   expect start.y + start.height <= F64(height)
 }
+
+test "pressing things at random breaks nothing" {
+  set_time_limit(3m)
+  open_morning_seven().run_random_steps(40)
+}

@@ -1,5 +1,5 @@
 import ../rules/melody
-import ../rules/mornings { played }
+import ../rules/mornings { Meddling, meddled_with, played }
 import ../rules/plan { Seed }
 import ../rules/teeth
 
@@ -7,8 +7,9 @@ fn drawn_tip(now: Instant) -> Point { ribs(tip(now))[slices].middle }
 
 test "as each melody note begins, the tongue is on its tooth, and stays long enough to be seen" (
   seed: Seed,
+  habits: List<Meddling>,
 ) {
-  morning = played(seed)
+  morning = meddled_with(seed, habits)
   for step in morning.steps {
     note = melody.note(morning.plan, step) else continue
     for delay in [0.0, 0.29] {

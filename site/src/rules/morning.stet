@@ -35,7 +35,14 @@ pub type Morning {
   // The tooth is in its place until the pop, whatever is done to it, and never after that.
   claim every i, step in @steps { (step.sway is none) == (i >= @plan.pop()) }
   claim every i in 1..@steps.size { follows(@steps[i - 1], @steps[i], @plan.loose) }
+  // The lean never jumps from one step to the next, so nor does the pitch of a ringing note.
+  claim every i in 1..@steps.size {
+    if @steps[i - 1].sway is some(before) and @steps[i].sway is some(after) {
+      after[0] == before[ticks_per_step]
+    }
+  }
   claim @steps[@steps.size - 1].looseness == @wobble.looseness
+  claim if @steps[@steps.size - 1].sway is some(leans) { leans[ticks_per_step] == @wobble.lean }
 
 // Every touch loosens the tooth, and so does every mishap. Nothing else does, and nothing tightens
 // it. The tongue only goes where it was tempted.

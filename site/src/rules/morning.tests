@@ -1,4 +1,4 @@
-import ./mornings { played }
+import ./mornings { Meddling, meddled_with, played }
 import ./plan { march_start, strain }
 
 // How many in a hundred of a strain's notes are played on the loose tooth or its gap.
@@ -68,4 +68,16 @@ test "a sprinkle lures the tongue to the far end of the row, and is then gone" {
   for _ in 0..march_start + 2 * beat { morning.advance() }
   expect morning.steps.count(step => step.touch == 11) == 1
   expect morning.sprinkle is none
+}
+
+test "no meddling keeps the tooth upright, or the tongue off it in the countdown" (
+  seed: Seed,
+  habits: List<Meddling>,
+) {
+  morning = meddled_with(seed, habits)
+  countdown = morning.steps[morning.plan.countdown()..morning.plan.pop()]
+  expect countdown.filter_map(step => step.touch) == List.filled(8, morning.plan.loose)
+  for leans in countdown.filter_map(step => step.sway) {
+    expect leans.all(lean => lean * morning.plan.side.sign > 800)
+  }
 }

@@ -43,3 +43,14 @@ test "clicking a tooth sprinkles it, but dragging from one doesn't" {
   tab.pointer_up()
   expect tab.texts(css(".teeth [aria-pressed=true]")) == ["fa"]
 }
+
+test "the canvas shows the loose tooth until it drops, and a gap between its neighbors afterward" {
+  tab = open_morning_seven()
+  tab.set_reduced_motion(true)
+  canvas = tab.bounding_box(css(model))
+  (mi, fa, y) = (canvas.width / 2.0 - 30.0, canvas.width / 2.0 + 30.0, canvas.height / 2.0 - 15.0)
+  expect tab.color_at(css(model), mi, y).b > 230
+  tab.click("Skip to Triumph")
+  wait(1.6s)
+  expect tab.color_at(css(model), mi, y).a < 60 and tab.color_at(css(model), fa, y).b > 230
+}
