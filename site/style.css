@@ -53,8 +53,20 @@ h1 + p { margin: 0.5em 0 0; font: italic 0.85em/1.25 var(--font-heading); text-w
   pointer-events: none;
 }
 
-.drawing-sheet { display: grid; gap: 0.4rem; grid-template-columns: minmax(0, 1fr); padding: 0.4rem 1.5rem 0.8rem }
-.controls { display: flex; flex-wrap: wrap; gap: 0.6rem 1rem; align-items: end; justify-content: space-between }
+.drawing-sheet {
+  display: grid;
+  gap: 0.4rem;
+  grid-template-columns: minmax(0, 1fr);
+  padding: 0.4rem 1.5rem 0.8rem;
+}
+
+.controls {
+  display: flex;
+  flex-wrap: wrap;
+  gap: 0.6rem 1rem;
+  align-items: end;
+  justify-content: space-between;
+}
 
 @media (width < 56rem), (height < 36rem) {
   .stage > header { top: 0.75rem; left: 0.75rem; width: 12.6em; font-size: 0.82rem }

@@ -31,22 +31,59 @@ pub table for_melody(timbre: Timbre) -> List<Patch> {
   :whistle => [whistling, breath, lisp]
 }
 
+const drumhead = Patch { ..thump(0.08, 0.035), transpose: -50 }
+const shimmer = Patch { ..hiss(0.03, 0.6), source: :noise(25.0), transpose: -7 }
+const clang = Patch { ..struck(3.5, 1.4, 0.16, 0.35), release: 0.35, mellowing: 0.3 }
+const woodblock = Patch { ..struck(2.37, 1.8, 0.5, 0.028), mellowing: 0.012 }
+const plop = Patch { ..struck(1.0, 0.3, 0.75, 0.045), glide_from: 0.2, glide_time: 0.02 }
+
+const blast = Patch {
+  ..hiss(0.75, 0.2),
+  attack: 0.008,
+  release: 0.12,
+  glide_from: 4.0,
+  glide_time: 0.12,
+}
+
+const rising_wind = Patch {
+  source: :noise(5.0),
+  level: 0.16,
+  attack: 0.7,
+  glide_from: 0.2,
+  glide_time: 1.0,
+}
+
+const rising_voice = Patch { ..brass(3.0, 0.17), attack: 0.12, glide_from: 0.6, glide_time: 0.25 }
+const falling_voice = Patch { ..brass(1.1, 0.3), decay: 0.25, glide_from: 2.0, glide_time: 0.2 }
+
+const squeak = Patch {
+  ..brass(2.2, 0.4),
+  attack: 0.003,
+  decay: 0.09,
+  glide_from: 0.35,
+  glide_time: 0.03,
+}
+
 // None of these can play the melody.
-pub table Instrument | patches: List<Patch> | pan: F64 {
-  tuba               | [brass(1.9, 0.24)]   | 0.2
-  horn               | [brass(1.7, 0.058)]  | 0.35
-  bass_drum          | [thump(0.38, 0.1)]   | 0.1
-  snare              | [hiss(0.27, 0.05), Patch { ..thump(0.08, 0.035), transpose: -50 }] | -0.25
-  cymbal             | [hiss(0.13, 0.45), Patch { ..hiss(0.03, 0.6), source: :noise(25.0), transpose: -7 }] | -0.4
-  bell               | [Patch { source: :tone(3.5, 1.4), level: 0.16, decay: 0.35, release: 0.35, mellowing: 0.3 }] | 0.0
-  knock              | [Patch { source: :tone(2.37, 1.8), level: 0.5, decay: 0.028, mellowing: 0.012 }, hiss(0.5, 0.008)] | 0.0
-  cork               | [Patch { source: :tone(1.0, 0.3), level: 0.75, decay: 0.045, glide_from: 0.2, glide_time: 0.02 }] | 0.0
-  crack              | [hiss(0.85, 0.022)]  | 0.0
-  gust               | [Patch { ..hiss(0.75, 0.2), attack: 0.008, release: 0.12, glide_from: 4.0, glide_time: 0.12 }] | 0.0
-  whoosh             | [Patch { source: :noise(5.0), level: 0.16, attack: 0.7, glide_from: 0.2, glide_time: 1.0 }] | -0.3
-  gasp               | [Patch { ..brass(3.0, 0.17), attack: 0.12, glide_from: 0.6, glide_time: 0.25 }, Patch { ..breath, attack: 0.1 }] | 0.0
-  yelp               | [Patch { ..brass(2.2, 0.4), attack: 0.003, decay: 0.09, glide_from: 0.35, glide_time: 0.03 }] | 0.0
-  groan              | [Patch { ..brass(1.1, 0.3), decay: 0.25, glide_from: 2.0, glide_time: 0.2 }] | 0.0
+pub table Instrument | pan: F64 | patches: List<Patch> {
+  tuba               | 0.2      | [brass(1.9, 0.24)]
+  horn               | 0.35     | [brass(1.7, 0.058)]
+  bass_drum          | 0.1      | [thump(0.38, 0.1)]
+  snare              | -0.25    | [hiss(0.27, 0.05), drumhead]
+  cymbal             | -0.4     | [hiss(0.13, 0.45), shimmer]
+  bell               | 0.0      | [clang]
+  knock              | 0.0      | [woodblock, hiss(0.5, 0.008)]
+  cork               | 0.0      | [plop]
+  crack              | 0.0      | [hiss(0.85, 0.022)]
+  gust               | 0.0      | [blast]
+  whoosh             | -0.3     | [rising_wind]
+  gasp               | 0.0      | [rising_voice, Patch { ..breath, attack: 0.1 }]
+  yelp               | 0.0      | [squeak]
+  groan              | 0.0      | [falling_voice]
+}
+
+fn struck(ratio: F64, brightness: F64, level: F64, decay: F64) -> Patch {
+  Patch { source: :tone(ratio, brightness), level, decay }
 }
 
 fn brass(brightness: F64, level: F64) -> Patch {

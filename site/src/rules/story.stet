@@ -36,8 +36,9 @@ pub fn caption(now: Instant) -> Text {
       "The tongue is just checking on “{loose}”. Just once more."
     :march => "Everyone pretends not to have noticed “{loose}”."
     :obsession => "The tongue can think of nothing but “{loose}”."
-    :countdown =>
-      "“Big smile now! {["Three…", "two…", "one…"][..4 - (count(now) else 1)].join(" ")}”"
+    :countdown if count(now) == 3 => "“Big smile now! Three…”"
+    :countdown if count(now) == 2 => "“Big smile now! Three… two…”"
+    :countdown => "“Big smile now! Three… two… one…”"
     :drop => "Pop. Down the stairs it goes."
     :photograph => "Click. That one’s going on the fridge."
     :triumph => "The march returns in triumph, with a whistle where “{loose}” used to be."

@@ -25,5 +25,10 @@
   .transport button { font-size: 0.85rem }
   .transport button:not(.icon) { padding-inline: 0.5rem }
   .play { flex: 1; min-width: 9.2rem }
-  .chapters button { font: italic 3.1vw/1.6 var(--font-heading); letter-spacing: 0; text-transform: none }
+
+  .chapters button {
+    font: italic 3.1vw/1.6 var(--font-heading);
+    letter-spacing: 0;
+    text-transform: none;
+  }
 }

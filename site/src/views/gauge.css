@@ -21,7 +21,14 @@ svg { flex: none; width: 6em; fill: none; stroke: var(--graphite); stroke-linejo
 
 h2 { margin: 0 0 0.25em; border-bottom: 1px solid; font: inherit; font-weight: 700 }
 p { margin: 0 }
-b { display: inline-block; width: 2.9em; font: 600 0.85em var(--font-sans); text-align: right; color: var(--red-pencil) }
+
+b {
+  display: inline-block;
+  width: 2.9em;
+  font: 600 0.85em var(--font-sans);
+  text-align: right;
+  color: var(--red-pencil);
+}
 
 @media (width < 56rem), (height < 36rem) {
   .gauge { top: 0.75rem; right: 0.75rem; font-size: 0.72rem }

@@ -1,4 +1,13 @@
-fieldset { display: flex; flex-flow: row nowrap; gap: 0.3rem; min-width: 0; margin: 0; padding: 0; border: 0 }
+fieldset {
+  display: flex;
+  flex-flow: row nowrap;
+  gap: 0.3rem;
+  min-width: 0;
+  margin: 0;
+  padding: 0;
+  border: 0;
+}
+
 legend { margin: 0 0 0.2rem; padding: 0; font: italic 0.9rem/1.2 var(--font-heading) }
 [aria-disabled="true"] { opacity: 0.45; cursor: default }
 
@@ -20,7 +29,13 @@ legend { margin: 0 0 0.2rem; padding: 0; font: italic 0.9rem/1.2 var(--font-head
 .teeth button:hover { background: #fff5d6 }
 .teeth button.touched { background: #ffe08a }
 .teeth button.loose { border-color: var(--red-pencil); color: var(--red-pencil) }
-.teeth button.gone { border: 1px dashed var(--blue-pencil); color: var(--blue-pencil); background: none }
+
+.teeth button.gone {
+  border: 1px dashed var(--blue-pencil);
+  color: var(--blue-pencil);
+  background: none;
+}
+
 .teeth button[aria-pressed="true"] { box-shadow: inset 0 5px #b45cff }
 
 @media (width < 72rem) {

@@ -70,7 +70,7 @@ pub view Stage() {
     id="model"
     class.over-tooth={@is_over_tooth}
     role="img"
-    aria-label="An architect's model of a smile: a curved colonnade of card teeth, played by a felt tongue"
+    aria-label="A model of a smile: a colonnade of card teeth, played by a felt tongue"
     on.mount={await keep_foreground_painted(element)}
     on.pointerdown={@pointers.press(event)}
     on.pointermove={move_pointer(event)}

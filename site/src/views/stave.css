@@ -1,5 +1,12 @@
 /* A reversed row stays scrolled to its right-hand end as the music grows. */
-.stave { position: relative; display: flex; flex-direction: row-reverse; overflow-x: auto; scrollbar-width: none }
+.stave {
+  position: relative;
+  display: flex;
+  flex-direction: row-reverse;
+  overflow-x: auto;
+  scrollbar-width: none;
+}
+
 svg { flex: none; min-width: 100%; max-width: none; height: 60px }
 
 p {
@@ -16,7 +23,15 @@ p {
 
 text { font: 700 21px "Times New Roman", serif; fill: var(--graphite) }
 .rule { stroke: #b5b0aa }
-.note { color: var(--graphite); fill: none; stroke: currentColor; stroke-width: 1.3; stroke-linejoin: round }
+
+.note {
+  color: var(--graphite);
+  fill: none;
+  stroke: currentColor;
+  stroke-width: 1.3;
+  stroke-linejoin: round;
+}
+
 .sour { color: var(--red-pencil) }
 .whistle { color: var(--blue-pencil) }
 .head { fill: currentColor }
