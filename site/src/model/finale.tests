@@ -31,3 +31,14 @@ test "the model shows three, two, one, and then the tooth in the air" {
 
   expect shown == ["", "3", "2", "1", "Pop! mi", "mi"]
 }
+
+test "the flash goes off with the shutter, and at no other time" {
+  morning = played(7)
+  dazzled = morning.steps.filter(step => {
+    var sketch = blank_sketch()
+    draw(edit sketch, Instant(morning, F64(step.number)))
+    sketch.marks.any(mark => mark is :shape(corners, _, _) and corners.any(it => it.x > 1000.0))
+  })
+
+  expect dazzled.map(step => step.number) == [330, 331, 332, 333]
+}

@@ -1,3 +1,4 @@
+import ../drawing/color { Color }
 import ../drawing/space { Pixel, pixel }
 import ../rules/mornings { played }
 import ./viewpoint { Orbit }
@@ -22,5 +23,27 @@ test "every moment of a morning can be painted, up to its very end" {
     now = Instant(morning, F64(halves) / 2.0)
     camera = viewpoint.camera(now, Orbit {}, pixel(1280.0, 600.0))
     expect foreground(now, camera).all(can_be_painted)
+  }
+}
+
+fn is_felt(fill: Color) -> Bool { fill.red > 130.0 and fill.green < 83.0 and fill.blue > 80.0 }
+
+test "in the finished picture, each note has felt on top of its tooth, and the arrows show" {
+  morning = played(each(4, 7))
+  for step in morning.steps {
+    tooth = step.touch else continue
+    now = Instant(morning, F64(step.number))
+    camera = viewpoint.camera(now, Orbit {}, pixel(1280.0, 600.0))
+    marks = foreground(now, camera)
+    crown = camera.project(colonnade.contact(now, tooth))
+    expect marks.any(mark => {
+      mark is :shape(corners, fill, _)
+        and is_felt(fill)
+        and corners.any(it => (it - crown).length() < 0.1)
+    })
+
+    var pencil = Sketch { camera }
+    arrows.draw(edit pencil, now, tongue.tip(now))
+    expect marks.has(pencil.marks[0])
   }
 }
