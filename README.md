@@ -2,7 +2,7 @@
 
 A row of teeth plays a school march while one loose note wobbles toward disaster. The smile is an
 architect's model in white card, a felt tongue makes up the tune, and the photographer is waiting.
-A morning takes about a minute and a half. Every sound is synthesized on the page.
+A morning takes about 80 seconds. Every sound is synthesized on the page.
 
 It's written in Stet, whose pages are experimental. It has only been tried in Chromium.
 
