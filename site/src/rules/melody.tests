@@ -1,3 +1,4 @@
+import ./mornings { Meddling, meddled_with }
 import ./tune { Slot }
 
 const in_f = Plan { ..Plan(1), loose: 5, keynote: 65 }
@@ -17,4 +18,11 @@ test "in F major, mi is an A, whether it's loose or gone" {
 test "ten degrees to the left is thirty cents flat" {
   bends = bend(step_with(none, List.filled(9, -1000))) else panic("the tooth is still in")
   expect wobble.partway(bends, 0.5) == -30.0
+}
+
+test "endless sprinkles can't keep the whistle out of the triumph" {
+  for seed in 1..=200 {
+    morning = meddled_with(seed, List.filled(500, Meddling.tempt(0)))
+    expect morning.steps.count(step => note(morning.plan, step)?.timbre == :whistle) >= 5
+  }
 }

@@ -37,8 +37,8 @@ pub fn weigh(slot: Slot, scene: Scene, urges: Urges) -> Pulls {
   // The gap spares the long note that ends a phrase, as whims do. The loose tooth doesn't.
   if not slot.ends_phrase() or scene != :triumph { pulls[urges.loose] += itch(scene, urges) }
 
-  // By the countdown, nothing can distract the tongue.
-  if scene == :countdown { return pulls }
+  // Nothing can distract the tongue from the countdown, or from a whistle that the tune asks for.
+  if scene == :countdown or (scene == :triumph and written == urges.loose) { return pulls }
   if urges.sprinkle is some(tooth) { pulls[tooth] += sprinkle_pull + 4 * itch(scene, urges) }
   if not slot.ends_phrase() {
     for place in [written - 2, written + 2] { pulls[slot.chord.nearest(place)] += whim_pull }
