@@ -17,6 +17,8 @@ pub fn Chord.has(self, tooth: Tooth) -> Bool {
 
 // The chord's tooth that's nearest to a place along the row, which may be off its end.
 pub fn Chord.nearest(self, place: Int) -> Tooth {
+  claim if 0 <= place < teeth.count and @has(place) { result == place }
+
   var best: Tooth = teeth.low_do + @degree
   for tooth in 0..teeth.count {
     if @has(tooth) and (tooth - place).abs() < (best - place).abs() { best = tooth }

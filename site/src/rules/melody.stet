@@ -1,7 +1,8 @@
 // What the teeth sound like in a step. The synthesizer has no other source of melody.
-import ./morning { Morning, Step }
+import ./morning { Morning, Step, is_ducking }
 import ./plan { Plan }
 import ./teeth { Tooth }
+import ./tune
 import ./wobble
 
 pub type Timbre = prim | sour | whistle
@@ -44,4 +45,10 @@ pub proof fn the_gap_only_whistles(morning: Morning, number: Size) {
     (played.timbre == :whistle) == (is_loose_place and number >= morning.plan.pop())
       and (played.timbre == :sour) == (is_loose_place and number < morning.plan.pop())
   }
+}
+
+// The march never falls silent: each of its bars begins with a note, unless the tongue is ducking.
+pub proof fn the_tongue_plays(morning: Morning, number: Size) {
+  require number < morning.steps.size and tune.is_downbeat(morning.plan, number)
+  claim note(morning.plan, morning.steps[number]) is not none or is_ducking(morning.steps[number])
 }

@@ -41,6 +41,12 @@ pub type Morning {
       after[0] == before[ticks_per_step]
     }
   }
+  claim tune.fills(@slots, @plan)
+  claim every i, step in @steps { step.slot == @slots[i] and keeps_to_the_tune(step, @plan) }
+  claim if @slots.get(@steps.size) is some(next) {
+    pulls = @steps[@steps.size - 1].pulls
+    temptation.leads_to(pulls, next, @plan.scene_at(@steps.size), @plan.loose)
+  }
   claim @steps[@steps.size - 1].looseness == @wobble.looseness
   claim if @steps[@steps.size - 1].sway is some(leans) { leans[ticks_per_step] == @wobble.lean }
 
@@ -51,6 +57,17 @@ spec fn follows(before: Step, step: Step, loose: Tooth) -> Bool {
   is_knocked = step.sway is not none and (step.touch == loose or is_struck)
   (if is_knocked { step.looseness > before.looseness } else { step.looseness == before.looseness })
     and (if step.touch is some(tooth) { before.pulls[tooth] > 0 } else { true })
+}
+
+// The tongue ducks for the last ten steps of a mishap.
+pub spec fn is_ducking(step: Step) -> Bool { step.mishap is some(underway) and underway.age >= 8 }
+
+// The tongue plays the tune's rhythm, unless it's ducking. It may stray to any tooth, but not from
+// the loose tooth's place once the countdown has begun.
+spec fn keeps_to_the_tune(step: Step, plan: Plan) -> Bool {
+  if step.slot.note is none or is_ducking(step) { return step.touch is none }
+  is_fated = step.slot.note == plan.loose and plan.scene_at(step.number) is :countdown | :triumph
+  if is_fated { step.touch == plan.loose } else { step.touch is not none }
 }
 
 pub fn Morning.new(seed: Seed) -> Morning {
@@ -131,6 +148,10 @@ fn Morning.next_touch(edit self, mishap: Underway?) -> Tooth? {
 }
 
 fn next_pulls(plan: Plan, slots: [Slot], after: Size, urges: Urges) -> Pulls {
+  claim if slots.get(after + 1) is some(slot) {
+    temptation.leads_to(result, slot, plan.scene_at(after + 1), urges.loose)
+  }
+
   rests =
     slots[after + 1..].find_where(slot => slot.note is not none) else return temptation.no_pulls()
   next = after + 1 + rests

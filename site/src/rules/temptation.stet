@@ -28,8 +28,21 @@ fn itch(scene: Scene, urges: Urges) -> u16 {
 
 pub fn no_pulls() -> Pulls { List.filled(teeth.count, u16(0)) }
 
+// The tune's own note always tempts the tongue. If that's a prod in the countdown or a whistle in
+// the triumph, nothing else does.
+pub spec fn leads_to(pulls: Pulls, slot: Slot, scene: Scene, loose: Incisor) -> Bool {
+  written = slot.note else return true
+  is_fated = written == loose and scene is :countdown | :triumph
+  pulls[written] > 0
+    and (if is_fated {
+      every tooth, pull in pulls { tooth == loose or pull == 0 }
+    })
+}
+
 // The pulls on a tongue that's about to play `slot`.
 pub fn weigh(slot: Slot, scene: Scene, urges: Urges) -> Pulls {
+  claim leads_to(result, slot, scene, urges.loose)
+
   var pulls = no_pulls()
   written = slot.note else return pulls
   pulls[written] += tune_pull
