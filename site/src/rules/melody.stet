@@ -52,3 +52,9 @@ pub proof fn the_tongue_plays(morning: Morning, number: Size) {
   require number < morning.steps.size and tune.is_downbeat(morning.plan, number)
   claim note(morning.plan, morning.steps[number]) is not none or is_ducking(morning.steps[number])
 }
+
+// However it's meddled with, a triumph has at least these five whistles.
+pub proof fn the_gap_does_whistle(morning: Morning, number: Size) {
+  require number < morning.steps.size and tune.is_for_the_gap(morning.plan, number)
+  claim note(morning.plan, morning.steps[number])?.timbre == :whistle
+}

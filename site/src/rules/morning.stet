@@ -1,7 +1,7 @@
 // The morning as it happens, a step at a time. The picture and the sound only read its steps.
 import random
 import ./mishaps { Mishap, Underway }
-import ./plan { Plan, Seed, beat }
+import ./plan { Booking, Plan, Seed, are_well_booked, beat }
 import ./teeth { Tooth }
 import ./temptation { Pulls, Urges }
 import ./tune { Slot }
@@ -41,14 +41,30 @@ pub type Morning {
       after[0] == before[ticks_per_step]
     }
   }
+  claim @steps[@steps.size - 1].looseness == @wobble.looseness
+  claim if @steps[@steps.size - 1].sway is some(leans) { leans[ticks_per_step] == @wobble.lean }
+  // The tongue has kept to the tune so far, and is already tempted toward the next note.
   claim tune.fills(@slots, @plan)
   claim every i, step in @steps { step.slot == @slots[i] and keeps_to_the_tune(step, @plan) }
   claim if @slots.get(@steps.size) is some(next) {
     pulls = @steps[@steps.size - 1].pulls
     temptation.leads_to(pulls, next, @plan.scene_at(@steps.size), @plan.loose)
   }
-  claim @steps[@steps.size - 1].looseness == @wobble.looseness
-  claim if @steps[@steps.size - 1].sway is some(leans) { leans[ticks_per_step] == @wobble.lean }
+  // No meddling crowds out a booked mishap, or pushes one into the countdown.
+  claim are_well_booked(@plan.bookings, @plan.strains)
+  claim every booking in @plan.bookings { is_honored(booking, @steps, @waiting) }
+  claim every i, step in @steps {
+    if step.mishap is some(underway) { can_begin(i - underway.age, @plan) }
+  }
+  claim every i in 1..@steps.size { runs_its_course(@steps[i - 1].mishap, @steps[i].mishap) }
+  // At most one waits, and it gets its turn by the time that the next booking is due.
+  claim @waiting.size <= 1
+  claim if @waiting.size == 1 { can_begin(next_turn(@steps), @plan) }
+  claim if @waiting.size == 1 {
+    every booking in @plan.bookings {
+      booking.due < @steps.size or next_turn(@steps) <= booking.due
+    }
+  }
 
 // Every touch loosens the tooth, and so does every mishap. Nothing else does, and nothing tightens
 // it. The tongue only goes where it was tempted.
@@ -68,6 +84,54 @@ spec fn keeps_to_the_tune(step: Step, plan: Plan) -> Bool {
   if step.slot.note is none or is_ducking(step) { return step.touch is none }
   is_fated = step.slot.note == plan.loose and plan.scene_at(step.number) is :countdown | :triumph
   if is_fated { step.touch == plan.loose } else { step.touch is not none }
+}
+
+// A mishap begins on a beat, in time to be over by the countdown.
+spec fn can_begin(number: Int, plan: Plan) -> Bool {
+  number % beat == 0 and number + mishaps.length <= plan.countdown()
+}
+
+// A mishap plays out from its first step to its last, before another can begin.
+spec fn runs_its_course(before: Underway?, after: Underway?) -> Bool {
+  if before is some(underway) and underway.age + 1 < mishaps.length {
+    return after is some(later)
+      and later.mishap == underway.mishap
+      and later.age == underway.age + 1
+  }
+
+  after is none or after?.age == 0
+}
+
+// The step at which a waiting mishap would begin.
+spec fn next_turn(steps: [Step]) -> Int {
+  underway = steps[steps.size - 1].mishap else return (steps.size + beat - 1) / beat * beat
+  steps.size - 1 - underway.age + mishaps.length
+}
+
+spec fn has_struck(mishap: Mishap, steps: [Step]) -> Bool {
+  any step in steps {
+    step.mishap?.mishap == mishap and step.mishap?.age == mishaps.strike_age
+  }
+}
+
+// A booked mishap is still to come, or is next in turn, or is winding up, or has struck.
+spec fn is_honored(booking: Booking, steps: [Step], waiting: [Mishap]) -> Bool {
+  is_winding_up = steps[steps.size - 1].mishap is some(underway)
+    and underway.mishap == booking.mishap
+    and underway.age < mishaps.strike_age
+  booking.due >= steps.size
+    or waiting.first() == booking.mishap
+    or is_winding_up
+    or has_struck(booking.mishap, steps)
+}
+
+// In any morning the apple and the sneeze both strike, and no mishap interrupts the photographer.
+pub proof fn mishaps_come_before_the_countdown(morning: Morning) {
+  claim if morning.steps.size > morning.plan.countdown() {
+    has_struck(:apple, morning.steps) and has_struck(:sneeze, morning.steps)
+  }
+
+  claim every i, step in morning.steps { i < morning.plan.countdown() or step.mishap is none }
 }
 
 pub fn Morning.new(seed: Seed) -> Morning {
@@ -96,8 +160,8 @@ pub fn Morning.advance(edit self) {
 
   if @is_complete() { return }
   number = @steps.size
-  mishap = @next_mishap()
-  touch = @next_touch(mishap)
+  mishap = next_mishap(edit @waiting, @plan, @steps)
+  touch = next_touch(edit @rng, @slots[number], mishap, @steps[number - 1].pulls)
   if touch == @sprinkle { @sprinkle = none }
   if touch is some(tooth) {
     @notes_away = if tooth == @plan.loose { 0 } else { @notes_away + 1 }
@@ -126,25 +190,24 @@ pub fn Morning.advance(edit self) {
 }
 
 // Mishaps take turns, and each begins on a beat.
-fn Morning.next_mishap(edit self) -> Underway? {
-  number = @steps.size
-  if @plan.bookings.first_where(booking => booking.due == number) is some(booking) {
-    @waiting.push(booking.mishap)
+fn next_mishap(edit waiting: List<Mishap>, plan: Plan, steps: [Step]) -> Underway? {
+  number = steps.size
+  if plan.bookings.first_where(booking => booking.due == number) is some(booking) {
+    waiting.push(booking.mishap)
   }
 
-  if @steps[number - 1].mishap is some(underway) and underway.age + 1 < mishaps.length {
+  if steps[number - 1].mishap is some(underway) and underway.age + 1 < mishaps.length {
     return Underway { ..underway, age: underway.age + 1 }
   }
 
-  if @waiting.is_empty() or number % beat != 0 { return none }
-  Underway { mishap: @waiting.remove(0), age: 0 }
+  if waiting.is_empty() or number % beat != 0 { return none }
+  Underway { mishap: waiting.remove(0), age: 0 }
 }
 
-fn Morning.next_touch(edit self, mishap: Underway?) -> Tooth? {
-  number = @steps.size
-  if @slots[number].note is none { return none }
+fn next_touch(edit rng: random.Rng, slot: Slot, mishap: Underway?, pulls: Pulls) -> Tooth? {
+  if slot.note is none { return none }
   if mishap is some(underway) and underway.scares_tongue() { return none }
-  temptation.choose(@steps[number - 1].pulls, u32.wrap(@rng.next()))
+  temptation.choose(pulls, u32.wrap(rng.next()))
 }
 
 fn next_pulls(plan: Plan, slots: [Slot], after: Size, urges: Urges) -> Pulls {
@@ -174,6 +237,7 @@ pub fn Morning.has_room_for_mishap(self) -> Bool {
 
 pub fn Morning.provoke(edit self, mishap: Mishap) {
   claim identical(self, Morning { ..old self, waiting: @waiting })
+  claim if old @has_room_for_mishap() { @waiting == [mishap] } else { @waiting == old @waiting }
 
   if @has_room_for_mishap() { @waiting.push(mishap) }
 }

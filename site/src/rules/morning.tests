@@ -54,6 +54,25 @@ test "endless hiccups crowd out neither the apple, the sneeze nor the countdown"
   expect morning.steps[morning.plan.countdown()..].all(step => step.mishap is none)
 }
 
+test "a mishap that's asked for strikes within a beat of its wind-up, even at the last moment" {
+  mishap = each(Mishap.all)
+  var morning = Morning(7), last_chance = 0
+  while not morning.is_complete() {
+    if morning.has_room_for_mishap() {
+      last_chance = morning.steps.size
+      var provoked = copy morning
+      provoked.provoke(mishap)
+      for _ in 0..15 { provoked.advance() }
+      expect strikes(provoked) == strikes(morning) + [mishap]
+    }
+
+    morning.advance()
+  }
+
+  // The countdown begins at step 300.
+  expect last_chance == 279
+}
+
 test "asking twice for a mishap brings one" {
   var morning = Morning(7)
   morning.provoke(:apple)

@@ -36,7 +36,22 @@ pub data Plan {
 pub type Scene = lining_up | march | obsession | countdown | drop | photograph | triumph
 pub type Event = count(number: Int) | pop | clatter(stair: Int) | shutter
 
+// Three mishaps are booked, among them the apple and the sneeze. They're due on bar lines, at least
+// four bars apart, and before the last strain.
+pub spec fn are_well_booked(bookings: [Booking], strains: StrainCount) -> Bool {
+  bookings.size == 3
+    and (any booking in bookings { booking.mishap == :apple })
+    and (any booking in bookings { booking.mishap == :sneeze })
+    and (every booking in bookings { booking.due % bar == 0 })
+    and march_start < bookings[0].due
+    and bookings[0].due + 4 * bar <= bookings[1].due
+    and bookings[1].due + 4 * bar <= bookings[2].due
+    and bookings[2].due < march_start + (strains - 1) * strain
+}
+
 pub fn Plan.new(seed: Seed) -> Plan {
+  claim result.seed == seed and are_well_booked(result.bookings, result.strains)
+
   var rng = random.stream(seed, 0)
   strains = rng.between(5, 6)
   Plan {
@@ -52,6 +67,8 @@ pub fn Plan.new(seed: Seed) -> Plan {
 
 // The first strain is left prim, and the last is left to the obsession.
 fn book_mishaps(edit rng: random.Rng, strains: StrainCount) -> List<Booking> {
+  claim are_well_booked(result, strains)
+
   var order: List<Mishap> = [:apple, :sneeze]
   rng.shuffle(edit order)
   order.insert(rng.below(3), if rng.chance(0.5) { :hiccup } else { :paper_plane })
