@@ -4,19 +4,19 @@ import ./rules/morning { Step }
 import ./rules/plan { Plan }
 import ./visits { open_morning_seven }
 
-type FakeSpeaker { lag: F64 = 0.0 }
+type FakeSpeaker { lag: Size = 0 }
 
 FakeSpeaker is Speaker {
   fn wake(self) {}
-  fn latency(self) -> F64 { @lag }
-  fn play(self, _plan: Plan, _step: Step, _delay: F64) {}
+  fn latency_ms(self) -> Size { @lag }
+  fn play(self, _plan: Plan, _step: Step, _delay_ms: Int) {}
   fn hush(self) {}
 }
 
 fn steps_sounded() -> List<Int> { Speaker.play.calls.map(call => call.args.step.number) }
 
 test "each step is sounded once, in order, and in good time"
-    with test_tabs, Speaker = FakeSpeaker { lag: 0.3 } {
+    with test_tabs, Speaker = FakeSpeaker { lag: 300 } {
   tab = open_morning_seven()
   wait(1s)
   expect steps_sounded().is_empty()
@@ -24,7 +24,7 @@ test "each step is sounded once, in order, and in good time"
   wait(2s)
   sounded = steps_sounded()
   expect sounded.size >= 10 and sounded == List.filled_by(sounded.size, i => i)
-  expect Speaker.play.calls[4..].all(call => 0.28 < call.args.delay <= 0.492)
+  expect Speaker.play.calls.all(call => 370 <= call.args.delay_ms < 620)
 }
 
 test "pausing or muting stops the sound at once" with test_tabs, Speaker = FakeSpeaker {} {

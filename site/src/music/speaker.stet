@@ -10,11 +10,11 @@ pub port Speaker {
   // Gets ready to play. A browser only allows that in a click or a key press.
   wake()
 
-  // How many seconds a sound takes to reach the ear.
-  latency() -> F64
+  // How long a sound takes to reach the ear.
+  latency_ms() -> Size
 
-  // Plays a step, so that it's heard in `delay` seconds.
-  play(plan: Plan, step: Step, delay: F64)
+  // Plays a step, so that it's heard after this long.
+  play(plan: Plan, step: Step, delay_ms: Int)
 
   // Drops whatever hasn't been heard yet.
   hush()
@@ -34,8 +34,8 @@ pub data WebAudio {}
 
 pub WebAudio is Speaker {
   fn wake(self) { open_hall() }
-  fn latency(self) -> F64 { hall_latency() }
-  fn play(self, plan: Plan, step: Step, delay: F64) { play_in_hall(plan, step, delay) }
+  fn latency_ms(self) -> Size { hall_latency_ms() }
+  fn play(self, plan: Plan, step: Step, delay_ms: Int) { play_in_hall(plan, step, delay_ms) }
   fn hush(self) { hush_hall() }
 }
 
@@ -44,9 +44,10 @@ fn open_hall() {
   if @hall is some(hall) { resume(hall.context) }
 }
 
-fn hall_latency() -> F64 { @hall?.latency() else 0.0 }
+fn hall_latency_ms() -> Size { (1000.0 * (@hall?.latency() else 0.0)).to_int_clamped(0) }
 
-fn play_in_hall(plan: Plan, step: Step, delay: F64) {
+fn play_in_hall(plan: Plan, step: Step, delay_ms: Int) {
+  delay = F64(delay_ms) / 1000.0
   if edit @hall is some(hall) and hall.context.state == :running { hall.play(plan, step, delay) }
 }
 

@@ -28,7 +28,7 @@ pub fn Instant.new(morning: Morning, time: F64) -> Instant {
     recent: morning.steps[max(0, number - steps_remembered)..=number],
     // The morning is composed a little ahead, so it may have eaten a sprinkle that should still
     // show.
-    sprinkle: morning.sprinkle else step.sprinkle,
+    sprinkle: morning.sprinkle else morning.steps[number..].filter_map(it => it.sprinkle).last(),
   }
 }
 

@@ -1,5 +1,6 @@
 import icons { Icon }
-import ../player { Phase }
+import ../playback { Phase }
+import ../player
 import ../rules/story
 import ./help { Help }
 

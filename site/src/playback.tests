@@ -1,0 +1,125 @@
+import ./rules/mornings { played }
+import ./rules/story
+
+data Heard { seed: Seed, step: Step, at: Int, is_from_before_a_stall: Bool = false }
+
+// A playback with a clock, and a speaker that keeps what it's been sent since it was last hushed.
+data Theater { show: Playback, latency: Size = 0, clock: Int = 0, heard: List<Heard> = [] }
+
+type Chapter = Int where 0 <= it < 7
+
+type Press =
+  | play_or_pause
+  | mute
+  | skip(Chapter)
+  | new_morning(Seed)
+  | tempt(Tooth)
+  | provoke(Mishap)
+
+const obsession = 4
+const countdown = 5
+
+fn Theater.press(edit self, press: Press) {
+  interruption = match press {
+    :play_or_pause => @show.play_or_pause()
+    :mute => @show.toggle_sound()
+    :skip(chapter) => @show.skip_to(story.chapters(@show.morning.plan)[chapter].start)
+    :new_morning(seed) => @show.start_morning(seed)
+    :tempt(tooth) => @show.tempt(tooth)
+    :provoke(mishap) => @show.provoke(mishap)
+  }
+
+  if interruption != :goes_on { @heard.clear() }
+}
+
+// Shows frames that are `gap` apart. Each step that comes on show is the one that's being heard.
+fn Theater.watch(edit self, frames: Int, gap: Int) {
+  for _ in 0..frames {
+    before = @show.instant()
+    @clock += gap
+    if gap > 250 {
+      for edit it in @heard { it.is_from_before_a_stall = true }
+    }
+
+    for cue in @show.show_frame(@clock, @clock, @latency) {
+      expect cue.delay >= @latency + 70
+      @heard.push(Heard { seed: cue.plan.seed, step: cue.step, at: @clock + cue.delay })
+    }
+
+    now = @show.instant()
+    if @show.is_muted or @show.phase is :ready | :paused {
+      expect @heard.is_empty()
+    } else if @show.phase == :playing and now.step.number != before.step.number {
+      sound = @heard.last_where(it => it.step == now.step) else panic("this step is silent")
+      lead = F64(@clock - sound.at) - now.fraction() * F64(now.plan.step_ms)
+      expect sound.seed == now.plan.seed and lead > -0.01
+
+      // What was sent before the frames stalled has played on, while the picture waited.
+      expect lead < 0.01 or sound.is_from_before_a_stall
+    }
+  }
+
+  for i, it in @heard {
+    expect it.step == @show.morning.steps[@heard[0].step.number + i]
+  }
+}
+
+test "whatever is pressed, the picture and the sound are on the same step of the same morning" (
+  seed: Seed,
+  latency: u8,
+  presses: List<(Press, u8, u8)>,
+) {
+  var theater = Theater { show: Playback(seed), latency: 2 * Int(latency) }
+  for (press, frames, gap) in presses {
+    theater.press(press)
+    theater.watch(frames, 16 + 2 * Int(gap))
+  }
+}
+
+test "a whole morning is heard without a break, and takes its proper time, at any frame rate" {
+  gap = each(16, 100, 250)
+  var theater = Theater { show: Playback(7), latency: each(0, 300) }
+  theater.press(:play_or_pause)
+  while theater.show.phase == :playing { theater.watch(1, gap) }
+  heard = theater.heard
+  expect heard.map(it => it.step) == played(7).steps
+  expect heard.all(it => it.at == heard[0].at + 192 * it.step.number)
+  expect 0 <= theater.clock - (heard[0].at + 192 * 462) < gap
+}
+
+test "after a pause anywhere between the pop and the shutter, the rest of the fall is heard" {
+  step = each(318..330)
+  var theater = Theater { show: Playback(7), latency: each(0, 300) }
+  theater.press(:skip(countdown))
+  while theater.show.instant().time < F64(step) + 0.5 { theater.watch(1, 16) }
+  theater.press(:play_or_pause)
+  paused_at = theater.show.instant()
+  theater.watch(100, 100)
+  expect theater.show.instant() == paused_at
+  theater.press(:play_or_pause)
+  theater.watch(200, 16)
+  expect theater.heard[0].step.number == step + 1 and theater.show.instant().step.number > 330
+}
+
+test "skipping forward keeps the viewer's meddling, and going back forgets it" {
+  var theater = Theater { show: Playback(7) }
+  theater.press(:provoke(:apple))
+  theater.press(:skip(countdown))
+  expect theater.show.morning.steps[15].mishap?.mishap == :apple
+  theater.press(:skip(obsession))
+  theater.watch(10, 100)
+  expect theater.heard[0].step == played(7).steps[252]
+}
+
+test "a sprinkle shows without a flicker until it's eaten, however far ahead the sound is" {
+  var theater = Theater { show: Playback(7), latency: each(0, 400) }
+  theater.press(:skip(obsession))
+  theater.watch(400, 16)
+  theater.press(:tempt(11))
+  while theater.show.instant().step.touch != 11 {
+    expect theater.show.instant().sprinkle == 11
+    theater.watch(1, 16)
+  }
+
+  expect theater.show.instant().sprinkle is none
+}
