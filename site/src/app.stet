@@ -11,6 +11,9 @@ import ./views/stave { Stave }
 
 with Speaker = WebAudio {}
 
+// Nothing reaches the speaker but the playback's cues.
+claim never uses Speaker.play except [player.play_frame]
+
 view Page() {
   <main class="light" on.keydown={help.press(event)}>
     <div class="stage">

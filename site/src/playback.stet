@@ -27,6 +27,40 @@ pub type Playback {
   origin: Int? = none,  // When step 0 falls on the screen's clock. A start's first frame sets it.
   next_to_sound: Size = 0,
 }
+  // The picture never gets past a step that hasn't been cued.
+  claim @position <= @next_to_sound * @morning.plan.step_ms
+  // Whatever has been cued is composed, and so can't change. So is the step after the one on show.
+  claim @next_to_sound <= @morning.steps.size
+  claim @morning.steps.size >= min(@position / @morning.plan.step_ms + 2, @morning.plan.length())
+
+// It's the same morning, with perhaps some more steps.
+spec fn carries_on(before: Morning, after: Morning) -> Bool {
+  identical(after.plan, before.plan)
+    and after.steps.size >= before.steps.size
+    and every i, step in before.steps { identical(after.steps[i], step) }
+}
+
+spec fn is_sounding(show: Playback) -> Bool { show.phase == :playing and not show.is_muted }
+
+// After a press, the speaker only keeps its cues if they're still right. Otherwise it either stays
+// silent, or begins again with the first step that the picture will come to.
+spec fn stays_together(before: Playback, after: Playback, sound: Interruption) -> Bool {
+  step_ms = after.morning.plan.step_ms
+  match sound {
+    :goes_on => carries_on(before.morning, after.morning)
+      and (after.phase, after.is_muted) == (before.phase, before.is_muted)
+      and (after.position, after.origin) == (before.position, before.origin)
+      and after.next_to_sound == before.next_to_sound
+    :stops => not is_sounding(after)
+    :restarts => after.phase == :playing
+      and after.origin is none
+      and 0 <= after.next_to_sound * step_ms - after.position < step_ms
+  }
+}
+
+spec fn keeps_its_place(before: Playback, after: Playback) -> Bool {
+  carries_on(before.morning, after.morning) and after.position == before.position
+}
 
 pub fn Playback.new(seed: Seed) -> Playback {
   var morning = Morning(seed)
@@ -39,11 +73,40 @@ pub fn Playback.instant(self) -> Instant {
 }
 
 fn compose_through(edit morning: Morning, step: Int) {
+  claim carries_on(old morning, morning)
+  claim morning.steps.size >= min(step + 1, morning.plan.length())
+
   while morning.steps.size <= step and not morning.is_complete() { morning.advance() }
 }
 
 // `frame` is when the frame was due, which may be well before `now`.
 pub fn Playback.show_frame(edit self, frame: Int, now: Int, latency: Size) -> List<Cue> {
+  claim carries_on(old @morning, @morning) and @is_muted == old @is_muted
+  claim if old @phase != :playing { identical(self, old self) }
+
+  // The cues are this morning's next steps, in order, and none is left out or late.
+  spec first = old @next_to_sound
+  claim result.size == if is_sounding(old self) { @next_to_sound - first } else { 0 }
+  claim every i, cue in result {
+    identical(cue.plan, @morning.plan)
+      and identical(cue.step, @morning.steps[first + i])
+      and cue.delay >= latency + 70
+  }
+
+  // The sound and the picture go by one clock, and the next quarter of a second has been cued.
+  claim if old @phase == :playing {
+    (steps, ms) = (@morning.plan.length(), @morning.plan.step_ms)
+    @origin is some(zero)
+      and (every i, cue in result { now + cue.delay == zero + (first + i) * ms })
+      and @position == min(max(frame - zero, old @position), steps * ms)
+      and (@next_to_sound == steps or zero + @next_to_sound * ms >= now + latency + 70 + 250)
+  }
+
+  // That clock is only put back when a step would be late.
+  claim if old @origin is some(zero) {
+    @origin == zero or zero + first * @morning.plan.step_ms < max(frame, now) + latency + 70
+  }
+
   if @phase != :playing { return [] }
   (length, step_ms) = (@morning.plan.length(), @morning.plan.step_ms)
   soonest = max(frame, now) + latency + notice
@@ -71,6 +134,8 @@ pub fn Playback.show_frame(edit self, frame: Int, now: Int, latency: Size) -> Li
 }
 
 fn Playback.start(edit self, take morning: Morning, position: Size) -> Interruption {
+  require position <= morning.plan.length() * morning.plan.step_ms
+
   step_ms = morning.plan.step_ms
   compose_through(edit morning, position / step_ms + 1)
   self = Playback {
@@ -84,17 +149,30 @@ fn Playback.start(edit self, take morning: Morning, position: Size) -> Interrupt
   :restarts
 }
 
-pub fn Playback.start_morning(edit self, seed: Seed) -> Interruption { @start(Morning(seed), 0) }
+pub fn Playback.start_morning(edit self, seed: Seed) -> Interruption {
+  claim stays_together(old self, self, result)
+  claim result == :restarts and @morning.plan.seed == seed and @position == 0
+
+  @start(Morning(seed), 0)
+}
 
 // Going back starts the morning afresh from its seed.
 pub fn Playback.skip_to(edit self, step: Size) -> Interruption {
   require step < @morning.plan.length()
+  claim stays_together(old self, self, result)
+  claim result == :restarts and @morning.plan.seed == old @morning.plan.seed
+  claim @position == step * @morning.plan.step_ms
 
-  position = step * @morning.plan.step_ms
-  @start(if position < @position { Morning(@morning.plan.seed) } else { @morning }, position)
+  is_back = step * @morning.plan.step_ms < @position
+  morning = if is_back { Morning(@morning.plan.seed) } else { @morning }
+  @start(morning, step * morning.plan.step_ms)
 }
 
 pub fn Playback.play_or_pause(edit self) -> Interruption {
+  claim stays_together(old self, self, result)
+  claim (@phase == :playing) == (old @phase != :playing)
+  claim old @phase == :finished or keeps_its_place(old self, self)
+
   match @phase {
     :playing => {
       @phase = :paused
@@ -106,18 +184,25 @@ pub fn Playback.play_or_pause(edit self) -> Interruption {
 }
 
 pub fn Playback.toggle_sound(edit self) -> Interruption {
+  claim stays_together(old self, self, result) and keeps_its_place(old self, self)
+  claim @is_muted != old @is_muted and @phase == old @phase
+
   @is_muted = not @is_muted
   if @phase == :playing and not @is_muted { @start(@morning, @position) } else { :stops }
 }
 
 // Meddling sets a waiting morning going, so that there's something to see.
 pub fn Playback.tempt(edit self, tooth: Tooth) -> Interruption {
+  claim stays_together(old self, self, result) and keeps_its_place(old self, self)
+
   if @phase == :finished { return :goes_on }
   @morning.tempt(tooth)
   if @phase == :playing { :goes_on } else { @start(@morning, @position) }
 }
 
 pub fn Playback.provoke(edit self, mishap: Mishap) -> Interruption {
+  claim stays_together(old self, self, result) and keeps_its_place(old self, self)
+
   if not @morning.has_room_for_mishap() { return :goes_on }
   @morning.provoke(mishap)
   if @phase == :playing { :goes_on } else { @start(@morning, @position) }

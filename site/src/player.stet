@@ -22,11 +22,14 @@ fn random_seed() -> Seed { 1 + Random.below(9999) }
 task keep_time {
   loop {
     frame = await Window.next_frame()
-    if @phase != :playing { continue }
-    (clock, latency) = (window.performance.now(), Speaker.latency_ms())
-    cues = @show.show_frame(frame.to_int_clamped(), clock.to_int_clamped(), latency)
-    for cue in cues { Speaker.play(cue.plan, cue.step, cue.delay) }
+    if @phase == :playing { play_frame(frame) }
   }
+}
+
+pub fn play_frame(frame: F64) {
+  (clock, latency) = (window.performance.now(), Speaker.latency_ms())
+  cues = @show.show_frame(frame.to_int_clamped(), clock.to_int_clamped(), latency)
+  for cue in cues { Speaker.play(cue.plan, cue.step, cue.delay) }
 }
 
 task keep_address {

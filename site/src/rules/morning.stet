@@ -135,6 +135,8 @@ pub proof fn mishaps_come_before_the_countdown(morning: Morning) {
 }
 
 pub fn Morning.new(seed: Seed) -> Morning {
+  claim result.plan.seed == seed
+
   plan = Plan(seed)
   slots = tune.compose(plan)
   var wobble = Wobble(plan.side)
