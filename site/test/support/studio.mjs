@@ -1,0 +1,85 @@
+// This runs in the page. It gives the page an OfflineAudioContext, so that Chromium's own Web Audio
+// renders every sample, and it moves that clock and the screen's together, by hand. A recording is
+// then the same however busy the machine is. Times are in milliseconds.
+export function buildStudio({ latency = 0, wakingTime = 0, rate = 48000 }) {
+  const frameTime = 32;
+  const context = new OfflineAudioContext(2, 20 * rate, rate);
+  let now = 0, awakeAt = Infinity, rendering = null, callbacks = [];
+  const frames = [];
+
+  const resume = context.resume.bind(context);
+  const render = () => (rendering ? resume() : (rendering = context.startRendering()));
+  let wake;
+  const awake = new Promise((done) => (wake = done));
+  Object.defineProperties(context, {
+    state: { get: () => (now >= awakeAt ? "running" : "suspended") },
+    outputLatency: { get: () => (now >= awakeAt ? latency / 1000 : 0) },
+    resume: {
+      value() {
+        awakeAt = Math.min(awakeAt, now + wakingTime);
+        return awake;
+      },
+    },
+  });
+  window.AudioContext = function () { return context; };
+  AudioContext.prototype = OfflineAudioContext.prototype;
+  window.requestAnimationFrame = (callback) => callbacks.push(callback);
+  window.cancelAnimationFrame = () => {};
+  performance.now = () => now;
+
+  // "New morning" always chooses the same one.
+  let draws = 0;
+  crypto.getRandomValues = (numbers) => numbers.fill(++draws);
+
+  const settle = () => new Promise((done) => setTimeout(done));
+
+  // Time passes, and the page gets no frames.
+  async function stall(time) {
+    now += time;
+    const reached = context.suspend(now / 1000);
+    render();
+    await reached;
+    if (now >= awakeAt) wake();
+  }
+
+  // A frame that was held up still carries the time at which it was due.
+  async function frame(lateness = 0) {
+    await stall(frameTime + lateness);
+    for (const callback of callbacks.splice(0)) callback(now - lateness);
+    await settle();
+    frames.push({ time: now, ...look() });
+  }
+
+  function look() {
+    const text = (selector) => document.querySelector(selector).textContent;
+    const teeth = [...document.querySelectorAll(".teeth button")];
+    const notes = [...document.querySelectorAll(".note")];
+    const [, cents = 0, way] = text(".gauge").match(/(\d+) cents (flat|sharp)/) ?? [];
+    const corner = document.querySelector("#model").getContext("2d").getImageData(0, 0, 1, 1);
+    return {
+      progress: document.querySelector(".stave svg").getAttribute("width"),
+      tooth: teeth.findIndex((button) => button.matches(".touched")),
+      noteCount: notes.length,
+      timbre: ["prim", "sour", "whistle"].find((name) => notes.at(-1)?.classList.contains(name)),
+      cents: way === "flat" ? -cents : +cents,
+      isFlashing: corner.data[3] > 100,
+    };
+  }
+
+  async function watch(time) {
+    for (const end = now + time; now < end; ) await frame();
+    return now;
+  }
+
+  // The samples are both channels' average, as 32-bit floats in base64.
+  async function finish() {
+    render();
+    const sound = await rendering;
+    const [left, right] = [0, 1].map((channel) => sound.getChannelData(channel));
+    const mono = left.subarray(0, (now * rate) / 1000).map((it, i) => (it + right[i]) / 2);
+    const bytes = Array.from(new Uint8Array(mono.buffer), (byte) => String.fromCharCode(byte));
+    return { frames, latency, rate, samples: btoa(bytes.join("")) };
+  }
+
+  window.studio = { stall, frame, watch, finish };
+}
