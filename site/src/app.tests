@@ -1,7 +1,8 @@
 import test_tabs { css, open_tab, wait }
-import ./visits { caption, open_morning_seven }
+import ./visits { FakeSpeaker, caption, open_morning_seven }
 
 with test_tabs
+with Speaker = FakeSpeaker {}
 
 const lining_up = "Picture day. Line up by height, and leave that tooth alone."
 const marching = "A prim little march. Only “mi” is a tiny bit loose."
@@ -43,6 +44,7 @@ test "the chapters skip forward and back" {
 }
 
 test "the photographer counts down, the tooth pops, and then the shutter clicks" {
+  set_time_limit(2m)
   tab = open_morning_seven()
   tab.click("Skip to Countdown")
   wait(700ms)
@@ -85,9 +87,4 @@ test "it fits a phone, either way up, with the start button in sight" {
   expect not tab.bounding_box(css("header")).overlaps(tab.bounding_box(css(".gauge")))
   start = tab.bounding_box("Start the march")
   expect start.y + start.height <= F64(height)
-}
-
-test "pressing things at random breaks nothing" {
-  set_time_limit(3m)
-  open_morning_seven().run_random_steps(40)
 }

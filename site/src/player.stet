@@ -22,7 +22,7 @@ fn random_seed() -> Seed { 1 + Random.below(9999) }
 task keep_time {
   loop {
     frame = await Window.next_frame()
-    if @phase == :playing { play_frame(frame) }
+    if @phase == :playing and not Speaker.is_waking() { play_frame(frame) }
   }
 }
 

@@ -1,17 +1,6 @@
 import test_tabs { wait }
 import ./music/speaker { Speaker }
-import ./rules/morning { Step }
-import ./rules/plan { Plan }
-import ./visits { open_morning_seven }
-
-type FakeSpeaker { lag: Size = 0 }
-
-FakeSpeaker is Speaker {
-  fn wake(self) {}
-  fn latency_ms(self) -> Size { @lag }
-  fn play(self, _plan: Plan, _step: Step, _delay_ms: Int) {}
-  fn hush(self) {}
-}
+import ./visits { FakeSpeaker, open_morning_seven }
 
 fn steps_sounded() -> List<Int> { Speaker.play.calls.map(call => call.args.step.number) }
 
@@ -46,4 +35,10 @@ test "the steps that are skipped aren't heard" with test_tabs, Speaker = FakeSpe
   tab.click("Skip to Countdown")
   wait(1s)
   expect steps_sounded().first() == 300
+}
+
+// This has the real speaker.
+test "pressing things at random breaks nothing" with test_tabs {
+  set_time_limit(3m)
+  open_morning_seven().run_random_steps(40)
 }

@@ -1,5 +1,20 @@
 // Helpers for the page tests.
 import test_tabs { BrowserTab, css, open_tab }
+import ./music/speaker { Speaker }
+import ./rules/morning { Step }
+import ./rules/plan { Plan }
+
+// The page waits for the real speaker to wake, which takes real time, so a test that watches the
+// clock uses this one. The scripts in site/test listen to the real one.
+pub data FakeSpeaker { lag: Size = 0 }
+
+pub FakeSpeaker is Speaker {
+  fn wake(self) {}
+  fn is_waking(self) -> Bool { false }
+  fn latency_ms(self) -> Size { @lag }
+  fn play(self, _plan: Plan, _step: Step, _delay_ms: Int) {}
+  fn hush(self) {}
+}
 
 // In morning 7, "mi" is loose and leans to the right. A step takes 192 ms, so a bar takes 1.152 s.
 // Its mishaps are a hiccup, the apple and the sneeze.

@@ -10,6 +10,9 @@ pub port Speaker {
   // Gets ready to play. A browser only allows that in a click or a key press.
   wake()
 
+  // Whether it's still getting ready, and so would lose whatever it was given.
+  is_waking() -> Bool
+
   // How long a sound takes to reach the ear.
   latency_ms() -> Size
 
@@ -23,17 +26,25 @@ pub port Speaker {
 // The sound card's clock and the screen's may drift this many seconds apart.
 const tolerance = 0.06
 
+// Wireless headphones can be slow to wake. After this long, the browser is taken to have refused.
+const longest_waking_ms = 1500.0
+
 // Steps that play without a break. They share a fader, so that they can be stopped together.
 data Run { fader: GainNode, end: F64 }
 
-data Hall { context: AudioContext, entrance: GainNode, synth: Synth, run: Run? = none }
+// Sound gains its echo on the way from the entrance to the exit.
+data Room { entrance: GainNode, exit: GainNode }
+
+data Hall { context: AudioContext, clap: AudioBuffer, room: Room, synth: Synth, run: Run? = none }
 
 var hall: Hall? = none
+var woken_at_ms = 0.0
 
 pub data WebAudio {}
 
 pub WebAudio is Speaker {
   fn wake(self) { open_hall() }
+  fn is_waking(self) -> Bool { is_hall_opening() }
   fn latency_ms(self) -> Size { hall_latency_ms() }
   fn play(self, plan: Plan, step: Step, delay_ms: Int) { play_in_hall(plan, step, delay_ms) }
   fn hush(self) { hush_hall() }
@@ -42,6 +53,11 @@ pub WebAudio is Speaker {
 fn open_hall() {
   if @hall is none and window.supports("AudioContext") { @hall = Hall(AudioContext()) }
   if @hall is some(hall) { resume(hall.context) }
+  @woken_at_ms = window.performance.now()
+}
+
+fn is_hall_opening() -> Bool {
+  @hall?.context.state == :suspended and window.performance.now() < @woken_at_ms + longest_waking_ms
 }
 
 fn hall_latency_ms() -> Size { (1000.0 * (@hall?.latency() else 0.0)).to_int_clamped(0) }
@@ -52,10 +68,7 @@ fn play_in_hall(plan: Plan, step: Step, delay_ms: Int) {
 }
 
 fn hush_hall() {
-  if edit @hall is some(hall) {
-    hall.end_run(hall.context.current_time)
-    hall.synth = Synth(hall.context.sample_rate)
-  }
+  if edit @hall is some(hall) { hall.hush() }
 }
 
 action resume(context: AudioContext) {
@@ -66,14 +79,27 @@ action resume(context: AudioContext) {
 }
 
 fn Hall.new(context: AudioContext) -> Hall {
-  entrance = GainNode(context, gain: 0.9)
-  echo = ConvolverNode(context, buffer: buffer_of(context, echo_of_a_clap(context.sample_rate)))
-  echo_level = GainNode(context, gain: 0.3)
-  entrance.connect(context.destination)
+  clap = buffer_of(context, echo_of_a_clap(context.sample_rate))
+  Hall { context, clap, room: Room(context, clap), synth: Synth(context.sample_rate) }
+}
+
+fn Room.new(context: AudioContext, clap: AudioBuffer) -> Room {
+  (entrance, exit) = (GainNode(context, gain: 0.9), GainNode(context))
+  (echo, echo_level) = (ConvolverNode(context, buffer: clap), GainNode(context, gain: 0.3))
+  entrance.connect(exit)
   entrance.connect(echo)
   echo.connect(echo_level)
-  echo_level.connect(context.destination)
-  Hall { context, entrance, synth: Synth(context.sample_rate) }
+  echo_level.connect(exit)
+  exit.connect(context.destination)
+  Room { entrance, exit }
+}
+
+// An echo can't be emptied out of a room, so this shuts the door on it and moves to a new one.
+fn Hall.hush(edit self) {
+  if @run.take() is none { return }
+  @room.exit.gain.set_target_at_time(0, @context.current_time, 0.01)
+  @room = Room(@context, @clap)
+  @synth = Synth(@context.sample_rate)
 }
 
 fn echo_of_a_clap(sample_rate: F64) -> Samples {
@@ -124,7 +150,7 @@ expect start_time(2.28, 2.27, 2.3) == 2.32
 
 fn Hall.new_fader(self) -> GainNode {
   fader = GainNode(@context)
-  fader.connect(@entrance)
+  fader.connect(@room.entrance)
   fader
 }
 

@@ -1,7 +1,9 @@
 import test_tabs { css, open_tab, wait }
-import ../visits { open_morning_seven }
+import ../music/speaker { Speaker }
+import ../visits { FakeSpeaker, open_morning_seven }
 
 with test_tabs
+with Speaker = FakeSpeaker {}
 
 test "the tooth begins three degrees over and nine cents off, toward the side that it leans to" {
   // Of the first note's pulls, the tune has 100, two whims have 7 each, and the itch has 1.

@@ -1,7 +1,9 @@
 import test_tabs { role }
-import ../visits { open_morning_seven }
+import ../music/speaker { Speaker }
+import ../visits { FakeSpeaker, open_morning_seven }
 
 with test_tabs
+with Speaker = FakeSpeaker {}
 
 test "the keys play, pause, mute and start a new morning, and one that's held down counts once" {
   tab = open_morning_seven()

@@ -1,7 +1,9 @@
 import test_tabs { css, wait }
-import ../visits { caption, open_morning_seven }
+import ../music/speaker { Speaker }
+import ../visits { FakeSpeaker, caption, open_morning_seven }
 
 with test_tabs
+with Speaker = FakeSpeaker {}
 
 test "sprinkles start the march, and stay on their tooth until the tongue has been there" {
   tab = open_morning_seven()

@@ -1,7 +1,9 @@
 import test_tabs { css, role, wait }
-import ../visits { caption, open_morning_seven }
+import ../music/speaker { Speaker }
+import ../visits { FakeSpeaker, caption, open_morning_seven }
 
 with test_tabs
+with Speaker = FakeSpeaker {}
 
 test "there's a photograph after the shutter, which counts the prods and can be saved" {
   tab = open_morning_seven()

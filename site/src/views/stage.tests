@@ -1,7 +1,9 @@
 import test_tabs { BrowserTab, TestColor, css, wait }
-import ../visits { open_morning_seven }
+import ../music/speaker { Speaker }
+import ../visits { FakeSpeaker, open_morning_seven }
 
 with test_tabs
+with Speaker = FakeSpeaker {}
 
 const model = "#model"
 

@@ -1,7 +1,9 @@
 import test_tabs { css, wait }
-import ../visits { open_morning_seven }
+import ../music/speaker { Speaker }
+import ../visits { FakeSpeaker, open_morning_seven }
 
 with test_tabs
+with Speaker = FakeSpeaker {}
 
 // Morning 7 begins do mi sol, sol sol, la. That "la" is on step 18, and nothing follows until 21.
 test "the stave has just the notes that have been played, with the sour one crooked" {

@@ -104,7 +104,8 @@ export async function launch(site) {
   }
 
   async function close() {
-    chromium.kill();
+    // If it were killed, its helpers could still be writing to the profile.
+    await Promise.race([exited, send("Browser.close")]);
     await exited;
     server.close();
     rmSync(profile, { recursive: true, force: true, maxRetries: 10 });
