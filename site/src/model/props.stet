@@ -14,6 +14,13 @@ import ./lettering { shout }
 
 const doorway = point(0.0, 2.2, wall_z)
 
+// The apple and the plane are big enough to hide a touch, so they keep behind the teeth until the
+// tongue has ducked.
+pub fn is_upstage(now: Instant) -> Bool {
+  underway = now.step.mishap else return false
+  underway.mishap is :apple | :paper_plane and not underway.scares_tongue()
+}
+
 pub fn draw(edit sketch: Sketch, now: Instant) {
   target = colonnade.socket(now.plan.loose).at(0.0, 2.0, 0.5)
 

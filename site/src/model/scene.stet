@@ -27,13 +27,14 @@ pub fn foreground(now: Instant, camera: Camera) -> List<Mark> {
   tip = tongue.tip(now)
   tongue.draw_shadow(edit sketch, tip)
   arrows.draw(edit sketch, now, tip)
+  if props.is_upstage(now) { props.draw(edit sketch, now) }
   colonnade.draw(edit sketch, now)
   tongue.draw(edit sketch, tip)
   finale.draw_confetti(edit sketch, now)
   draw_crowd(edit sketch, now)
   furniture.draw_camera(edit sketch)
   notes.draw(edit sketch, now)
-  props.draw(edit sketch, now)
+  if not props.is_upstage(now) { props.draw(edit sketch, now) }
   finale.draw(edit sketch, now)
   sketch.marks
 }
