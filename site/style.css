@@ -22,7 +22,7 @@ main {
   background: var(--paper);
 }
 
-.stage { position: relative; overflow: hidden; background: var(--mat) }
+.stage { container-type: size; position: relative; overflow: hidden; background: var(--mat) }
 
 .stage > header {
   position: absolute;
@@ -51,6 +51,11 @@ h1 + p { margin: 0.5em 0 0; font: italic 0.85em/1.25 var(--font-heading); text-w
   box-shadow: 0 2px 6px #0004;
   rotate: -0.4deg;
   pointer-events: none;
+}
+
+/* This makes room for the print. */
+@container (aspect-ratio < 1.9) {
+  .stage > button ~ .caption { left: calc(17cqh + 1.5rem) }
 }
 
 .drawing-sheet {

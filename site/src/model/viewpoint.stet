@@ -18,18 +18,52 @@ pub fn Orbit.dragged(self, right: F64, down: F64) -> Orbit {
 }
 
 // The camera closes in for the obsession, and is jolted by mishaps, unless it's held still.
-pub fn camera(now: Instant, orbit: Orbit, size: Pixel, is_still: Bool = false) -> Camera {
+pub fn camera(
+  now: Instant,
+  orbit: Orbit,
+  size: Pixel,
+  is_still: Bool = false,
+  overhangs: [Overhang] = [],
+) -> Camera {
   closeness = if is_still { 0.0 } else { closeness_at(now) }
   scale = min(size.x / (21.5 - 2.5 * closeness), size.y / (16.8 - 2.6 * closeness))
   focus = point(0.0, 0.0, 6.4 + 0.9 * closeness)
 
   // In a tall window the model sits a little low, clear of the title.
   middle = size / 2.0 + pixel(0.0, 0.2 * max(0.0, size.y - 0.8 * size.x))
-  Camera {
-    frame: Frame { origin: focus }.turned(orbit.turn).bowed(-orbit.elevation),
-    center: middle + pixel(0.0, if is_still { 0.0 } else { jolt(now) * scale }),
-    scale,
+  frame = Frame { origin: focus }.turned(orbit.turn).bowed(-orbit.elevation)
+
+  // If the title or the gauge is still in the way, it shrinks toward the foot of the stairs.
+  foot = middle + pixel(0.0, 4.0 * scale)
+  shrink = shrink_to_clear(overhangs, Camera { frame, center: middle, scale }, foot)
+  shake = if is_still { 0.0 } else { jolt(now) * scale }
+  Camera { frame, center: foot.mix(middle, shrink) + pixel(0.0, shake), scale: scale * shrink }
+}
+
+// Something that hangs over the top of the picture, such as the title.
+pub data Overhang { left: F64, right: F64, bottom: F64 }
+
+// What the picture has to be scaled by, around `pivot`, for every crown to pass under or beside
+// what hangs over it.
+fn shrink_to_clear(overhangs: [Overhang], seen_by: Camera, pivot: Pixel) -> F64 {
+  var shrink = 1.0
+  for tooth in 0..teeth.count {
+    top = seen_by.project(colonnade.socket(tooth).at(0.0, colonnade.height, 0.0)) - pivot
+    for it in overhangs {
+      is_left = it.left + it.right < 2.0 * pivot.x
+      (room, reach) = if is_left {
+        (pivot.x - it.right, -top.x)
+      } else {
+        (it.left - pivot.x, top.x)
+      }
+
+      beside = room / (max(0.0, reach) + 1.2 * seen_by.scale)
+      under = (pivot.y - it.bottom) / (max(0.0, -top.y) + 0.7 * seen_by.scale)
+      shrink = min(shrink, max(beside, under))
+    }
   }
+
+  max(shrink, 0.4)
 }
 
 fn closeness_at(now: Instant) -> F64 {

@@ -11,6 +11,11 @@ canvas { display: block; width: 100%; height: auto; box-shadow: 0 4px 14px #0006
   cursor: zoom-in;
 }
 
+/* With no room beside the teeth, the print lies in the corner, next to the caption. */
+@container (aspect-ratio < 1.9) {
+  .print { bottom: 0.5rem; left: 1rem; width: 17cqh }
+}
+
 .album { width: fit-content; text-align: center; background: var(--paper) }
 .album canvas { width: 48dvh; max-width: 100%; margin: 0.5rem auto 0; rotate: -1.5deg }
 
@@ -24,10 +29,11 @@ canvas { display: block; width: 100%; height: auto; box-shadow: 0 4px 14px #0006
 .choices { display: flex; flex-wrap: wrap; gap: 0.4rem; justify-content: center }
 
 @media (prefers-reduced-motion: no-preference) {
-  .print { transform-origin: bottom left; animation: land 1.9s ease-in-out }
+  .print { transform-origin: bottom left; animation: land 1.8s ease-in-out }
 }
 
-/* The print is held up for a look while the melody rests, and then put down out of the way. */
+/* The print is held up for a look while the melody rests, which is for at least 1.89 seconds, and
+   then put down out of the way. */
 @keyframes land {
   0% { translate: 10vw 0; scale: 1.9; opacity: 0; filter: brightness(3) }
   20%, 75% { translate: 10vw 0; scale: 1.9; opacity: 1; filter: none }

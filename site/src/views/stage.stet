@@ -4,7 +4,7 @@ import extra/gestures
 import ../drawing/paint { paint }
 import ../drawing/space { Camera, pixel }
 import ../model/scene
-import ../model/viewpoint { Orbit }
+import ../model/viewpoint { Orbit, Overhang }
 import ../player
 import ../rules/instant { Instant }
 import ../rules/teeth { Tooth }
@@ -13,9 +13,23 @@ var orbit = Orbit {}
 var pointers = gestures.Pointers()
 var is_over_tooth = false
 
-fn camera_for(width: F64, height: F64) -> Camera {
+fn overhang(card: HTMLElement, density: F64) -> Overhang {
+  Overhang {
+    left: density * F64(card.offset_left),
+    right: density * F64(card.offset_left + card.offset_width),
+    bottom: density * F64(card.offset_top + card.offset_height),
+  }
+}
+
+fn camera_for(width: F64, height: F64, density: F64) -> Camera {
   is_still = Window.matches_media("(prefers-reduced-motion: reduce)")
-  viewpoint.camera(player.now, @orbit, pixel(width, height), is_still: is_still)
+  overhangs = [
+    overhang(document.element("header"), density),
+    overhang(document.element("aside"), density),
+  ]
+
+  size = pixel(width, height)
+  viewpoint.camera(player.now, @orbit, size, is_still: is_still, overhangs: overhangs)
 }
 
 // Gives the canvas a pixel for each of the screen's, and returns its camera.
@@ -25,7 +39,7 @@ fn fit_to_screen(canvas: HTMLCanvasElement) -> Camera {
   height = (F64(canvas.client_height) * density).to_int_clamped(1, 8000)
   if canvas.width != width { canvas.width = width }
   if canvas.height != height { canvas.height = height }
-  camera_for(F64(width), F64(height))
+  camera_for(F64(width), F64(height), density)
 }
 
 fn keep_backdrop_painted(canvas: HTMLCanvasElement) {
@@ -51,7 +65,7 @@ fn keep_foreground_painted(canvas: HTMLCanvasElement) {
 }
 
 fn tooth_under(event: PointerEvent) -> Tooth? {
-  viewpoint.tooth_at(camera_for(event.width, event.height), pixel(event.x, event.y))
+  viewpoint.tooth_at(camera_for(event.width, event.height, 1.0), pixel(event.x, event.y))
 }
 
 fn move_pointer(event: PointerEvent) {

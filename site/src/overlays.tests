@@ -1,0 +1,97 @@
+// Asks what the page lays over the canvas while the tongue plays.
+import test_tabs { BoundingBox, BrowserTab, css, wait }
+import ./drawing/space { Camera, pixel }
+import ./model/colonnade
+import ./model/sketches { furthest_orbits }
+import ./model/viewpoint { Orbit, Overhang }
+import ./music/speaker { Speaker }
+import ./rules/instant { Instant }
+import ./rules/mornings { played }
+import ./rules/teeth { Tooth }
+import ./visits { FakeSpeaker, open_morning_seven }
+
+with test_tabs
+with Speaker = FakeSpeaker {}
+
+// Phones either way up, less their browsers' bars, and then windows on each side of a breakpoint.
+const windows = [
+  (320, 454), (360, 560), (375, 553), (390, 664), (412, 780), (568, 270), (667, 331), (844, 340),
+  (384, 575), (384, 576), (450, 500), (520, 600), (639, 576), (640, 576), (768, 954), (895, 576),
+  (896, 576), (896, 800), (896, 1000), (1024, 700), (1280, 800), (1920, 1000),
+]
+
+// A square about as wide as a tooth, around its crown and the place where it's touched.
+fn crown_box(tooth: Tooth, camera: Camera, canvas: BoundingBox) -> BoundingBox {
+  middle = camera.project(colonnade.socket(tooth).at(0.0, 2.3, 0.35))
+  half = 0.75 * camera.scale
+  (x, y) = (canvas.x + middle.x - half, canvas.y + middle.y - half)
+  BoundingBox { x, y, width: 2.0 * half, height: 2.0 * half }
+}
+
+fn cameras_for(tab: BrowserTab, now: Instant, orbits: [Orbit]) -> List<Camera> {
+  canvas = tab.bounding_box(css("#model"))
+  size = pixel(canvas.width, canvas.height)
+  overhangs = tab.bounding_boxes(css("header, .gauge"))
+    .map(it => Overhang { left: it.x, right: it.x + it.width, bottom: it.y + it.height - canvas.y })
+  orbits.map(orbit => viewpoint.camera(now, orbit, size, overhangs: overhangs))
+}
+
+// Each of the stage's parts that lies over a crown, at any turn of the model.
+fn obstructions(tab: BrowserTab, now: Instant) -> List<Text> {
+  canvas = tab.bounding_box(css("#model"))
+  cameras = cameras_for(tab, now, furthest_orbits)
+  var found = List<Text>()
+  for i, part in tab.bounding_boxes(css(".stage > :not(canvas)")) {
+    hidden = List
+      .filled_by(teeth.count, tooth => tooth)
+      .filter(tooth => cameras.any(camera => part.overlaps(crown_box(tooth, camera, canvas))))
+    if not hidden.is_empty() {
+      found.push("part {i} hides teeth {hidden.map(it => "{it}").join(" ")}")
+    }
+  }
+
+  found
+}
+
+test "the title, the gauge, the print and the caption keep clear of the teeth, in each window" {
+  set_time_limit(3m)
+
+  // The camera is closest in the obsession, and the triumph has the print and the longest caption.
+  (chapter, time, parts) = each(("Obsession", 290.0, 3), ("Triumph", 345.0, 4))
+  tab = open_morning_seven()
+  tab.click("Skip to {chapter}")
+  wait(3s)
+  tab.click("Pause")
+  expect tab.count(css(".stage > :not(canvas)")) == parts
+  var found = List<Text>()
+  for (width, height) in windows {
+    tab.resize(width, height)
+    found.extend(obstructions(tab, Instant(played(7), time)).map(it => "{width}x{height}: {it}"))
+  }
+
+  expect found.join("\n") == ""
+}
+
+test "on a phone, the teeth are painted and clicked just where the test above takes them to be" {
+  tab = open_morning_seven()
+  tab.resize(450, 500, pixel_ratio: each(1.0, 3.0))
+  drag = each(-200.0, 200.0)
+  tab.point_at(css("#model"), 225.0, 250.0)
+  tab.pointer_down()
+  tab.point_at(css("#model"), 225.0 + drag, 250.0)
+  tab.pointer_up()
+  wait(400ms)
+  camera = cameras_for(tab, Instant(played(7), 0.0), [Orbit {}.dragged(drag, 0.0)])[0]
+
+  // The six front teeth face the camera, and each has a patch of plain card under its name.
+  patches = List.filled_by(6, i => camera.project(colonnade.socket(3 + i).at(0.0, 1.47, 0.35)))
+  for patch in patches {
+    color = tab.color_at(css("#model"), patch.x, patch.y)
+    expect color.a == 255 and color.g > 200
+  }
+
+  tab.point_at(css("#model"), patches[3].x, patches[3].y)
+  tab.pointer_down()
+  tab.pointer_up()
+  expect tab.texts(css(".teeth [aria-pressed=true]")) == ["fa"]
+}
