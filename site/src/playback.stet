@@ -23,7 +23,8 @@ pub type Playback {
   pub readonly morning: Morning,
   pub readonly phase: Phase = :ready,
   pub readonly is_muted: Bool = false,
-  position: Size = 0,   // How far into the morning the picture is.
+  pub readonly is_covered: Bool = false,  // By a dialog.
+  position: Size = 0,  // How far into the morning the picture is.
   origin: Int? = none,  // When step 0 falls on the screen's clock. A start's first frame sets it.
   next_to_sound: Size = 0,
 }
@@ -40,7 +41,8 @@ spec fn carries_on(before: Morning, after: Morning) -> Bool {
     and every i, step in before.steps { identical(after.steps[i], step) }
 }
 
-spec fn is_sounding(show: Playback) -> Bool { show.phase == :playing and not show.is_muted }
+spec fn is_moving(show: Playback) -> Bool { show.phase == :playing and not show.is_covered }
+spec fn is_sounding(show: Playback) -> Bool { is_moving(show) and not show.is_muted }
 
 // After a press, the speaker only keeps its cues if they're still right. Otherwise it either stays
 // silent, or begins again with the first step that the picture will come to.
@@ -50,7 +52,7 @@ spec fn stays_together(before: Playback, after: Playback, sound: Interruption) -
     :goes_on => carries_on(before.morning, after.morning)
       and (after.phase, after.is_muted) == (before.phase, before.is_muted)
       and (after.position, after.origin) == (before.position, before.origin)
-      and after.next_to_sound == before.next_to_sound
+      and (after.is_covered, after.next_to_sound) == (before.is_covered, before.next_to_sound)
     :stops => not is_sounding(after)
     :restarts => after.phase == :playing
       and after.origin is none
@@ -82,7 +84,7 @@ fn compose_through(edit morning: Morning, step: Int) {
 // `frame` is when the frame was due, which may be well before `now`.
 pub fn Playback.show_frame(edit self, frame: Int, now: Int, latency: Size) -> List<Cue> {
   claim carries_on(old @morning, @morning) and @is_muted == old @is_muted
-  claim if old @phase != :playing { identical(self, old self) }
+  claim if not is_moving(old self) { identical(self, old self) }
 
   // The cues are this morning's next steps, in order, and none is left out or late.
   spec first = old @next_to_sound
@@ -94,7 +96,7 @@ pub fn Playback.show_frame(edit self, frame: Int, now: Int, latency: Size) -> Li
   }
 
   // The sound and the picture go by one clock, and the next quarter of a second has been cued.
-  claim if old @phase == :playing {
+  claim if is_moving(old self) {
     (steps, ms) = (@morning.plan.length(), @morning.plan.step_ms)
     @origin is some(zero)
       and (every i, cue in result { now + cue.delay == zero + (first + i) * ms })
@@ -107,7 +109,7 @@ pub fn Playback.show_frame(edit self, frame: Int, now: Int, latency: Size) -> Li
     @origin == zero or zero + first * @morning.plan.step_ms < max(frame, now) + latency + 70
   }
 
-  if @phase != :playing { return [] }
+  if @phase != :playing or @is_covered { return [] }
   (length, step_ms) = (@morning.plan.length(), @morning.plan.step_ms)
   soonest = max(frame, now) + latency + notice
 
@@ -142,6 +144,7 @@ fn Playback.start(edit self, take morning: Morning, position: Size) -> Interrupt
     morning,
     phase: :playing,
     is_muted: @is_muted,
+    is_covered: @is_covered,
     position,
     next_to_sound: position.ceil_div(step_ms),
   }
@@ -189,6 +192,15 @@ pub fn Playback.toggle_sound(edit self) -> Interruption {
 
   @is_muted = not @is_muted
   if @phase == :playing and not @is_muted { @start(@morning, @position) } else { :stops }
+}
+
+// No touch can be seen while the model is covered, so the morning waits.
+pub fn Playback.set_covered(edit self, is_covered: Bool) -> Interruption {
+  claim stays_together(old self, self, result) and keeps_its_place(old self, self)
+  claim @is_covered == is_covered and @phase == old @phase
+
+  @is_covered = is_covered
+  if @phase == :playing and not is_covered { @start(@morning, @position) } else { :stops }
 }
 
 // Meddling sets a waiting morning going, so that there's something to see.

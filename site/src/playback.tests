@@ -11,6 +11,7 @@ type Chapter = Int where 0 <= it < 7
 type Press =
   | play_or_pause
   | mute
+  | dialog
   | skip(Chapter)
   | new_morning(Seed)
   | tempt(Tooth)
@@ -20,15 +21,19 @@ const obsession = 4
 const countdown = 5
 
 fn Theater.press(edit self, press: Press) {
+  (was_muted, was_covered) = (@show.is_muted, @show.is_covered)
   interruption = match press {
     :play_or_pause => @show.play_or_pause()
     :mute => @show.toggle_sound()
+    :dialog => @show.set_covered(not @show.is_covered)
     :skip(chapter) => @show.skip_to(story.chapters(@show.morning.plan)[chapter].start)
     :new_morning(seed) => @show.start_morning(seed)
     :tempt(tooth) => @show.tempt(tooth)
     :provoke(mishap) => @show.provoke(mishap)
   }
 
+  expect (@show.is_muted != was_muted) == (press == :mute)
+  expect (@show.is_covered != was_covered) == (press == :dialog)
   if interruption != :goes_on { @heard.clear() }
 }
 
@@ -47,7 +52,7 @@ fn Theater.watch(edit self, frames: Int, gap: Int) {
     }
 
     now = @show.instant()
-    if @show.is_muted or @show.phase is :ready | :paused {
+    if @show.is_muted or @show.is_covered or @show.phase is :ready | :paused {
       expect @heard.is_empty()
     } else if @show.phase == :playing and now.step.number != before.step.number {
       sound = @heard.last_where(it => it.step == now.step) else panic("this step is silent")

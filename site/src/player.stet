@@ -22,6 +22,8 @@ fn random_seed() -> Seed { 1 + Random.below(9999) }
 task keep_time {
   loop {
     frame = await Window.next_frame()
+    is_covered = document.query_selector("dialog[open]") is not none
+    if is_covered != @show.is_covered { tell_speaker(@show.set_covered(is_covered)) }
     if @phase == :playing and not Speaker.is_waking() { play_frame(frame) }
   }
 }

@@ -1,4 +1,4 @@
-import test_tabs { wait }
+import test_tabs { css, wait }
 import ./music/speaker { Speaker }
 import ./visits { FakeSpeaker, open_morning_seven }
 
@@ -35,6 +35,42 @@ test "the steps that are skipped aren't heard" with test_tabs, Speaker = FakeSpe
   tab.click("Skip to Countdown")
   wait(1s)
   expect steps_sounded().first() == 300
+}
+
+test "no note is played behind a dialog, even if a key asks for it, and the march then goes on"
+    with test_tabs, Speaker = FakeSpeaker {} {
+  set_time_limit(2m)
+  tab = open_morning_seven()
+  tab.click("Skip to Triumph")
+  wait(3s)
+  hushes = Speaker.hush.calls.size
+  tab.click(each("How it works", "Look at the photograph"))
+  wait(200ms)
+  expect Speaker.hush.calls.size == hushes + 1
+  (sounded, written) = (steps_sounded().size, tab.count(css(".note")))
+  tab.press("p")
+  tab.press("p")
+  wait(1s)
+  expect steps_sounded().size == sounded and tab.count(css(".note")) == written
+  tab.click("Close")
+  wait(1.4s)
+  expect steps_sounded().size > sounded and tab.count(css(".note")) > written
+}
+
+test "going back, or on to a new morning, drops the old sound and sends the new"
+    with test_tabs, Speaker = FakeSpeaker {} {
+  (button, first_step) = each(("Skip to Apple", 138), ("New morning", 0))
+  tab = open_morning_seven()
+  tab.click("Skip to Countdown")
+  wait(1s)
+  (hushes, sounded) = (Speaker.hush.calls.size, steps_sounded().size)
+  tab.click(button)
+  wait(1s)
+  expect Speaker.hush.calls.size == hushes + 1 and steps_sounded().size >= sounded + 5
+  for i, call in Speaker.play.calls[sounded..] {
+    expect call.args.step.number == first_step + i
+    expect tab.has_text(css("h1 + p"), "March no. {call.args.plan.seed},")
+  }
 }
 
 // This has the real speaker.
