@@ -16,6 +16,11 @@ const names: List<Text> = ["do", "re", "mi", "fa", "sol", "la", "ti"]
 // How far a tooth's note is above the keynote.
 pub fn semitones(tooth: Tooth) -> Int { scale[tooth] }
 
+// Fa and do are a semitone above the tooth before them, and the rest are a whole tone.
+claim every tooth in 1..count {
+  semitones(tooth) - semitones(tooth - 1) == if tooth is 3 | 6 | 10 { 1 } else { 2 }
+}
+
 // A tooth's place in the scale, from 0 for do to 6 for ti.
 pub fn degree(tooth: Tooth) -> Int { (tooth - low_do).floor_mod(7) }
 
