@@ -8,6 +8,7 @@ It's written in Stet, whose pages are experimental. It has only been tried in Ch
 
     stet run --watch    # serves the page, and prints its address
     stet test           # needs Node 22.15 or later, and Chromium
+    stet test --scripts # also listens to the built page
     stet prove
     stet release        # writes the site to site/dist
 
@@ -15,7 +16,8 @@ It's written in Stet, whose pages are experimental. It has only been tried in Ch
 
 Turn the sound on, press **Start the march**, and watch. Or meddle:
 
-- Click a tooth, or its button, to put sprinkles on it and lure the tongue there.
+- Click a tooth, or its button, to put sprinkles on it and lure the tongue there. It can't be lured
+  from the countdown, or from a whistle that the tune asks for.
 - Bring on an apple, a sneeze, a hiccup or a paper plane. They come one at a time, and not in the
   last few seconds before the countdown or after it.
 - Drag the model to turn it.
@@ -23,27 +25,42 @@ Turn the sound on, press **Start the march**, and watch. Or meddle:
 - **New morning** changes the tune, the loose tooth, the mishaps and the child in the photograph,
   which you can save. The address, such as `?morning=7`, brings the same morning back.
 
-The ⓘ button lists the keys. A hidden tab waits for you. If your device asks for reduced motion,
-the camera holds still.
+The ⓘ button lists the keys. The morning waits while its tab is hidden or a dialog is open, and for
+up to a second and a half while the speaker wakes. If your device asks for reduced motion, the
+camera holds still.
 
 ## The rules
 
 The proofs hold for every seed and whatever the viewer does. They're about the morning's steps, in
-site/src/rules. What's drawn and heard from those steps is only tested, and so is that the code
-doesn't panic.
+site/src/rules, and about when each step is shown and cued for the speaker, in
+site/src/playback.stet. What's then drawn and heard is only tested, and so is that the code doesn't
+panic. That a skip stays within the morning is checked at run time.
 
 | Rule | Proved | Only tested |
 |-|-|-|
-| Every melody note comes from a visible touch. | There's a note exactly when there's a touch, at that tooth's pitch. | The tongue does play. It's drawn on that tooth, on the screen, as the note begins. The band never carries the tune. |
+| Every melody note comes from a touch. | There's a note exactly when there's a touch, at that tooth's pitch in a major scale. Each bar from the march's start to the pop, and from the triumph's start to its coda, begins with one, unless the tongue is ducking a mishap. | The note is heard. The band never carries the tune. |
+| The touch is visible. | Nothing is cued while the playback has been told that the model is covered. | An open dialog tells it so. The tongue is drawn on that tooth, on the canvas, as the note begins. At least a third of its tip and of the crown show past the mishaps, the leaning tooth and the rest of the model. The title, gauge, caption and print keep off the crowns in 22 windows, from 320 by 454 and 568 by 270 up. |
 | The sourness matches the lean. | The bend that's handed to the synthesizer is three cents to a degree, and the lean never jumps between steps. | The tooth and the gauge are drawn at that lean. The samples measure that far out of tune, even for a note that's still ringing. |
 | Every touch loosens it further. | Each touch of the loose tooth loosens it, and so does each mishap that strikes it. Nothing else changes its looseness. | It leans further as it loosens. |
 | The arrows show where the tongue is tempted. | The tongue only goes to a tooth that was tempting it a step before. | That tooth has an arrow, and a stronger pull has a thicker one. |
-| The tune grows obsessed. | | Left alone, all 9,999 mornings play over half of the last strain before the countdown on the loose tooth. Each books an apple and a sneeze. |
+| The tune grows obsessed. | | Left alone, all 9,999 mornings play over half of the last strain before the countdown on the loose tooth. |
+| An apple and a sneeze make matters worse. | Both strike before the countdown. Mishaps come one at a time, each plays out in full, and none is under way from the countdown on. | They're seen and heard as they strike. One that the viewer asks for comes promptly. |
 | The tooth drops just before the shutter. | It stays in until the pop, and is out from then on. The timetable has "three, two, one", the pop, each stair and then the shutter, at most 2.5 seconds after the pop. | The fall, the flash and their sounds keep to that timetable. |
-| Afterward its place only whistles. | After the pop, every note there is a whistle, and no other note ever is. | The whistle is in tune, with nothing of the tooth's sound left in it. |
+| Afterward its place only whistles. | After the pop, every note there is a whistle, and no other note ever is. Every triumph has at least five. | The whistle is in tune, with nothing of the tooth's sound left in it. |
+| The sound keeps with the picture. | The cues are the steps of the morning that's on show, in order and with none left out. Each is timed by the picture's clock, at least 70 ms ahead on top of the speaker's latency. None is given while paused or muted. Each press either leaves the earlier cues right, or asks for them to be dropped. | The page passes the cues on, and drops them when asked. Web Audio plays each note in tune and within 50 ms of its touch, also after a slow skip, a pause or a new morning. Pause and Mute silence it within 80 ms, plus the latency. |
 
-The page tests use a fake speaker to check when each step is sent. No test checks what Web Audio
-then plays, and the mix was set by measuring it, not by ear.
+The scripts in site/test record Chromium's own Web Audio on a clock that they move by hand, with a
+simulated latency. One more test uses a real AudioContext, and only asks for sound and silence.
+
+Where the checks stop:
+
+- Nothing tests a sound card, or whether it reports its latency truly. The mix was set by measuring
+  it, not by ear.
+- About half a second of sound is sent ahead. If the tab is hidden, or a frame takes over 250 ms,
+  that plays on while the picture waits. The two meet again at the next step that's sent.
+- In a short window, the viewer can scroll the teeth out of sight.
+- The print covers the teeth as it lands. That's timed to end before the melody returns, but the
+  tests skip CSS animations.
 
 ## The code
 
@@ -53,7 +70,8 @@ then plays, and the mix was set by measuring it, not by ear.
 | music/ | The band and the synthesizer, which turn a step into samples, and the speaker. |
 | drawing/ | Perspective, card and shadows, as a list of marks for a canvas. |
 | model/ | Each part of the model, drawn from an instant of the morning. |
-| player.stet | The clock, and the morning that's on show. |
+| playback.stet | The clock, and what each press does to the picture and the sound. |
+| player.stet | Ties the playback to the browser's frames, the dialogs and the speaker. |
 | views/ | The stage, the stave, the gauge, the photograph and the controls. |
 
 It uses Stet's look, icons, dialog, shortcuts and gestures. It leaves out tooltips, since all but
