@@ -47,7 +47,7 @@ panic. That a skip stays within the morning is checked at run time.
 | An apple and a sneeze make matters worse. | Both strike before the countdown. Mishaps come one at a time, each plays out in full, and none is under way from the countdown on. | They're seen and heard as they strike. One that the viewer asks for comes promptly. |
 | The tooth drops just before the shutter. | It stays in until the pop, and is out from then on. The timetable has "three, two, one", the pop, each stair and then the shutter, at most 2.5 seconds after the pop. | The fall, the flash and their sounds keep to that timetable. |
 | Afterward its place only whistles. | After the pop, every note there is a whistle, and no other note ever is. Every triumph has at least five. | The whistle is in tune, with nothing of the tooth's sound left in it. |
-| The sound keeps with the picture. | The cues are the steps of the morning that's on show, in order and with none left out. Each is timed by the picture's clock, at least 70 ms ahead on top of the speaker's latency. None is given while paused or muted. Each press either leaves the earlier cues right, or asks for them to be dropped. | The page passes the cues on, and drops them when asked. Web Audio plays each note in tune and within 50 ms of its touch, also after a slow skip, a pause or a new morning. Pause and Mute silence it within 80 ms, plus the latency. |
+| The sound keeps with the picture. | The cues are the steps of the morning that's on show, in order and with none left out. Each is timed by the picture's clock, at least 70 ms ahead on top of the speaker's latency. None is given while paused or muted. Each press either leaves the earlier cues right, or asks for them to be dropped. | The page draws the instant that this clock gives, passes the cues on, and drops them when asked. Web Audio plays each note in tune and within 50 ms of its touch, also after a slow skip, a pause or a new morning. Pause and Mute silence it within 80 ms, plus the latency. |
 
 The scripts in site/test record Chromium's own Web Audio on a clock that they move by hand, with a
 simulated latency. One more test uses a real AudioContext, and only asks for sound and silence.
