@@ -1,9 +1,20 @@
+import ../rules/morning { Morning }
 import ../rules/mornings { played }
 import ./sketches { words_on }
 
+fn photograph(morning: Morning) -> List<Mark> {
+  marks(Instant(morning, F64(morning.plan.shutter())))
+}
+
 test "the photograph shows every tooth but the one that dropped" {
-  morning = played(7)
-  sketch = Sketch { camera: head_on, marks: marks(Instant(morning, F64(morning.plan.shutter()))) }
+  sketch = Sketch { camera: head_on, marks: photograph(played(7)) }
   expect words_on(sketch).sorted().join(" ")
     == "Picture day, morning no. 7 do do fa la la re re sol sol ti ti"
+}
+
+test "sprinkles that are put on during the triumph aren't in the photograph" {
+  var morning = Morning(7)
+  while morning.steps.size < morning.plan.triumph() { morning.advance() }
+  morning.tempt(6)
+  expect photograph(morning).size == photograph(played(7)).size
 }
