@@ -1,5 +1,6 @@
 import ../rules/morning { Morning }
-import ../rules/mornings { played }
+import ../rules/mornings { Meddling, meddle_until, played }
+import ../rules/plan { Seed }
 import ./sketches { words_on }
 
 fn photograph(morning: Morning) -> List<Mark> {
@@ -17,4 +18,18 @@ test "sprinkles that are put on during the triumph aren't in the photograph" {
   while morning.steps.size < morning.plan.triumph() { morning.advance() }
   morning.tempt(6)
   expect photograph(morning).size == photograph(played(7)).size
+}
+
+test "once it's taken, the photograph stays the same, whatever the viewer goes on to do" (
+  seed: Seed,
+  before: List<Meddling>,
+  after: List<Meddling>,
+) {
+  var morning = Morning(seed)
+  meddle_until(edit morning, morning.plan.shutter() + 1, before)
+  taken = photograph(morning)
+  for step_count in [morning.plan.triumph(), morning.plan.length()] {
+    meddle_until(edit morning, step_count, after)
+    expect photograph(morning) == taken
+  }
 }

@@ -12,10 +12,15 @@ pub fn played(seed: Seed) -> Morning {
 
 pub type Meddling = watch | tempt(Tooth) | provoke(Mishap)
 
-// The viewer does one of these at each step, round and round.
 pub fn meddled_with(seed: Seed, habits: [Meddling]) -> Morning {
   var morning = Morning(seed)
-  while not morning.is_complete() {
+  meddle_until(edit morning, morning.plan.length(), habits)
+  morning
+}
+
+// The viewer does one of these at each step, round and round, until there are this many steps.
+pub fn meddle_until(edit morning: Morning, step_count: Int, habits: [Meddling]) {
+  while morning.steps.size < step_count {
     match habits.get(morning.steps.size % (habits.size + 1)) {
       some(:tempt(tooth)) => morning.tempt(tooth)
       some(:provoke(mishap)) => morning.provoke(mishap)
@@ -24,6 +29,4 @@ pub fn meddled_with(seed: Seed, habits: [Meddling]) -> Morning {
 
     morning.advance()
   }
-
-  morning
 }
