@@ -30,7 +30,9 @@ pub fn marks(at_shutter: Instant) -> List<Mark> {
   draw_backcloth(edit sketch)
   draw_back_hair(edit sketch, looks)
   draw_uniform(edit sketch)
-  draw_smile(edit sketch, at_shutter)
+
+  // An instant has the viewer's latest sprinkles, which may have been put on since the shutter.
+  draw_smile(edit sketch, Instant { ..at_shutter, sprinkle: at_shutter.step.sprinkle })
   draw_face(edit sketch, looks)
   draw_eyes(edit sketch, looks)
   draw_front_hair(edit sketch, looks)
