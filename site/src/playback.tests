@@ -128,3 +128,13 @@ test "a sprinkle shows without a flicker until it's eaten, however far ahead the
 
   expect theater.show.instant().sprinkle is none
 }
+
+// The tongue prods "mi" at step 306, for the count of two.
+test "a sprinkle that the very next step will eat still shows until that step" {
+  var theater = Theater { show: Playback(7) }
+  theater.press(:skip(countdown))
+  while theater.show.morning.steps.size < 306 { theater.watch(1, 16) }
+  theater.press(:tempt(5))
+  while theater.show.instant().step.number < 305 { theater.watch(1, 16) }
+  expect theater.show.instant().sprinkle == 5
+}
