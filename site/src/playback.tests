@@ -138,3 +138,25 @@ test "a sprinkle that the very next step will eat still shows until that step" {
   while theater.show.instant().step.number < 305 { theater.watch(1, 16) }
   expect theater.show.instant().sprinkle == 5
 }
+
+test "sprinkles stay where they were last put until the tongue is seen on that tooth" (
+  seed: Seed,
+  chapter: Chapter,
+  latency: u8,
+  clicks: List<(Tooth, u8)>,
+) {
+  var theater = Theater { show: Playback(seed), latency: 2 * Int(latency) }
+  theater.press(:skip(chapter))
+  for (tooth, frames) in clicks {
+    if theater.show.phase == :finished { return }
+    theater.press(:tempt(tooth))
+    var shown = theater.show.instant().sprinkle
+    expect shown == tooth
+    for _ in 0..frames {
+      theater.watch(1, 50)
+      now = theater.show.instant()
+      expect now.sprinkle == shown or (now.sprinkle is none and now.step.touch == tooth)
+      shown = now.sprinkle
+    }
+  }
+}
