@@ -20,6 +20,7 @@ pub data Instant {
 pub fn Instant.new(morning: Morning, time: F64) -> Instant {
   number = time.floor().to_int_clamped(0, morning.plan.length() - 1)
   step = morning.steps[number]
+  ahead = morning.steps[number + 1..]
   Instant {
     plan: morning.plan,
     time,
@@ -28,7 +29,7 @@ pub fn Instant.new(morning: Morning, time: F64) -> Instant {
     recent: morning.steps[max(0, number - steps_remembered)..=number],
     // The morning is composed a little ahead, so it may have eaten a sprinkle that should still
     // show.
-    sprinkle: morning.sprinkle else morning.steps[number..].filter_map(it => it.sprinkle).last(),
+    sprinkle: morning.sprinkle else ahead.filter_map(it => it.sprinkle).last(),
   }
 }
 

@@ -16,8 +16,8 @@ pub data Step {
   sway: Sway?,           // This is none once the tooth has gone.
   looseness: Size,
   mishap: Underway? = none,
-  sprinkle: Tooth? = none,
-  pulls: Pulls,  // What tempts the tongue next.
+  sprinkle: Tooth? = none,  // As the step begins, so its touch may eat it.
+  pulls: Pulls,             // What tempts the tongue next.
 }
 
 pub type Morning {
@@ -163,8 +163,10 @@ pub fn Morning.advance(edit self) {
   if @is_complete() { return }
   number = @steps.size
   mishap = next_mishap(edit @waiting, @plan, @steps)
-  touch = next_touch(edit @rng, @slots[number], mishap, @steps[number - 1].pulls)
-  if touch == @sprinkle { @sprinkle = none }
+  slot = @slots[number]
+  touch = next_touch(edit @rng, slot, mishap, @steps[number - 1].pulls)
+  sprinkle = @sprinkle
+  if touch == sprinkle { @sprinkle = none }
   if touch is some(tooth) {
     @notes_away = if tooth == @plan.loose { 0 } else { @notes_away + 1 }
   }
@@ -179,16 +181,7 @@ pub fn Morning.advance(edit self) {
   looseness = @wobble.looseness
   urges = Urges { loose: @plan.loose, looseness, notes_away: @notes_away, sprinkle: @sprinkle }
   pulls = next_pulls(@plan, @slots, number, urges)
-  @steps.push(Step {
-    number,
-    slot: @slots[number],
-    touch,
-    sway,
-    looseness,
-    mishap,
-    sprinkle: @sprinkle,
-    pulls,
-  })
+  @steps.push(Step { number, slot, touch, sway, looseness, mishap, sprinkle, pulls })
 }
 
 // Mishaps take turns, and each begins on a beat.
