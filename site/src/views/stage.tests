@@ -1,5 +1,7 @@
 import test_tabs { BrowserTab, TestColor, css, wait }
+import ../model/colonnade
 import ../music/speaker { Speaker }
+import ../rules/mornings { played }
 import ../visits { FakeSpeaker, open_morning_seven }
 
 with test_tabs
@@ -55,4 +57,20 @@ test "the canvas shows the loose tooth until it drops, and a gap between its nei
   tab.click("Skip to Triumph")
   wait(1.6s)
   expect tab.color_at(css(model), mi, y).a < 60 and tab.color_at(css(model), fa, y).b > 230
+}
+
+test "clicking the loose tooth where it leans over its neighbor sprinkles the loose tooth" {
+  tab = open_morning_seven()
+  tab.set_reduced_motion(true)
+  tab.click("Skip to Countdown")
+  tab.click("Pause")
+  canvas = tab.bounding_box(css(model))
+  now = Instant(played(7), 300.0)
+  camera = viewpoint.camera(now, Orbit {}, pixel(canvas.width, canvas.height), is_still: true)
+  mi = colonnade.stance(now, 5) else panic("it hasn't popped yet")
+  shoulder = camera.project(mi.at(0.5, 2.0, 0.35))
+  tab.point_at(css(model), shoulder.x, shoulder.y)
+  tab.pointer_down()
+  tab.pointer_up()
+  expect tab.texts(css(".teeth [aria-pressed=true]")) == ["mi"]
 }
