@@ -1,5 +1,8 @@
+import ../drawing/color { card }
+import ../drawing/sketch { Mark, Sketch }
 import ../rules/mornings { played }
 import ../rules/plan { Seed }
+import ./sketches { opacity_at }
 import ./tongue
 
 test "every touch is on the screen, however the model is turned and whatever the window's shape" (
@@ -26,6 +29,39 @@ test "pointing at a tooth's name finds that tooth, and pointing at the stairs fi
   }
 
   expect tooth_at(seen_by, seen_by.project(point(0.0, -0.6, 12.0))) is none
+}
+
+fn corners_of(mark: Mark) -> List<Pixel>? {
+  if mark is :shape(corners, _, _) { corners } else { none }
+}
+
+test "pointing at any part of a tooth finds the one that's painted on top there" (
+  seed: Seed,
+  time: u8,
+  right: i8,
+  down: i8,
+) {
+  now = Instant(played(seed), F64(time) * 1.6)
+  seen_by = camera(now, Orbit {}.dragged(2.0 * F64(right), 2.0 * F64(down)), pixel(1280.0, 600.0))
+  var row = Sketch { camera: seen_by }
+  colonnade.draw(edit row, now)
+
+  var faces = List<(Tooth, List<Pixel>)>(), places = List<Pixel>()
+  for tooth in 0..teeth.count {
+    stance = colonnade.stance(now, tooth) else continue
+    var alone = Sketch { camera: seen_by }
+    colonnade.draw_tooth(edit alone, tooth, stance, card, false)
+    faces.extend(alone.marks.filter_map(corners_of).map(corners => (tooth, corners)))
+    for (x, y) in [(-0.42, 0.3), (0.42, 0.3), (-0.65, 2.1), (0.65, 2.1), (0.0, 2.35)] {
+      places.extend([-0.3, 0.3].map(z => seen_by.project(stance.at(x, y, z))))
+    }
+  }
+
+  for place in places {
+    on_top = row.marks.filter(mark => opacity_at(mark, place) == 1.0).filter_map(corners_of).last()
+    (tooth, _) = faces.first_where(face => face.1 == on_top) else panic("no tooth is painted here")
+    expect tooth_at(seen_by, place) == tooth
+  }
 }
 
 test "a camera that's held still never moves" (time: u8) {
