@@ -99,3 +99,20 @@ pub fn Sketch.slab(
     @shape(front.map(corner => corner + depth), face.lit(light_on(depth).sqrt()), edge)
   }
 }
+
+// Whether this place on the screen is inside any of its shapes.
+pub fn Sketch.covers(self, place: Pixel) -> Bool {
+  @marks.any(mark => mark is :shape(corners, _, _) and is_inside(place, corners))
+}
+
+// A line that runs straight up from inside crosses the outline an odd number of times.
+fn is_inside(place: Pixel, corners: [Pixel]) -> Bool {
+  var crossings = 0
+  for i, from in corners {
+    to = corners[(i + 1) % corners.size]
+    if (from.x > place.x) == (to.x > place.x) { continue }
+    if from.mix(to, (place.x - from.x) / (to.x - from.x)).y < place.y { crossings += 1 }
+  }
+
+  crossings % 2 == 1
+}

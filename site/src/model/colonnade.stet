@@ -2,7 +2,7 @@
 import ../drawing/color { Color, card, graphite, hex, red_pencil }
 import ../drawing/easing { ramp, scatter }
 import ../drawing/sketch { Sketch }
-import ../drawing/space { Frame, Pixel, Point, lying_at, pixel, rectangle }
+import ../drawing/space { Camera, Frame, Pixel, Point, lying_at, pixel, rectangle }
 import ../rules/instant { Instant }
 import ../rules/teeth { Tooth }
 import ./layout { bearing_of, colonnade_radius }
@@ -62,12 +62,25 @@ pub fn contact(now: Instant, tooth: Tooth) -> Point {
   frame.at(0.0, height, thickness * 0.5)
 }
 
-pub fn draw(edit sketch: Sketch, now: Instant) {
-  // The loose tooth leans out in front of the others, so it's drawn last.
-  order = List.filled_by(teeth.count, tooth => tooth).sorted_by(tooth => {
-    (tooth == now.plan.loose, sketch.camera.nearness(socket(tooth).origin).ordered_bits())
+// The loose tooth leans out in front of the others, so it comes last.
+fn back_to_front(now: Instant, camera: Camera) -> List<Int> {
+  List.filled_by(teeth.count, tooth => tooth).sorted_by(tooth => {
+    (tooth == now.plan.loose, camera.nearness(socket(tooth).origin).ordered_bits())
   })
+}
 
+pub fn tooth_drawn_at(now: Instant, camera: Camera, place: Pixel) -> Tooth? {
+  for tooth in reverse back_to_front(now, camera) {
+    var alone = Sketch { camera }
+    draw_tooth(edit alone, tooth, stance(now, tooth) else continue, card, false)
+    if alone.covers(place) { return tooth }
+  }
+
+  none
+}
+
+pub fn draw(edit sketch: Sketch, now: Instant) {
+  order = back_to_front(now, sketch.camera)
   for tooth in order { draw_plinth(edit sketch, tooth) }
   outlines = order.flat_map(tooth => stance(now, tooth).map(frame => layers(tooth, frame)) else [])
   sketch.shadows(outlines, 0.0, 0.3, 0.14)

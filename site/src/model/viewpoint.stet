@@ -78,8 +78,10 @@ fn jolt(now: Instant) -> F64 {
   if since < 0.0 { 0.0 } else { 0.3 * (since * 7.0).sin() * ramp(since, 3.0, 0.0) }
 }
 
-// The tooth that's drawn at this place on the screen, or its gap.
-pub fn tooth_at(seen_by: Camera, place: Pixel) -> Tooth? {
+// The tooth that's drawn at this place on the screen, or else a tooth or the gap that's close by.
+pub fn tooth_at(now: Instant, seen_by: Camera, place: Pixel) -> Tooth? {
+  if colonnade.tooth_drawn_at(now, seen_by, place) is some(tooth) { return tooth }
+
   var found: Tooth? = none, least = 1.35 * seen_by.scale
   for tooth in 0..teeth.count {
     distance = (seen_by.project(colonnade.socket(tooth).at(0.0, 1.5, 0.0)) - place).length()

@@ -23,12 +23,20 @@ test "every touch is on the screen, however the model is turned and whatever the
 }
 
 test "pointing at a tooth's name finds that tooth, and pointing at the stairs finds none" {
-  seen_by = camera(Instant(played(7), 0.0), Orbit {}, pixel(1280.0, 600.0))
+  now = Instant(played(7), 0.0)
+  seen_by = camera(now, Orbit {}, pixel(1280.0, 600.0))
   for tooth in 0..teeth.count {
-    expect tooth_at(seen_by, seen_by.project(colonnade.socket(tooth).at(0.0, 1.9, 0.35))) == tooth
+    expect tooth_at(now, seen_by, seen_by.project(colonnade.socket(tooth).at(0.0, 1.9, 0.35)))
+      == tooth
   }
 
-  expect tooth_at(seen_by, seen_by.project(point(0.0, -0.6, 12.0))) is none
+  expect tooth_at(now, seen_by, seen_by.project(point(0.0, -0.6, 12.0))) is none
+}
+
+test "pointing at the gap finds the tooth that has gone" {
+  now = Instant(played(7), 400.0)
+  seen_by = camera(now, Orbit {}, pixel(1280.0, 600.0))
+  expect tooth_at(now, seen_by, seen_by.project(colonnade.socket(5).at(0.0, 1.5, 0.0))) == 5
 }
 
 fn corners_of(mark: Mark) -> List<Pixel>? {
@@ -60,7 +68,7 @@ test "pointing at any part of a tooth finds the one that's painted on top there"
   for place in places {
     on_top = row.marks.filter(mark => opacity_at(mark, place) == 1.0).filter_map(corners_of).last()
     (tooth, _) = faces.first_where(face => face.1 == on_top) else panic("no tooth is painted here")
-    expect tooth_at(seen_by, place) == tooth
+    expect tooth_at(now, seen_by, place) == tooth
   }
 }
 

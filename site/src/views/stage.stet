@@ -65,7 +65,8 @@ fn keep_foreground_painted(canvas: HTMLCanvasElement) {
 }
 
 fn tooth_under(event: PointerEvent) -> Tooth? {
-  viewpoint.tooth_at(camera_for(event.width, event.height, 1.0), pixel(event.x, event.y))
+  camera = camera_for(event.width, event.height, 1.0)
+  viewpoint.tooth_at(player.now, camera, pixel(event.x, event.y))
 }
 
 fn move_pointer(event: PointerEvent) {
