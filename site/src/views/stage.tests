@@ -74,3 +74,11 @@ test "clicking the loose tooth where it leans over its neighbor sprinkles the lo
   tab.pointer_up()
   expect tab.texts(css(".teeth [aria-pressed=true]")) == ["mi"]
 }
+
+test "a right click on a tooth doesn't start the march" {
+  tab = open_morning_seven()
+  tab.right_click(css(model))
+  expect tab.is_visible("Start the march")
+  tab.click(css(model))
+  expect tab.is_visible("Pause")
+}
