@@ -87,7 +87,7 @@ pub view Stage() {
     role="img"
     aria-label="A model of a smile: a colonnade of card teeth, played by a felt tongue"
     on.mount={await keep_foreground_painted(element)}
-    on.pointerdown={@pointers.press(event)}
+    on.pointerdown={if event.button == 0 { @pointers.press(event) }}
     on.pointermove={move_pointer(event)}
     on.pointerup={lift_pointer(event)}
     on.pointercancel={@pointers.cancel(event)}
