@@ -32,6 +32,16 @@ test "dragging turns the model, until the drag is interrupted" {
   expect cross_section(tab) == turned
 }
 
+test "the arrow keys turn the model, and turn it back" {
+  (there, back) = each(("left", "right"), ("up", "down"))
+  tab = open_morning_seven()
+  head_on = cross_section(tab)
+  tab.press_in(css(model), there)
+  expect cross_section(tab) != head_on
+  tab.press(back)
+  expect cross_section(tab) == head_on
+}
+
 test "clicking a tooth sprinkles it, but dragging from one doesn't" {
   tab = open_morning_seven()
   canvas = tab.bounding_box(css(model))
