@@ -20,7 +20,7 @@ Turn the sound on, press **Start the march**, and watch. Or meddle:
   from the countdown, or from a whistle that the tune asks for.
 - Bring on an apple, a sneeze, a hiccup or a paper plane. They come one at a time, and not in the
   last few seconds before the countdown or after it.
-- Drag the model to turn it.
+- Drag the model to turn it, or Tab to it and use the arrow keys.
 - Click a chapter to skip to it. Going back replays the morning without your meddling.
 - **New morning** changes the tune, the loose tooth, the mishaps and the child in the photograph,
   which you can save. The address, such as `?morning=7`, brings the same morning back.

@@ -48,8 +48,8 @@ pub view Help() {
         "that it leans, and a hundred cents make a semitone."
       </p>
       <p>
-        "Click a tooth to put sprinkles on it, and drag the model to turn it. You can distract the "
-        "tongue, but you can’t save the tooth."
+        "Click a tooth to put sprinkles on it. To turn the model, drag it, or Tab to it and use the "
+        "arrow keys. You can distract the tongue, but you can’t save the tooth."
       </p>
       <shortcuts.Sheet commands={commands}/>
       <button type="button" on.click={@is_open = false}>"Close"</button>

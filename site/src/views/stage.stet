@@ -79,6 +79,13 @@ fn lift_pointer(event: PointerEvent) {
   if was_tap and tooth_under(event) is some(tooth) { player.tempt(tooth) }
 }
 
+// An arrow key counts as a drag across a tenth of this square, whatever the window's size.
+fn press_key(event: KeyEvent) {
+  motion = gestures.key(event, 400.0, 400.0) else return
+  event.prevent_default()
+  @orbit = @orbit.dragged(motion.dx, motion.dy)
+}
+
 pub view Stage() {
   <canvas id="backdrop" aria-hidden="true" on.mount={await keep_backdrop_painted(element)}></canvas>
   <canvas
@@ -86,7 +93,9 @@ pub view Stage() {
     class.over-tooth={@is_over_tooth}
     role="img"
     aria-label="A model of a smile: a colonnade of card teeth, played by a felt tongue"
+    tabindex="0"
     on.mount={await keep_foreground_painted(element)}
+    on.keydown={press_key(event)}
     on.pointerdown={if event.button == 0 { @pointers.press(event) }}
     on.pointermove={move_pointer(event)}
     on.pointerup={lift_pointer(event)}
