@@ -57,6 +57,15 @@ test "no note is played behind a dialog, even if a key asks for it, and the marc
   expect steps_sounded().size > sounded and tab.count(css(".note")) > written
 }
 
+test "hiding the tab stops the sound at once" with test_tabs, Speaker = FakeSpeaker {} {
+  tab = open_morning_seven()
+  tab.click("Skip to Obsession")
+  wait(1s)
+  hushes = Speaker.hush.calls.size
+  tab.hide()
+  expect Speaker.hush.calls.size == hushes + 1
+}
+
 test "going back, or on to a new morning, drops the old sound and sends the new"
     with test_tabs, Speaker = FakeSpeaker {} {
   (button, first_step) = each(("Skip to Apple", 138), ("New morning", 0))
