@@ -1,5 +1,6 @@
-import test_tabs { css, wait }
+import test_tabs { BrowserTab, css, wait }
 import ./music/speaker { Speaker }
+import ./rules/mornings { played }
 import ./visits { FakeSpeaker, open_morning_seven }
 
 fn steps_sounded() -> List<Int> { Speaker.play.calls.map(call => call.args.step.number) }
@@ -64,6 +65,46 @@ test "hiding the tab stops the sound at once" with test_tabs, Speaker = FakeSpea
   hushes = Speaker.hush.calls.size
   tab.hide()
   expect Speaker.hush.calls.size == hushes + 1
+}
+
+type Distraction = pause | dialog | other_tab
+
+fn look_away(tab: BrowserTab, distraction: Distraction) {
+  match distraction {
+    :pause => tab.click("Pause")
+    :dialog => tab.click("How it works")
+    :other_tab => tab.hide()
+  }
+}
+
+fn look_back(tab: BrowserTab, distraction: Distraction) {
+  match distraction {
+    :pause => tab.click("Carry on")
+    :dialog => tab.click("Close")
+    :other_tab => tab.show()
+  }
+}
+
+test "whatever stops the picture, the sound waits, and goes on from the first touch not yet seen"
+    with test_tabs, Speaker = FakeSpeaker {} {
+  set_time_limit(2m)
+  distractions = Distraction.all.filter(_ => each(true, false))
+  if distractions.is_empty() { return }
+  tab = open_morning_seven()
+  tab.resize(400, 700)
+  tab.set_reduced_motion(true)
+  tab.click("Skip to Obsession")
+  wait(600ms)
+  for distraction in distractions { look_away(tab, distraction) }
+  (sounded, seen) = (steps_sounded().size, tab.count(css(".note")))
+  for distraction in reverse distractions {
+    wait(600ms)
+    expect steps_sounded().size == sounded and tab.count(css(".note")) == seen
+    look_back(tab, distraction)
+  }
+
+  wait(600ms)
+  expect played(7).steps[..steps_sounded()[sounded]].count(step => step.touch is not none) == seen
 }
 
 test "going back, or on to a new morning, drops the old sound and sends the new"
