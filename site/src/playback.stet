@@ -23,7 +23,7 @@ pub type Playback {
   pub readonly morning: Morning,
   pub readonly phase: Phase = :ready,
   pub readonly is_muted: Bool = false,
-  pub readonly is_covered: Bool = false,  // By a dialog.
+  pub readonly is_covered: Bool = false,  // By a dialog, or by another tab.
   position: Size = 0,  // How far into the morning the picture is.
   origin: Int? = none,  // When step 0 falls on the screen's clock. A start's first frame sets it.
   next_to_sound: Size = 0,
@@ -114,7 +114,6 @@ pub fn Playback.show_frame(edit self, frame: Int, now: Int, latency: Size) -> Li
   soonest = max(frame, now) + latency + notice
 
   // If the next step can't be heard in time, the whole morning is put back, and the picture waits.
-  // That also makes it wait for a hidden tab, which gets no frames.
   var origin = @origin else (frame - @position)
   if @next_to_sound < length { origin = max(origin, soonest - @next_to_sound * step_ms) }
   @origin = origin

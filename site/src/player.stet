@@ -22,10 +22,22 @@ fn random_seed() -> Seed { 1 + Random.below(9999) }
 task keep_time {
   loop {
     frame = await Window.next_frame()
-    is_covered = document.query_selector("dialog[open]") is not none
-    if is_covered != @show.is_covered { tell_speaker(@show.set_covered(is_covered)) }
+    notice_cover()
     if @phase == :playing and not Speaker.is_waking() { play_frame(frame) }
   }
+}
+
+// A hidden tab gets no frames, so `keep_time` would be too late to stop the sound.
+task watch_the_tab {
+  loop {
+    await Window.wait_for(["visibilitychange"])
+    notice_cover()
+  }
+}
+
+fn notice_cover() {
+  is_covered = not Window.is_visible() or document.query_selector("dialog[open]") is not none
+  if is_covered != @show.is_covered { tell_speaker(@show.set_covered(is_covered)) }
 }
 
 pub fn play_frame(frame: F64) {
