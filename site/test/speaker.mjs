@@ -37,3 +37,8 @@ test("a new morning is heard in its own key", async () => {
   const [recording, , change, end] = await record({}, "Skip to Obsession", 500, "New morning", 4000);
   assertPlays(recording, change, end, 5, fMajor);
 });
+
+test("the sound is back in time with the picture after the page has stalled for 352 ms", async () => {
+  const [recording, , end] = await record({}, "Skip to Obsession", 1000, () => studio.stall(352), 1300);
+  assertPlays(recording, end - 900, end, 4);
+});
