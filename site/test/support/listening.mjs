@@ -13,8 +13,8 @@ const silence = 0.001;
 export const wireless = { latency: 300, rate: 44100 };
 export const devices = [["speakers", {}], ["wireless headphones", wireless]];
 
-// Each of `steps` is a button's label, a time to watch for, or code to run in the page. Returns the
-// recording, followed by the time of each click and of the end.
+// Each of `steps` is a button's label, a time to watch for, a `{ stall }` or code to run in the
+// page. Returns the recording, followed by the time of each click and of the end.
 export async function record(device, ...steps) {
   const tab = await browser.open("/?morning=7", buildStudio, device);
   const watch = (time) => tab.run((time) => studio.watch(time), time);
@@ -22,6 +22,7 @@ export async function record(device, ...steps) {
   await watch(64);
   for (const step of steps) {
     if (typeof step === "number") await watch(step);
+    if (step.stall) await tab.run((time) => studio.stall(time), step.stall);
     if (typeof step === "function") await tab.run(step);
     if (typeof step === "string") {
       times.push(await watch(0));
