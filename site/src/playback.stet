@@ -7,8 +7,9 @@ import ./rules/teeth { Tooth }
 
 pub type Phase = ready | playing | paused | finished
 
-// A step for the speaker to play, so that it's heard after `delay`.
-pub data Cue { plan: Plan, step: Step, delay: Int }
+// A step for the speaker to play, so that it's heard after `delay`. It joins on to the cue before,
+// unless the clock has been set or put back between them.
+pub data Cue { plan: Plan, step: Step, delay: Int, joins_on: Bool }
 
 // What a press does to the sound. To stop or to restart, the speaker drops the cues that it has.
 pub type Interruption = goes_on | stops | restarts
@@ -104,7 +105,9 @@ pub fn Playback.show_frame(edit self, frame: Int, now: Int, latency: Size) -> Li
       and (@next_to_sound == steps or zero + @next_to_sound * ms >= now + latency + 70 + 250)
   }
 
-  // That clock is only put back when a step would be late.
+  // That clock is only put back when a step would be late, and then the speaker is told.
+  claim every i, cue in result { cue.joins_on == (i > 0 or @origin == old @origin) }
+  claim old @origin is none or @origin == old @origin or @next_to_sound > first
   claim if old @origin is some(zero) {
     @origin == zero or zero + first * @morning.plan.step_ms < max(frame, now) + latency + 70
   }
@@ -116,6 +119,7 @@ pub fn Playback.show_frame(edit self, frame: Int, now: Int, latency: Size) -> Li
   // If the next step can't be heard in time, the whole morning is put back, and the picture waits.
   var origin = @origin else (frame - @position)
   if @next_to_sound < length { origin = max(origin, soonest - @next_to_sound * step_ms) }
+  keeps_time = @origin == origin
   @origin = origin
 
   var cues = List<Cue>()
@@ -123,7 +127,13 @@ pub fn Playback.show_frame(edit self, frame: Int, now: Int, latency: Size) -> Li
     due = origin + @next_to_sound * step_ms
     if due >= soonest + longest_frame { break }
     compose_through(edit @morning, @next_to_sound)
-    cues.push(Cue { plan: @morning.plan, step: @morning.steps[@next_to_sound], delay: due - now })
+    cues.push(Cue {
+      plan: @morning.plan,
+      step: @morning.steps[@next_to_sound],
+      delay: due - now,
+      joins_on: keeps_time or not cues.is_empty(),
+    })
+
     @next_to_sound += 1
   }
 

@@ -43,7 +43,7 @@ fn notice_cover() {
 pub fn play_frame(frame: F64) {
   (clock, latency) = (window.performance.now(), Speaker.latency_ms())
   cues = @show.show_frame(frame.to_int_clamped(), clock.to_int_clamped(), latency)
-  for cue in cues { Speaker.play(cue.plan, cue.step, cue.delay) }
+  for cue in cues { Speaker.play(cue.plan, cue.step, cue.delay, cue.joins_on) }
 }
 
 task keep_address {

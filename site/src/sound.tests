@@ -15,6 +15,7 @@ test "each step is sounded once, in order, and in good time"
   sounded = steps_sounded()
   expect sounded.size >= 10 and sounded == List.filled_by(sounded.size, i => i)
   expect Speaker.play.calls.all(call => 370 <= call.args.delay_ms < 620)
+  expect Speaker.play.calls.all(call => call.args.joins_on == (call.args.step.number > 0))
 }
 
 test "pausing or muting stops the sound at once" with test_tabs, Speaker = FakeSpeaker {} {

@@ -12,7 +12,7 @@ pub FakeSpeaker is Speaker {
   fn wake(self) {}
   fn is_waking(self) -> Bool { false }
   fn latency_ms(self) -> Size { @lag }
-  fn play(self, _plan: Plan, _step: Step, _delay_ms: Int) {}
+  fn play(self, _plan: Plan, _step: Step, _delay_ms: Int, _joins_on: Bool) {}
   fn hush(self) {}
 }
 

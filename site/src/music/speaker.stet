@@ -16,8 +16,8 @@ pub port Speaker {
   // How long a sound takes to reach the ear.
   latency_ms() -> Size
 
-  // Plays a step, so that it's heard after this long.
-  play(plan: Plan, step: Step, delay_ms: Int)
+  // Plays a step, so that it's heard after this long. If it joins on, that's as the last one ends.
+  play(plan: Plan, step: Step, delay_ms: Int, joins_on: Bool)
 
   // Drops whatever hasn't been heard yet.
   hush()
@@ -46,7 +46,11 @@ pub WebAudio is Speaker {
   fn wake(self) { open_hall() }
   fn is_waking(self) -> Bool { is_hall_opening() }
   fn latency_ms(self) -> Size { hall_latency_ms() }
-  fn play(self, plan: Plan, step: Step, delay_ms: Int) { play_in_hall(plan, step, delay_ms) }
+
+  fn play(self, plan: Plan, step: Step, delay_ms: Int, joins_on: Bool) {
+    play_in_hall(plan, step, delay_ms, joins_on)
+  }
+
   fn hush(self) { hush_hall() }
 }
 
@@ -62,9 +66,11 @@ fn is_hall_opening() -> Bool {
 
 fn hall_latency_ms() -> Size { (1000.0 * (@hall?.latency() else 0.0)).to_int_clamped(0) }
 
-fn play_in_hall(plan: Plan, step: Step, delay_ms: Int) {
+fn play_in_hall(plan: Plan, step: Step, delay_ms: Int, joins_on: Bool) {
   delay = F64(delay_ms) / 1000.0
-  if edit @hall is some(hall) and hall.context.state == :running { hall.play(plan, step, delay) }
+  if edit @hall is some(hall) and hall.context.state == :running {
+    hall.play(plan, step, delay, joins_on)
+  }
 }
 
 fn hush_hall() {
@@ -124,10 +130,10 @@ fn Hall.latency(self) -> F64 {
   if @context.supports("outputLatency") { @context.output_latency } else { 0.0 }
 }
 
-fn Hall.play(edit self, plan: Plan, step: Step, delay: F64) {
+fn Hall.play(edit self, plan: Plan, step: Step, delay: F64, joins_on: Bool) {
   wanted = @context.current_time + delay - @latency()
   buffer = buffer_of(@context, @synth.render(plan, step))
-  start = start_time(@run?.end, wanted, @context.current_time)
+  start = start_time(if joins_on { @run?.end } else { none }, wanted, @context.current_time)
   if @run?.end != start { @end_run(start) }
   fader = @run?.fader else @new_fader()
   source = AudioBufferSourceNode(@context, buffer: buffer)
