@@ -95,3 +95,11 @@ test "on a phone, the teeth are painted and clicked just where the test above ta
   tab.pointer_up()
   expect tab.texts(css(".teeth [aria-pressed=true]")) == ["fa"]
 }
+
+test "on a phone that's held sideways, the teeth are in sight after a skip" {
+  tab = open_morning_seven()
+  tab.resize(568, 270)
+  tab.scroll_by(css("#model"), 0.0, 999.0)
+  tab.click("Skip to Obsession")
+  expect tab.bounding_box(css("#model")).y == 0.0
+}
