@@ -103,3 +103,19 @@ test "on a phone that's held sideways, the teeth are in sight after a skip" {
   tab.click("Skip to Obsession")
   expect tab.bounding_box(css("#model")).y == 0.0
 }
+
+test "in each short window, every control can be reached with it and the whole model in sight" {
+  set_time_limit(3m)
+  (width, height) = each(windows.filter(window => window.1 < 600))
+  tab = open_morning_seven()
+  tab.resize(width, height)
+
+  // This goes down through every row of controls, and back up.
+  rows = ["Skip to March", "Start the march", "Sprinkle fa", "Paper plane"]
+  for label in rows + rows.reversed() {
+    tab.focus(label)
+    (canvas, control) = (tab.bounding_box(css("#model")), tab.bounding_box(label))
+    expect canvas.y == 0.0 and not control.overlaps(canvas)
+    expect control.y + control.height < F64(height) + 1.0
+  }
+}
