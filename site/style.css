@@ -15,14 +15,28 @@
 }
 
 main {
+  --shortest-stage: min(22rem, 100dvh - 4.5rem);
   display: grid;
-  grid-template: minmax(min(22rem, 100dvh - 4.5rem), 1fr) auto / minmax(0, 1fr);
+  grid-template: minmax(var(--shortest-stage), 1fr) auto / minmax(0, 1fr);
   min-height: 100dvh;
   color: var(--graphite);
   background: var(--paper);
 }
 
-.stage { container-type: size; position: relative; overflow: hidden; background: var(--mat) }
+/* In a short window, the sheet scrolls under the stage, so that the teeth stay in sight. */
+.stage {
+  container-type: size;
+  position: sticky;
+  top: 0;
+  z-index: 1;
+  height: 100%;
+  margin-bottom: -100rem; /* This lets it slide out of its row. */
+  overflow: hidden;
+  background: var(--mat);
+}
+
+/* A control that gets the focus is scrolled out from under the stage, ring and all. */
+.drawing-sheet :not(dialog *) { scroll-margin-top: calc(var(--shortest-stage) + 0.4rem) }
 
 .stage > header {
   position: absolute;
