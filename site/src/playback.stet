@@ -31,6 +31,8 @@ pub type Playback {
 }
   // The picture never gets past a step that hasn't been cued.
   claim @position <= @next_to_sound * @morning.plan.step_ms
+  // A morning is never called over before its last step has been shown.
+  claim if @phase == :finished { @position == @morning.plan.length() * @morning.plan.step_ms }
   // Whatever has been cued is composed, and so can't change. So is the step after the one on show.
   claim @next_to_sound <= @morning.steps.size
   claim @morning.steps.size >= min(@position / @morning.plan.step_ms + 2, @morning.plan.length())
@@ -65,6 +67,11 @@ spec fn keeps_its_place(before: Playback, after: Playback) -> Bool {
   carries_on(before.morning, after.morning) and after.position == before.position
 }
 
+// Only Mute turns the sound back on, and only `set_covered` uncovers the model.
+spec fn keeps_its_silence(before: Playback, after: Playback) -> Bool {
+  (after.is_muted, after.is_covered) == (before.is_muted, before.is_covered)
+}
+
 pub fn Playback.new(seed: Seed) -> Playback {
   var morning = Morning(seed)
   compose_through(edit morning, 1)
@@ -84,7 +91,8 @@ fn compose_through(edit morning: Morning, step: Int) {
 
 // `frame` is when the frame was due, which may be well before `now`.
 pub fn Playback.show_frame(edit self, frame: Int, now: Int, latency: Size) -> List<Cue> {
-  claim carries_on(old @morning, @morning) and @is_muted == old @is_muted
+  claim carries_on(old @morning, @morning) and keeps_its_silence(old self, self)
+  claim @phase == old @phase or @phase == :finished
   claim if not is_moving(old self) { identical(self, old self) }
 
   // The cues are this morning's next steps, in order, and none is left out or late.
@@ -162,7 +170,7 @@ fn Playback.start(edit self, take morning: Morning, position: Size) -> Interrupt
 }
 
 pub fn Playback.start_morning(edit self, seed: Seed) -> Interruption {
-  claim stays_together(old self, self, result)
+  claim stays_together(old self, self, result) and keeps_its_silence(old self, self)
   claim result == :restarts and @morning.plan.seed == seed and @position == 0
 
   @start(Morning(seed), 0)
@@ -171,7 +179,7 @@ pub fn Playback.start_morning(edit self, seed: Seed) -> Interruption {
 // Going back starts the morning afresh from its seed.
 pub fn Playback.skip_to(edit self, step: Size) -> Interruption {
   require step < @morning.plan.length()
-  claim stays_together(old self, self, result)
+  claim stays_together(old self, self, result) and keeps_its_silence(old self, self)
   claim result == :restarts and @morning.plan.seed == old @morning.plan.seed
   claim @position == step * @morning.plan.step_ms
 
@@ -181,7 +189,7 @@ pub fn Playback.skip_to(edit self, step: Size) -> Interruption {
 }
 
 pub fn Playback.play_or_pause(edit self) -> Interruption {
-  claim stays_together(old self, self, result)
+  claim stays_together(old self, self, result) and keeps_its_silence(old self, self)
   claim (@phase == :playing) == (old @phase != :playing)
   claim old @phase == :finished or keeps_its_place(old self, self)
 
@@ -197,7 +205,7 @@ pub fn Playback.play_or_pause(edit self) -> Interruption {
 
 pub fn Playback.toggle_sound(edit self) -> Interruption {
   claim stays_together(old self, self, result) and keeps_its_place(old self, self)
-  claim @is_muted != old @is_muted and @phase == old @phase
+  claim @is_muted != old @is_muted and @is_covered == old @is_covered and @phase == old @phase
 
   @is_muted = not @is_muted
   if @phase == :playing and not @is_muted { @start(@morning, @position) } else { :stops }
@@ -206,7 +214,7 @@ pub fn Playback.toggle_sound(edit self) -> Interruption {
 // No touch can be seen while the model is covered, so the morning waits.
 pub fn Playback.set_covered(edit self, is_covered: Bool) -> Interruption {
   claim stays_together(old self, self, result) and keeps_its_place(old self, self)
-  claim @is_covered == is_covered and @phase == old @phase
+  claim @is_covered == is_covered and @is_muted == old @is_muted and @phase == old @phase
 
   @is_covered = is_covered
   if @phase == :playing and not is_covered { @start(@morning, @position) } else { :stops }
@@ -215,6 +223,8 @@ pub fn Playback.set_covered(edit self, is_covered: Bool) -> Interruption {
 // Meddling sets a waiting morning going, so that there's something to see.
 pub fn Playback.tempt(edit self, tooth: Tooth) -> Interruption {
   claim stays_together(old self, self, result) and keeps_its_place(old self, self)
+  claim keeps_its_silence(old self, self)
+  claim old @phase == :finished or (@morning.sprinkle == tooth and @phase == :playing)
 
   if @phase == :finished { return :goes_on }
   @morning.tempt(tooth)
@@ -223,6 +233,10 @@ pub fn Playback.tempt(edit self, tooth: Tooth) -> Interruption {
 
 pub fn Playback.provoke(edit self, mishap: Mishap) -> Interruption {
   claim stays_together(old self, self, result) and keeps_its_place(old self, self)
+  claim keeps_its_silence(old self, self)
+  claim if old @morning.has_room_for_mishap() {
+    @morning.waiting == [mishap] and @phase == :playing
+  }
 
   if not @morning.has_room_for_mishap() { return :goes_on }
   @morning.provoke(mishap)

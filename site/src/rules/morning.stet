@@ -24,7 +24,7 @@ pub type Morning {
   pub readonly plan: Plan,
   pub readonly steps: List<Step>,
   pub readonly sprinkle: Tooth? = none,
-  waiting: List<Mishap> = [],
+  pub readonly waiting: List<Mishap> = [],
   notes_away: Size = 0,  // Since the tongue was last at the loose tooth.
   slots: List<Slot>,
   wobble: Wobble,
