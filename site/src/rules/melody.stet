@@ -53,6 +53,12 @@ pub proof fn the_tongue_plays(morning: Morning, number: Size) {
   claim note(morning.plan, morning.steps[number]) is not none or is_ducking(morning.steps[number])
 }
 
+// Every note is held for at least the step of its touch.
+pub proof fn every_note_lasts(morning: Morning, number: Size) {
+  require number < morning.steps.size
+  claim if note(morning.plan, morning.steps[number]) is some(played) { played.length >= 1 }
+}
+
 // However it's meddled with, a triumph has at least these five whistles.
 pub proof fn the_gap_does_whistle(morning: Morning, number: Size) {
   require number < morning.steps.size and tune.is_for_the_gap(morning.plan, number)

@@ -44,7 +44,7 @@ pub type Morning {
   claim @steps[@steps.size - 1].looseness == @wobble.looseness
   claim if @steps[@steps.size - 1].sway is some(leans) { leans[ticks_per_step] == @wobble.lean }
   // The tongue has kept to the tune so far, and is already tempted toward the next note.
-  claim tune.fills(@slots, @plan)
+  claim tune.fills(@slots, @plan) and tune.are_held(@slots)
   claim every i, step in @steps { step.slot == @slots[i] and keeps_to_the_tune(step, @plan) }
   claim if @slots.get(@steps.size) is some(next) {
     pulls = @steps[@steps.size - 1].pulls

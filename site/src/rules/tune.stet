@@ -55,12 +55,18 @@ pub spec fn fills(slots: [Slot], plan: Plan) -> Bool {
   }
 }
 
+// A note of no length would be a touch with no sound.
+pub spec fn are_held(slots: [Slot]) -> Bool {
+  every slot in slots { slot.note is none or slot.length >= 1 }
+}
+
 spec fn has_downbeats(slots: [Slot]) -> Bool {
   every step, slot in slots { step % bar != 0 or slot.note is not none }
 }
 
 pub fn compose(plan: Plan) -> List<Slot> {
   claim fills(result, plan)
+  claim are_held(result)
 
   var rng = random.stream(plan.seed, 1)
   home = harmony.cheerful_under(plan.loose)
@@ -147,7 +153,7 @@ fn coda(loose: Incisor) -> List<Slot> {
 // Puts a note of the chord on each beat, and joins them up with passing notes.
 fn decorate(places: [Int], rhythms: [Rhythm], chords: [Chord]) -> List<Slot> {
   require rhythms.size == places.size and 2 * chords.size == places.size
-  claim result.size == beat * places.size
+  claim result.size == beat * places.size and are_held(result)
   claim every step, slot in result {
     i = step / beat
     if step % beat == 0 and rhythms[i] != :hold {
@@ -184,11 +190,14 @@ fn fill_beat(rhythm: Rhythm, from: Tooth, to: Tooth) -> List<Tooth?> {
 
 // Holds each note until the next one.
 fn with_lengths(take slots: List<Slot>) -> List<Slot> {
-  claim result.size == old slots.size
+  claim result.size == old slots.size and are_held(result)
   claim every i, slot in result { slot.note == (old slots)[i].note }
 
   var room = 1
   for i in reverse 0..slots.size {
+    invariant room >= 1
+    invariant every j, slot in slots { j <= i or slot.note is none or slot.length >= 1 }
+
     if slots[i].note is none {
       room += 1
     } else {
