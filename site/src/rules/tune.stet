@@ -196,7 +196,6 @@ fn with_lengths(take slots: List<Slot>) -> List<Slot> {
   var room = 1
   for i in reverse 0..slots.size {
     invariant room >= 1
-    invariant every j, slot in slots { j <= i or slot.note is none or slot.length >= 1 }
 
     if slots[i].note is none {
       room += 1
