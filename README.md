@@ -12,6 +12,15 @@ It's written in Stet, whose pages are experimental. It has only been tried in Ch
     stet prove
     stet release        # writes the site to site/dist
 
+## Open questions
+
+- Should sprinkles be able to beat the obsession? They can: with a click at every note, only about
+  40 to 45% of the last strain is on the loose tooth. They could be ignored there, as in the countdown.
+- Should the caption make way for the fall? On a phone that's held sideways, it hides the tooth's
+  last bounces. It could be left out for those two seconds.
+- Should a morning be kept when it's left? **New morning** replaces the address, so Back doesn't
+  return to the last one, and neither a replay nor the address has the viewer's meddling.
+
 ## Using it
 
 Turn the sound on, press **Start the march**, and watch. Or meddle:
@@ -24,6 +33,7 @@ Turn the sound on, press **Start the march**, and watch. Or meddle:
 - Click a chapter to skip to it. Going back replays the morning without your meddling.
 - **New morning** changes the tune, the loose tooth, the mishaps and the child in the photograph,
   which you can save. The address, such as `?morning=7`, brings the same morning back.
+- In a short window, scroll for the rest of the controls. They slide under the model.
 
 The ⓘ button lists the keys. The morning waits while its tab is hidden or a dialog is open, and for
 up to a second and a half while the speaker wakes. If your device asks for reduced motion, the
@@ -38,16 +48,16 @@ panic. That a skip stays within the morning is checked at run time.
 
 | Rule | Proved | Only tested |
 |-|-|-|
-| Every melody note comes from a touch. | There's a note exactly when there's a touch, at that tooth's pitch in a major scale. Each bar from the march's start to the pop, and from the triumph's start to its coda, begins with one, unless the tongue is ducking a mishap. | The note is heard. The band never carries the tune. |
-| The touch is visible. | Nothing is cued while the playback has been told that the model is covered. | An open dialog tells it so. The tongue is drawn on that tooth, on the canvas, as the note begins. At least a third of its tip and of the crown show past the mishaps, the leaning tooth and the rest of the model. The title, gauge, caption and print keep off the crowns in 22 windows, from 320 by 454 and 568 by 270 up. |
+| Every melody note comes from a touch. | There's a note exactly when there's a touch, at that tooth's pitch in a major scale, and at least a step long. Each bar from the march's start to the pop, and from the triumph's start to its coda, begins with one, unless the tongue is ducking a mishap. | The note is heard. The band never carries the tune. |
+| The touch is visible. | Once the playback is told that the model is covered, nothing is cued until it's told otherwise. | An open dialog or a hidden tab tells it so. The tongue is drawn on that tooth, on the canvas, as the note begins. At least a third of its tip and of the crown show past the mishaps, the leaning tooth and the rest of the model. The title, gauge, caption and print keep off the crowns in 22 windows, from 320 by 454 and 568 by 270 up. The print covers them as it lands, but that's over before the melody returns. Scrolling leaves the model in sight. |
 | The sourness matches the lean. | The bend that's handed to the synthesizer is three cents to a degree, and the lean never jumps between steps. | The tooth and the gauge are drawn at that lean. The samples measure that far out of tune, even for a note that's still ringing. |
 | Every touch loosens it further. | Each touch of the loose tooth loosens it, and so does each mishap that strikes it. Nothing else changes its looseness. | It leans further as it loosens. |
 | The arrows show where the tongue is tempted. | The tongue only goes to a tooth that was tempting it a step before. | That tooth has an arrow, and a stronger pull has a thicker one. |
 | The tune grows obsessed. | | Left alone, all 9,999 mornings play over half of the last strain before the countdown on the loose tooth. |
 | An apple and a sneeze make matters worse. | Both strike before the countdown. Mishaps come one at a time, each plays out in full, and none is under way from the countdown on. | They're seen and heard as they strike. One that the viewer asks for comes promptly. |
-| The tooth drops just before the shutter. | It stays in until the pop, and is out from then on. The timetable has "three, two, one", the pop, each stair and then the shutter, at most 2.5 seconds after the pop. | The fall, the flash and their sounds keep to that timetable. |
+| The tooth drops just before the shutter. | It stays in until the pop, and is out from then on. The timetable has "three, two, one", the pop, each stair and then the shutter, at most 2.5 seconds after the pop. The playback doesn't finish before the morning's end. | The fall, the flash and their sounds keep to that timetable. Nothing that's done after the shutter changes the photograph. |
 | Afterward its place only whistles. | After the pop, every note there is a whistle, and no other note ever is. Every triumph has at least five. | The whistle is in tune, with nothing of the tooth's sound left in it. |
-| The sound keeps with the picture. | The cues are the steps of the morning that's on show, in order and with none left out. Each is timed by the picture's clock, at least 70 ms ahead on top of the speaker's latency. None is given while paused or muted. Each press either leaves the earlier cues right, or asks for them to be dropped. | The page draws the instant that this clock gives, passes the cues on, and drops them when asked. Web Audio plays each note in tune and within 50 ms of its touch, also after a slow skip, a pause or a new morning. Pause and Mute silence it within 80 ms, plus the latency. |
+| The sound keeps with the picture. | The cues are the steps of the morning that's on show, in order and with none left out. Each is timed by the picture's clock, at least 70 ms ahead on top of the speaker's latency. None is given while paused or muted, and only Mute unmutes. A cue says when the clock was put back before it. Each press either leaves the earlier cues right, or asks for them to be dropped. | The page draws the instant that this clock gives, passes the cues on, and drops them when asked. Web Audio plays each note in tune and within 50 ms of its touch, also after a slow skip, a stall, a pause or a new morning. Pause and Mute silence it within 80 ms, plus the latency. |
 
 The scripts in site/test record Chromium's own Web Audio on a clock that they move by hand, with a
 simulated latency. One more test uses a real AudioContext, and only asks for sound and silence.
@@ -56,11 +66,10 @@ Where the checks stop:
 
 - Nothing tests a sound card, or whether it reports its latency truly. The mix was set by measuring
   it, not by ear.
-- About half a second of sound is sent ahead. If the tab is hidden, or a frame takes over 250 ms,
-  that plays on while the picture waits. The two meet again at the next step that's sent.
-- In a short window, the viewer can scroll the teeth out of sight.
-- The print covers the teeth as it lands. That's timed to end before the melody returns, but the
-  tests skip CSS animations.
+- The speaker lets the sound card's clock stray 60 ms from the screen's before it corrects that.
+- About half a second of sound is sent ahead. If the page stalls, that plays on, and its touches
+  may never be drawn. The two meet again at the next step that's sent.
+- A stall just as the print appears makes it land that much later, since CSS times the landing.
 
 ## The code
 
