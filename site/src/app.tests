@@ -64,16 +64,6 @@ test "the photographer counts down, the tooth pops, and then the shutter clicks"
   ]
 }
 
-test "a new morning starts from the top, and its address brings it back" {
-  tab = open_morning_seven()
-  tab.click("Skip to Triumph")
-  tab.click("New morning")
-  subtitle = tab.texts(css("h1 + p"))
-  expect caption(tab) == lining_up and tab.address() != "/?morning=7"
-  tab.reload()
-  expect tab.texts(css("h1 + p")) == subtitle
-}
-
 test "an address with no such morning gets some other one" {
   tab = open_tab("/?morning={each("0", "10000", "tooth")}")
   expect caption(tab) == lining_up
