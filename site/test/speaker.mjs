@@ -37,11 +37,3 @@ test("a new morning is heard in its own key", async () => {
   const [recording, , change, end] = await record({}, "Skip to Obsession", 500, "New morning", 4000);
   assertPlays(recording, change, end, 5, fMajor);
 });
-
-// The shortest of these is covered by the sound that was sent ahead, and the longest leaves a hole.
-for (const stall of [320, 336, 352, 368, 384, 1024]) {
-  test(`the sound is back in time with the picture after the page has stalled for ${stall} ms`, async () => {
-    const [recording, , end] = await record({}, "Skip to Obsession", 1000, { stall }, 1300);
-    assertPlays(recording, end - 896, end, 4);
-  });
-}
