@@ -12,14 +12,14 @@ It's written in Stet, whose pages are experimental. It has only been tried in Ch
     stet prove
     stet release        # writes the site to site/dist
 
-## Open questions
+## What the owner has settled
 
-- Should sprinkles be able to beat the obsession? They can: with a click at every note, only about
-  40 to 45% of the last strain is on the loose tooth. They could be ignored there, as in the countdown.
-- Should the caption make way for the fall? On a phone that's held sideways, it hides the tooth's
-  last bounces. It could be left out for those two seconds.
-- Should a morning be kept when it's left? **New morning** replaces the address, so Back doesn't
-  return to the last one, and neither a replay nor the address has the viewer's meddling.
+- Sprinkles may hold back the obsession. A viewer who clicks at every note has earned that, and the
+  tongue still keeps going back. The rule of over half is for a morning left alone.
+- The caption makes way for the fall. It may shrink or move, and for the fall alone it may be left
+  out where there's no room, but a screen reader still gets its words.
+- **New morning** replaces the address, so Back doesn't return to the last one, and neither a replay
+  nor the address has the viewer's meddling.
 
 ## Using it
 
