@@ -1,9 +1,10 @@
 // Asks what the page lays over the canvas while the tongue plays.
-import test_tabs { BoundingBox, BrowserTab, css, wait }
-import ./drawing/space { Camera, pixel }
+import test_tabs { BoundingBox, css, wait }
+import ./drawing/space { Camera }
+import ./layouts { Layout }
 import ./model/colonnade
 import ./model/sketches { furthest_orbits }
-import ./model/viewpoint { Orbit, Overhang }
+import ./model/viewpoint { Orbit }
 import ./music/speaker { Speaker }
 import ./rules/instant { Instant }
 import ./rules/mornings { played }
@@ -21,30 +22,20 @@ const windows = [
 ]
 
 // A square about as wide as a tooth, around its crown and the place where it's touched.
-fn crown_box(tooth: Tooth, camera: Camera, canvas: BoundingBox) -> BoundingBox {
+fn crown_box(tooth: Tooth, camera: Camera) -> BoundingBox {
   middle = camera.project(colonnade.socket(tooth).at(0.0, 2.3, 0.35))
   half = 0.75 * camera.scale
-  (x, y) = (canvas.x + middle.x - half, canvas.y + middle.y - half)
-  BoundingBox { x, y, width: 2.0 * half, height: 2.0 * half }
-}
-
-fn cameras_for(tab: BrowserTab, now: Instant, orbits: [Orbit]) -> List<Camera> {
-  canvas = tab.bounding_box(css("#model"))
-  size = pixel(canvas.width, canvas.height)
-  overhangs = tab.bounding_boxes(css("header, .gauge"))
-    .map(it => Overhang { left: it.x, right: it.x + it.width, bottom: it.y + it.height - canvas.y })
-  orbits.map(orbit => viewpoint.camera(now, orbit, size, overhangs: overhangs))
+  BoundingBox { x: middle.x - half, y: middle.y - half, width: 2.0 * half, height: 2.0 * half }
 }
 
 // Each of the stage's parts that lies over a crown, at any turn of the model.
-fn obstructions(tab: BrowserTab, now: Instant) -> List<Text> {
-  canvas = tab.bounding_box(css("#model"))
-  cameras = cameras_for(tab, now, furthest_orbits)
+fn obstructions(layout: Layout, now: Instant) -> List<Text> {
+  cameras = furthest_orbits.map(orbit => layout.camera(now, orbit))
   var found = List<Text>()
-  for i, part in tab.bounding_boxes(css(".stage > :not(canvas)")) {
+  for i, part in layout.parts {
     hidden = List
       .filled_by(teeth.count, tooth => tooth)
-      .filter(tooth => cameras.any(camera => part.overlaps(crown_box(tooth, camera, canvas))))
+      .filter(tooth => cameras.any(camera => part.overlaps(crown_box(tooth, camera))))
     if not hidden.is_empty() {
       found.push("part {i} hides teeth {hidden.map(it => "{it}").join(" ")}")
     }
@@ -66,7 +57,8 @@ test "the title, the gauge, the print and the caption keep clear of the teeth, i
   var found = List<Text>()
   for (width, height) in windows {
     tab.resize(width, height)
-    found.extend(obstructions(tab, Instant(played(7), time)).map(it => "{width}x{height}: {it}"))
+    hidden = obstructions(Layout(tab), Instant(played(7), time))
+    found.extend(hidden.map(it => "{width}x{height}: {it}"))
   }
 
   expect found.join("\n") == ""
@@ -81,7 +73,7 @@ test "on a phone, the teeth are painted and clicked just where the test above ta
   tab.point_at(css("#model"), 225.0 + drag, 250.0)
   tab.pointer_up()
   wait(400ms)
-  camera = cameras_for(tab, Instant(played(7), 0.0), [Orbit {}.dragged(drag, 0.0)])[0]
+  camera = Layout(tab).camera(Instant(played(7), 0.0), Orbit {}.dragged(drag, 0.0))
 
   // The six front teeth face the camera, and each has a patch of plain card under its name.
   patches = List.filled_by(6, i => camera.project(colonnade.socket(3 + i).at(0.0, 1.47, 0.35)))

@@ -1,0 +1,35 @@
+// Helpers for measuring the stage, which is always at the window's top left corner.
+import test_tabs { BoundingBox, BrowserTab, css, wait }
+import ./drawing/sketch { Sketch }
+import ./drawing/space { Camera, Pixel, pixel }
+import ./model/viewpoint { Orbit, Overhang }
+import ./rules/instant { Instant }
+
+// `parts` are all that's laid over the model, and `overhangs` are the title and the gauge.
+pub data Layout { size: Pixel, parts: List<BoundingBox>, overhangs: List<Overhang> }
+
+pub fn Layout.new(tab: BrowserTab) -> Layout {
+  canvas = tab.bounding_box(css("#model"))
+  parts = tab.bounding_boxes(css(".stage > :not(canvas)")).filter(part => part.overlaps(canvas))
+  overhangs = tab.bounding_boxes(css("header, .gauge"))
+    .map(it => Overhang { left: it.x, right: it.x + it.width, bottom: it.y + it.height })
+  Layout { size: pixel(canvas.width, canvas.height), parts, overhangs }
+}
+
+// The page gets a frame in which to notice its new size.
+pub fn resized(tab: BrowserTab, width: Int, height: Int) -> Layout {
+  tab.resize(width, height)
+  wait(200ms)
+  Layout(tab)
+}
+
+pub fn Layout.camera(self, now: Instant, orbit: Orbit, is_still: Bool = false) -> Camera {
+  viewpoint.camera(now, orbit, @size, is_still: is_still, overhangs: @overhangs)
+}
+
+pub fn box_around(sketch: Sketch) -> BoundingBox {
+  corners = sketch.marks.flat_map(mark => if mark is :shape(it, _, _) { it } else { [] })
+  var least = corners[0], most = corners[0]
+  for corner in corners { (least, most) = (least.min(corner), most.max(corner)) }
+  BoundingBox { x: least.x, y: least.y, width: most.x - least.x, height: most.y - least.y }
+}
