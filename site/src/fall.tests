@@ -2,23 +2,36 @@
 import test_tabs { BrowserTab, css, open_tab, role, wait }
 import ./drawing/sketch { Sketch }
 import ./drawing/space { Camera }
-import ./layouts { Layout, box_around, resized }
+import ./layouts { Layout, box_around, resized, windows }
 import ./model/finale
+import ./model/sketches { furthest_orbits }
 import ./model/viewpoint { Orbit }
 import ./music/speaker { Speaker }
 import ./rules/instant { Instant }
 import ./rules/mornings { played }
-import ./rules/plan { Seed }
+import ./rules/plan { Plan, Seed }
+import ./rules/wobble { Side }
 import ./visits { FakeSpeaker }
 
 with test_tabs
 with Speaker = FakeSpeaker {}
 
 const pop = "Pop. Down the stairs it goes."
+const focus_ring = 3.0
 
 // Not at all, and as far as the model goes in each of eight directions.
 const drags =
   [-200.0, 0.0, 200.0].flat_map(right => [-200.0, 0.0, 200.0].map(down => (right, down)))
+
+// A morning for each tooth that can be loose, and for each way that it can lean.
+const seeds: List<Seed> =
+  [4, 5, 6, 7].flat_map(tooth => Side.all.map(side => seed_for(tooth, side)))
+
+fn seed_for(loose: Int, side: Side) -> Seed {
+  var seed = 1
+  while (Plan(seed).loose, Plan(seed).side) != (loose, side) { seed += 1 }
+  seed
+}
 
 fn paused_in_the_fall(seed: Seed) -> BrowserTab {
   tab = open_tab("/?morning={seed}")
@@ -53,9 +66,10 @@ fn tooth_as_drawn(now: Instant, camera: Camera) -> Sketch {
 }
 
 // The first thing to hide any of the tooth.
-fn hindrance(layout: Layout, fall: [Instant], orbit: Orbit) -> Text? {
+fn hindrance(layout: Layout, fall: [Instant], orbit: Orbit, is_still: Bool = false) -> Text? {
   for now in fall {
-    tooth = box_around(tooth_as_drawn(now, layout.camera(now, orbit)))
+    tooth = box_around(tooth_as_drawn(now, layout.camera(now, orbit, is_still: is_still)))
+    if not layout.holds(tooth, margin: focus_ring) { return "it's off the edge at {now.time}" }
     if layout.parts.find_where(part => part.overlaps(tooth)) is some(i) {
       return "part {i} covers the tooth at {now.time}"
     }
@@ -80,4 +94,44 @@ test "on the smallest sideways phone, nothing covers a leftward fall at any turn
 test "on a desktop, the caption stays on show through the fall" {
   tab = paused_in_the_fall(7)
   expect resized(tab, 1280, 800).parts.size == 3 and tab.is_visible(pop)
+}
+
+test "the whole fall is on the canvas and clear of the title and the gauge, in each window" {
+  set_time_limit(5m)
+  is_still = each(false, true)
+  falls = seeds.map(seed => instants_of_the_fall(seed))
+  tab = paused_in_the_fall(7)
+  var found = List<Text>()
+  for (width, height) in windows {
+    var layout = resized(tab, width, height)
+    layout.parts = tab.bounding_boxes(css(".stage > :not(canvas, .caption)"))
+    hindrances = falls.flat_map(fall => {
+      furthest_orbits.filter_map(orbit => hindrance(layout, fall, orbit, is_still: is_still))
+    })
+
+    if hindrances.first() is some(it) { found.push("{width}x{height}: {it}") }
+  }
+
+  expect found.join("\n") == ""
+}
+
+// Each turn gets a different morning, and every other one has the camera held still.
+test "nothing on the page covers the fall, in each window and at each turn" {
+  set_time_limit(3m)
+  turn = each(0..drags.size)
+  (seed, is_still) = (seeds[turn % seeds.size], turn % 2 == 1)
+  fall = instants_of_the_fall(seed)
+  tab = paused_in_the_fall(seed)
+  tab.set_reduced_motion(is_still)
+  orbit = turn_model(tab, drags[turn])
+  var found = List<Text>()
+  for (width, height) in windows {
+    if hindrance(resized(tab, width, height), fall, orbit, is_still: is_still) is some(it) {
+      found.push("{width}x{height}: {it}")
+    }
+
+    expect tab.texts(role(:status)) == [pop]
+  }
+
+  expect found.join("\n") == ""
 }

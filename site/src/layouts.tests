@@ -5,6 +5,13 @@ import ./drawing/space { Camera, Pixel, pixel }
 import ./model/viewpoint { Orbit, Overhang }
 import ./rules/instant { Instant }
 
+// Phones either way up, less their browsers' bars, and then windows on each side of a breakpoint.
+pub const windows = [
+  (320, 454), (360, 560), (375, 553), (390, 664), (412, 780), (568, 270), (667, 320), (667, 331), (844, 340),
+  (384, 575), (384, 576), (450, 500), (520, 600), (639, 576), (640, 576), (768, 954), (895, 576),
+  (896, 576), (896, 800), (896, 1000), (1024, 700), (1280, 800), (1920, 1000),
+]
+
 // `parts` are all that's laid over the model, and `overhangs` are the title and the gauge.
 pub data Layout { size: Pixel, parts: List<BoundingBox>, overhangs: List<Overhang> }
 
@@ -32,4 +39,9 @@ pub fn box_around(sketch: Sketch) -> BoundingBox {
   var least = corners[0], most = corners[0]
   for corner in corners { (least, most) = (least.min(corner), most.max(corner)) }
   BoundingBox { x: least.x, y: least.y, width: most.x - least.x, height: most.y - least.y }
+}
+
+pub fn Layout.holds(self, box: BoundingBox, margin: F64 = 0.0) -> Bool {
+  min(box.x, @size.x - box.x - box.width) >= margin
+    and min(box.y, @size.y - box.y - box.height) >= margin
 }

@@ -1,7 +1,7 @@
 // Asks what the page lays over the canvas while the tongue plays.
 import test_tabs { BoundingBox, css, wait }
 import ./drawing/space { Camera }
-import ./layouts { Layout }
+import ./layouts { Layout, windows }
 import ./model/colonnade
 import ./model/sketches { furthest_orbits }
 import ./model/viewpoint { Orbit }
@@ -13,13 +13,6 @@ import ./visits { FakeSpeaker, open_morning_seven }
 
 with test_tabs
 with Speaker = FakeSpeaker {}
-
-// Phones either way up, less their browsers' bars, and then windows on each side of a breakpoint.
-const windows = [
-  (320, 454), (360, 560), (375, 553), (390, 664), (412, 780), (568, 270), (667, 331), (844, 340),
-  (384, 575), (384, 576), (450, 500), (520, 600), (639, 576), (640, 576), (768, 954), (895, 576),
-  (896, 576), (896, 800), (896, 1000), (1024, 700), (1280, 800), (1920, 1000),
-]
 
 // A square about as wide as a tooth, around its crown and the place where it's touched.
 fn crown_box(tooth: Tooth, camera: Camera) -> BoundingBox {
