@@ -67,6 +67,9 @@ h1 + p { margin: 0.5em 0 0; font: italic 0.85em/1.25 var(--font-heading); text-w
   pointer-events: none;
 }
 
+/* It's out of sight, but a screen reader still finds it. */
+.caption.left-out { translate: -100vw }
+
 /* This makes room for the print. */
 @container (aspect-ratio < 1.9) {
   .stage > button ~ .caption { left: calc(17cqh + 1.5rem) }

@@ -24,7 +24,9 @@ view Page() {
       </header>
       <Gauge/>
       <Photograph/>
-      <p class="caption" role="status">{story.caption(player.now)}</p>
+      <p class="caption" class.left-out={stage.is_caption_in_the_way} role="status">
+        {story.caption(player.now)}
+      </p>
     </div>
     <div class="drawing-sheet">
       <Stave/>

@@ -1,7 +1,6 @@
 // Asks whether the tooth can be seen as it falls, and where it lies.
-import test_tabs { BrowserTab, css, open_tab, role, wait }
+import test_tabs { BrowserTab, becomes_true, css, open_tab, role, wait }
 import ./drawing/sketch { Sketch }
-import ./drawing/space { Camera }
 import ./layouts { Layout, box_around, resized, windows }
 import ./model/finale
 import ./model/sketches { furthest_orbits }
@@ -11,13 +10,13 @@ import ./rules/instant { Instant }
 import ./rules/mornings { played }
 import ./rules/plan { Plan, Seed }
 import ./rules/wobble { Side }
-import ./visits { FakeSpeaker }
+import ./visits { FakeSpeaker, open_morning_seven }
 
 with test_tabs
 with Speaker = FakeSpeaker {}
 
 const pop = "Pop. Down the stairs it goes."
-const focus_ring = 3.0
+const focus_ring = 3.0  // It runs around the inside of the canvas.
 
 // Not at all, and as far as the model goes in each of eight directions.
 const drags =
@@ -43,6 +42,7 @@ fn paused_in_the_fall(seed: Seed) -> BrowserTab {
 }
 
 fn turn_model(tab: BrowserTab, drag: (F64, F64)) -> Orbit {
+  if drag == (0.0, 0.0) { return Orbit {} }  // That would be a click, which ends a pause.
   tab.point_at(css("#model"), 600.0, 300.0)
   tab.pointer_down()
   tab.point_at(css("#model"), 600.0 + drag.0, 300.0 + drag.1)
@@ -58,9 +58,10 @@ fn instants_of_the_fall(seed: Seed) -> List<Instant> {
 }
 
 // The tooth is drawn straight after its shadow.
-fn tooth_as_drawn(now: Instant, camera: Camera) -> Sketch {
+fn tooth_as_drawn(layout: Layout, now: Instant, orbit: Orbit, is_still: Bool) -> Sketch {
+  camera = layout.camera(now, orbit, is_still: is_still)
   var sketch = Sketch { camera }
-  finale.draw(edit sketch, now)
+  finale.draw(edit sketch, now, overhangs: layout.overhangs)
   shadow = sketch.marks.find_last_where(it => it is :blur(_, _, _)) else panic("it isn't drawn")
   Sketch { camera, marks: sketch.marks[shadow + 1..] }
 }
@@ -68,7 +69,7 @@ fn tooth_as_drawn(now: Instant, camera: Camera) -> Sketch {
 // The first thing to hide any of the tooth.
 fn hindrance(layout: Layout, fall: [Instant], orbit: Orbit, is_still: Bool = false) -> Text? {
   for now in fall {
-    tooth = box_around(tooth_as_drawn(now, layout.camera(now, orbit, is_still: is_still)))
+    tooth = box_around(tooth_as_drawn(layout, now, orbit, is_still))
     if not layout.holds(tooth, margin: focus_ring) { return "it's off the edge at {now.time}" }
     if layout.parts.find_where(part => part.overlaps(tooth)) is some(i) {
       return "part {i} covers the tooth at {now.time}"
@@ -91,9 +92,38 @@ test "on the smallest sideways phone, nothing covers a leftward fall at any turn
   expect hindrance(resized(tab, 568, 270), instants_of_the_fall(4), orbit) == none
 }
 
-test "on a desktop, the caption stays on show through the fall" {
+test "on a desktop or an upright phone, the caption has room to stay through the fall" {
+  (width, height) = each((1280, 800), (390, 664))
   tab = paused_in_the_fall(7)
-  expect resized(tab, 1280, 800).parts.size == 3 and tab.is_visible(pop)
+  expect resized(tab, width, height).holds(tab.bounding_box(css(".caption", text: pop)))
+}
+
+test "a caption that was left out is back for the shutter" {
+  tab = paused_in_the_fall(7)
+  _ = turn_model(tab, (0.0, 200.0))
+  tab.resize(667, 320, pixel_ratio: each(1.0, 3.0))
+  wait(200ms)
+  expect Layout(tab).parts.size == 2
+  tab.click("Carry on")
+  expect becomes_true(3s, () => tab.texts(role(:status)) != [pop])
+  expect Layout(tab).holds(tab.bounding_box(css(".caption")))
+}
+
+test "on an upright phone, the leap is painted just where these tests take it to be" {
+  tab = open_morning_seven()
+  tab.resize(375, 553, pixel_ratio: each(1.0, 3.0))
+  tab.click("Skip to Countdown")
+  wait(3400ms)
+  tab.set_frame_rate(50)
+  expect becomes_true(1s, () => tab.texts(role(:status)) == [pop])
+  wait(380ms)
+
+  // That's two steps, so it's at the top of its leap. It has plain card under its name.
+  tooth = tooth_as_drawn(Layout(tab), Instant(played(7), 320.0), Orbit {}, false)
+  some(:words(_, name, _, down, _)) = tooth.marks.last() else panic("it has no name")
+  patch = name + down * 0.85
+  color = tab.color_at(css("#model"), patch.x, patch.y)
+  expect color.a == 255 and color.g > 200
 }
 
 test "the whole fall is on the canvas and clear of the title and the gauge, in each window" {

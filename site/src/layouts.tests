@@ -1,25 +1,25 @@
 // Helpers for measuring the stage, which is always at the window's top left corner.
 import test_tabs { BoundingBox, BrowserTab, css, wait }
 import ./drawing/sketch { Sketch }
-import ./drawing/space { Camera, Pixel, pixel }
-import ./model/viewpoint { Orbit, Overhang }
+import ./drawing/space { Area, Camera, Pixel, pixel }
+import ./model/viewpoint { Orbit }
 import ./rules/instant { Instant }
 
 // Phones either way up, less their browsers' bars, and then windows on each side of a breakpoint.
 pub const windows = [
-  (320, 454), (360, 560), (375, 553), (390, 664), (412, 780), (568, 270), (667, 320), (667, 331), (844, 340),
-  (384, 575), (384, 576), (450, 500), (520, 600), (639, 576), (640, 576), (768, 954), (895, 576),
-  (896, 576), (896, 800), (896, 1000), (1024, 700), (1280, 800), (1920, 1000),
+  (320, 454), (360, 560), (375, 553), (390, 664), (412, 780), (568, 270), (667, 320), (667, 331),
+  (844, 340), (384, 575), (384, 576), (450, 500), (520, 600), (639, 576), (640, 576), (768, 954),
+  (895, 576), (896, 576), (896, 800), (896, 1000), (1024, 700), (1280, 800), (1920, 1000),
 ]
 
 // `parts` are all that's laid over the model, and `overhangs` are the title and the gauge.
-pub data Layout { size: Pixel, parts: List<BoundingBox>, overhangs: List<Overhang> }
+pub data Layout { size: Pixel, parts: List<BoundingBox>, overhangs: List<Area> }
 
 pub fn Layout.new(tab: BrowserTab) -> Layout {
   canvas = tab.bounding_box(css("#model"))
   parts = tab.bounding_boxes(css(".stage > :not(canvas)")).filter(part => part.overlaps(canvas))
   overhangs = tab.bounding_boxes(css("header, .gauge"))
-    .map(it => Overhang { left: it.x, right: it.x + it.width, bottom: it.y + it.height })
+    .map(it => Area { left: it.x, top: it.y, right: it.x + it.width, bottom: it.y + it.height })
   Layout { size: pixel(canvas.width, canvas.height), parts, overhangs }
 }
 

@@ -75,6 +75,26 @@ pub fn Camera.sees(self, place: Point, normal: Point) -> Bool {
   (@frame.origin + @frame.front * camera_distance - place).dot(normal) > 0.0
 }
 
+// A rectangle on the screen.
+pub data Area { left: F64, top: F64, right: F64, bottom: F64 }
+
+pub fn area_around(corners: [Pixel], margin: F64) -> Area {
+  require not corners.is_empty()
+
+  var least = corners[0], most = corners[0]
+  for corner in corners { (least, most) = (least.min(corner), most.max(corner)) }
+  Area {
+    left: least.x - margin,
+    top: least.y - margin,
+    right: most.x + margin,
+    bottom: most.y + margin,
+  }
+}
+
+pub fn Area.overlaps(self, other: Area) -> Bool {
+  @left < other.right and other.left < @right and @top < other.bottom and other.top < @bottom
+}
+
 pub fn rectangle(left: F64, bottom: F64, right: F64, top: F64) -> List<Pixel> {
   [pixel(left, bottom), pixel(right, bottom), pixel(right, top), pixel(left, top)]
 }

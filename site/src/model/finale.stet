@@ -3,7 +3,7 @@ import math { pi, tau }
 import ../drawing/color { card, graphite, hex, red_pencil }
 import ../drawing/easing { ease, hop, ramp, scatter }
 import ../drawing/sketch { Sketch }
-import ../drawing/space { Frame, Point, ellipse, pixel, point, rectangle, up }
+import ../drawing/space { Area, Camera, Frame, Point, ellipse, pixel, point, rectangle, spread, up }
 import ../rules/instant { Instant }
 import ../rules/plan { Plan, bar, flight_time, stair_count }
 import ../rules/story
@@ -13,6 +13,8 @@ import ./layout { around, bearing_of, on_stair, plaza }
 import ./lettering { shout }
 
 const half_height = colonnade.height / 2.0
+const time_to_rest = flight_time + stair_count + 1
+const full_leap = 5.0
 const confetti_colors = [0xffd75e, 0xe2527a, 0x62aef0, 0xfffdf7, 0x8fd07a]
 
 // Where the tooth hits a stair. It veers across them, toward the middle and past it.
@@ -22,14 +24,15 @@ fn landing(plan: Plan, stair: Int) -> Point {
   on_stair(stair, start + (finish - start) * F64(stair) / F64(stair_count))
 }
 
-// The point on the ground under the tooth, and how high the tooth is above it.
-fn flight(plan: Plan, since_pop: F64) -> (Point, F64) {
+// The point on the ground under the tooth, and how high the tooth is above it. It leaves the row
+// with a hop as high as `leap`.
+fn flight(plan: Plan, since_pop: F64, leap: F64 = full_leap) -> (Point, F64) {
   bounces = since_pop - F64(flight_time)
   if bounces < 0.0 {
     part = since_pop / F64(flight_time)
     return (
       colonnade.socket(plan.loose).origin.mix(landing(plan, 0), part),
-      5.0 * hop(part, 0.0, 1.0),
+      leap * hop(part, 0.0, 1.0),
     )
   }
 
@@ -38,7 +41,7 @@ fn flight(plan: Plan, since_pop: F64) -> (Point, F64) {
   to = if stair < stair_count {
     landing(plan, stair + 1)
   } else {
-    landing(plan, stair) + point(0.0, 0.0, 0.9)
+    landing(plan, stair) + point(0.0, 0.0, 0.5)
   }
 
   (landing(plan, stair).mix(to, part), (1.1 - 0.12 * F64(stair)) * hop(part, 0.0, 1.0))
@@ -46,8 +49,8 @@ fn flight(plan: Plan, since_pop: F64) -> (Point, F64) {
 
 // The fallen tooth's frame, with its origin in the tooth's middle. It cartwheels down, and ends up
 // on its back.
-fn tumbling(plan: Plan, since_pop: F64) -> Frame {
-  (ground, height) = flight(plan, since_pop)
+fn tumbling(plan: Plan, since_pop: F64, leap: F64 = full_leap) -> Frame {
+  (ground, height) = flight(plan, since_pop, leap: leap)
   landed = F64(flight_time + stair_count)
   spin = F64(plan.side.sign) * (0.45 + (2.0 * tau + 0.95) * ramp(since_pop, 0.0, landed + 1.0))
   toppled = ease(since_pop, landed - 0.5, landed + 1.0)
@@ -59,14 +62,49 @@ fn tumbling(plan: Plan, since_pop: F64) -> Frame {
     .rolled(spin)
 }
 
-pub fn draw(edit sketch: Sketch, now: Instant) {
+fn feet_of(middle: Frame) -> Frame {
+  Frame { ..middle, origin: middle.at(0.0, -half_height, 0.0) }
+}
+
+// Where the tooth is on the screen, with enough to spare that four of these a step cover its path.
+fn area_of(plan: Plan, middle: Frame, camera: Camera) -> Area {
+  corners = colonnade.layers(plan.loose, feet_of(middle))
+    .flat_map(layer => layer.map(it => camera.project(it)))
+  space.area_around(corners, 0.2 * camera.scale)
+}
+
+pub fn resting_area(plan: Plan, camera: Camera) -> Area {
+  area_of(plan, tumbling(plan, F64(time_to_rest)), camera)
+}
+
+// Whether the tooth would go behind any of these in its first so many steps.
+fn goes_behind(overlays: [Area], plan: Plan, camera: Camera, steps: Int, leap: F64) -> Bool {
+  spread(0.0, F64(steps), 4 * steps).any(since_pop => {
+    tooth = area_of(plan, tumbling(plan, since_pop, leap: leap), camera)
+    overlays.any(overlay => overlay.overlaps(tooth))
+  })
+}
+
+// Whether the tooth is falling, and this would hide it somewhere along the way.
+pub fn is_in_the_way(overlay: Area, now: Instant, camera: Camera) -> Bool {
+  now.scene() == :drop and goes_behind([overlay], now.plan, camera, time_to_rest, full_leap)
+}
+
+// The tooth only leaps as high as it can without going behind the title or the gauge.
+fn leap_under(overhangs: [Area], plan: Plan, camera: Camera) -> F64 {
+  var leap = full_leap
+  while leap > 0.0 and goes_behind(overhangs, plan, camera, flight_time, leap) { leap -= 0.5 }
+  leap
+}
+
+pub fn draw(edit sketch: Sketch, now: Instant, overhangs: [Area] = []) {
   if story.count(now) is some(number) {
     age = now.since(now.plan.pop() - number * bar)
     shout(edit sketch, "{number}", flash_lamp + point(2.0, 0.9, 0.0), 1.5, graphite, age, F64(bar))
   }
 
   if now.lean() is none {
-    draw_fallen_tooth(edit sketch, now.plan, now.since(now.plan.pop()))
+    draw_fallen_tooth(edit sketch, now.plan, now.since(now.plan.pop()), overhangs)
   }
 
   if 0.0 <= now.since(now.plan.shutter()) < 4.0 {
@@ -74,12 +112,13 @@ pub fn draw(edit sketch: Sketch, now: Instant) {
   }
 }
 
-fn draw_fallen_tooth(edit sketch: Sketch, plan: Plan, since_pop: F64) {
+fn draw_fallen_tooth(edit sketch: Sketch, plan: Plan, since_pop: F64, overhangs: [Area]) {
   beside = around(bearing_of(plan.loose) + 0.4.copysign(bearing_of(plan.loose)), 9.0, 5.0)
   shout(edit sketch, "Pop!", beside, 1.3, red_pencil, since_pop, 6.0)
-  middle = tumbling(plan, since_pop)
-  feet = Frame { ..middle, origin: middle.at(0.0, -half_height, 0.0) }
-  (ground, height) = flight(plan, since_pop)
+  is_leaping = since_pop < F64(flight_time)
+  leap = if is_leaping { leap_under(overhangs, plan, sketch.camera) } else { full_leap }
+  feet = feet_of(tumbling(plan, since_pop, leap: leap))
+  (ground, height) = flight(plan, since_pop, leap: leap)
   sketch.shadows(colonnade.layers(plan.loose, feet), ground.y, 0.4 * ramp(height, 2.5, 0.0), 0.2)
   colonnade.draw_tooth(edit sketch, plan.loose, feet, card, true)
 }

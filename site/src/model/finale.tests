@@ -1,6 +1,7 @@
 import ../rules/mornings { played }
 import ../rules/plan { Seed }
 import ./sketches { blank_sketch, words_on }
+import ./viewpoint { Orbit }
 
 test "the tooth is on each stair as its clatter is heard, and in the air in between" (seed: Seed) {
   plan = Plan(seed)
@@ -41,4 +42,31 @@ test "the flash goes off with the shutter, and at no other time" {
   })
 
   expect dazzled.map(step => step.number) == [330, 331, 332, 333]
+}
+
+test "the tooth leaps in full on a desktop, and half as high or more under a phone's title" {
+  now = Instant(played(7), 320.0)
+  title = [Area { left: 12.0, top: 12.0, right: 177.0, bottom: 106.0 }]
+  [desktop, phone] = [pixel(1280.0, 624.0), pixel(375.0, 352.0)].map(size => {
+    leap_under(title, now.plan, viewpoint.camera(now, Orbit {}, size, overhangs: title))
+  }) else panic("there are two sizes")
+
+  expect desktop == 5.0 and 2.5 <= phone < 5.0
+}
+
+test "a speck over any corner of the tooth, at any moment of its fall, is in the way from the pop" (
+  seed: Seed,
+  moment: u8,
+  right: i8,
+  down: i8,
+) {
+  morning = played(seed)
+  now = Instant(morning, F64(morning.plan.pop()))
+  orbit = Orbit {}.dragged(2.0 * F64(right), 2.0 * F64(down))
+  camera = viewpoint.camera(now, orbit, pixel(667.0, 248.0))
+  middle = tumbling(now.plan, 12.0 * F64(moment) / 255.0)
+  layers = colonnade.layers(now.plan.loose, feet_of(middle))
+  for corner in layers[0] + layers[2] {
+    expect is_in_the_way(space.area_around([camera.project(corner)], 0.0), now, camera)
+  }
 }

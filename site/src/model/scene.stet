@@ -1,6 +1,6 @@
 // The whole model, drawn from back to front.
 import ../drawing/sketch { Mark, Sketch }
-import ../drawing/space { Camera }
+import ../drawing/space { Area, Camera }
 import ../rules/instant { Instant }
 import ./arrows
 import ./colonnade
@@ -22,7 +22,7 @@ pub fn backdrop(camera: Camera) -> List<Mark> {
   sketch.marks
 }
 
-pub fn foreground(now: Instant, camera: Camera) -> List<Mark> {
+pub fn foreground(now: Instant, camera: Camera, overhangs: [Area] = []) -> List<Mark> {
   var sketch = Sketch { camera }
   tip = tongue.tip(now)
   tongue.draw_shadow(edit sketch, tip)
@@ -35,7 +35,7 @@ pub fn foreground(now: Instant, camera: Camera) -> List<Mark> {
   furniture.draw_camera(edit sketch)
   notes.draw(edit sketch, now)
   if not props.is_upstage(now) { props.draw(edit sketch, now) }
-  finale.draw(edit sketch, now)
+  finale.draw(edit sketch, now, overhangs: overhangs)
   sketch.marks
 }
 

@@ -1,10 +1,11 @@
 // Where the model is seen from.
 import ../drawing/easing { ease, hop, ramp }
-import ../drawing/space { Camera, Frame, Pixel, pixel, point }
+import ../drawing/space { Area, Camera, Frame, Pixel, pixel, point }
 import ../rules/instant { Instant }
-import ../rules/plan { bar }
+import ../rules/plan { bar, flight_time, stair_count }
 import ../rules/teeth { Tooth }
 import ./colonnade
+import ./finale
 
 // How the viewer has turned the model, in radians. It only goes as far as keeps every tooth in
 // sight, and keeps the parts in the order that they're drawn in.
@@ -18,12 +19,13 @@ pub fn Orbit.dragged(self, right: F64, down: F64) -> Orbit {
 }
 
 // The camera closes in for the obsession, and is jolted by mishaps, unless it's held still.
+// `overhangs` are what hangs over the top of the picture: the title and the gauge.
 pub fn camera(
   now: Instant,
   orbit: Orbit,
   size: Pixel,
   is_still: Bool = false,
-  overhangs: [Overhang] = [],
+  overhangs: [Area] = [],
 ) -> Camera {
   closeness = if is_still { 0.0 } else { closeness_at(now) }
   scale = min(size.x / (21.5 - 2.5 * closeness), size.y / (16.8 - 2.6 * closeness))
@@ -36,16 +38,24 @@ pub fn camera(
   // If the title or the gauge is still in the way, it shrinks toward the foot of the stairs.
   foot = middle + pixel(0.0, 4.0 * scale)
   shrink = shrink_to_clear(overhangs, Camera { frame, center: middle, scale }, foot)
+  steady = Camera { frame, center: foot.mix(middle, shrink), scale: scale * shrink }
   shake = if is_still { 0.0 } else { jolt(now) * scale }
-  Camera { frame, center: foot.mix(middle, shrink) + pixel(0.0, shake), scale: scale * shrink }
+  lift = closeness * lift_for_the_fall(now, steady, size.y)
+  Camera { ..steady, center: steady.center + pixel(0.0, shake - lift) }
 }
 
-// Something that hangs over the top of the picture, such as the title.
-pub data Overhang { left: F64, right: F64, bottom: F64 }
+// Seen closely from above, the tooth would bounce off the bottom of the picture. This is how far
+// the picture has moved up to follow it.
+fn lift_for_the_fall(now: Instant, seen_by: Camera, height: F64) -> F64 {
+  followed = ease(now.since(now.plan.pop()), F64(flight_time), F64(flight_time + stair_count))
+  if followed == 0.0 { return 0.0 }
+  lowest = finale.resting_area(now.plan, seen_by).bottom + 0.3 * seen_by.scale
+  followed * max(0.0, lowest - height)
+}
 
 // What the picture has to be scaled by, around `pivot`, for every crown to pass under or beside
 // what hangs over it.
-fn shrink_to_clear(overhangs: [Overhang], seen_by: Camera, pivot: Pixel) -> F64 {
+fn shrink_to_clear(overhangs: [Area], seen_by: Camera, pivot: Pixel) -> F64 {
   var shrink = 1.0
   for tooth in 0..teeth.count {
     top = seen_by.project(colonnade.socket(tooth).at(0.0, colonnade.height, 0.0)) - pivot

@@ -2,7 +2,7 @@ import ../drawing/color { card }
 import ../drawing/sketch { Mark, Sketch }
 import ../rules/mornings { played }
 import ../rules/plan { Seed }
-import ./sketches { opacity_at }
+import ./sketches { furthest_orbits, opacity_at }
 import ./tongue
 
 test "every touch is on the screen, however the model is turned and whatever the window's shape" (
@@ -76,4 +76,13 @@ test "a camera that's held still never moves" (time: u8) {
   (morning, size) = (played(7), pixel(800.0, 600.0))
   expect camera(Instant(morning, F64(time) * 1.7), Orbit {}, size, is_still: true)
     == camera(Instant(morning, 0.0), Orbit {}, size)
+}
+
+test "the camera never follows the fall while there's a touch to see" (seed: Seed) {
+  (morning, size) = (played(seed), pixel(667.0, 248.0))
+  for step in morning.steps[morning.plan.countdown()..] {
+    if step.touch is none { continue }
+    now = Instant(morning, F64(step.number))
+    expect furthest_orbits.all(orbit => camera(now, orbit, size).center.y.is_near(124.0, 0.001))
+  }
 }

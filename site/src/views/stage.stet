@@ -2,9 +2,10 @@
 import browser
 import extra/gestures
 import ../drawing/paint { paint }
-import ../drawing/space { Camera, pixel }
+import ../drawing/space { Area, Camera, pixel }
+import ../model/finale
 import ../model/scene
-import ../model/viewpoint { Orbit, Overhang }
+import ../model/viewpoint { Orbit }
 import ../player
 import ../rules/instant { Instant }
 import ../rules/teeth { Tooth }
@@ -12,29 +13,33 @@ import ../rules/teeth { Tooth }
 var orbit = Orbit {}
 var pointers = gestures.Pointers()
 var is_over_tooth = false
+pub var is_caption_in_the_way = false
 
-fn overhang(card: HTMLElement, density: F64) -> Overhang {
-  Overhang {
+fn screen_density() -> F64 { min(window.device_pixel_ratio, 2.0) }
+
+// The place that's laid out for a card, even while the card has been moved out of sight.
+fn area_of(card: HTMLElement, density: F64) -> Area {
+  Area {
     left: density * F64(card.offset_left),
+    top: density * F64(card.offset_top),
     right: density * F64(card.offset_left + card.offset_width),
     bottom: density * F64(card.offset_top + card.offset_height),
   }
 }
 
+fn overhangs(density: F64) -> List<Area> {
+  [area_of(document.element("header"), density), area_of(document.element("aside"), density)]
+}
+
 fn camera_for(width: F64, height: F64, density: F64) -> Camera {
   is_still = Window.matches_media("(prefers-reduced-motion: reduce)")
-  overhangs = [
-    overhang(document.element("header"), density),
-    overhang(document.element("aside"), density),
-  ]
-
   size = pixel(width, height)
-  viewpoint.camera(player.now, @orbit, size, is_still: is_still, overhangs: overhangs)
+  viewpoint.camera(player.now, @orbit, size, is_still: is_still, overhangs: overhangs(density))
 }
 
 // Gives the canvas a pixel for each of the screen's, and returns its camera.
 fn fit_to_screen(canvas: HTMLCanvasElement) -> Camera {
-  density = min(window.device_pixel_ratio, 2.0)
+  density = screen_density()
   width = (F64(canvas.client_width) * density).to_int_clamped(1, 8000)
   height = (F64(canvas.client_height) * density).to_int_clamped(1, 8000)
   if canvas.width != width { canvas.width = width }
@@ -58,8 +63,13 @@ fn keep_foreground_painted(canvas: HTMLCanvasElement) {
   var painted: (Instant, Camera)? = none
   loop {
     camera = fit_to_screen(canvas)
-    if painted != (player.now, camera) { paint(pen, scene.foreground(player.now, camera)) }
+    if painted != (player.now, camera) {
+      paint(pen, scene.foreground(player.now, camera, overhangs: overhangs(screen_density())))
+    }
+
     painted = (player.now, camera)
+    caption = area_of(document.element("p.caption"), screen_density())
+    @is_caption_in_the_way = finale.is_in_the_way(caption, player.now, camera)
     _ = await Window.next_frame()
   }
 }
