@@ -1,6 +1,7 @@
 // Asks whether the tooth can be seen as it falls, and where it lies.
-import test_tabs { BrowserTab, becomes_true, css, open_tab, role, wait }
+import test_tabs { BoundingBox, BrowserTab, becomes_true, css, open_tab, role, wait }
 import ./drawing/sketch { Sketch }
+import ./drawing/space { pixel, spread }
 import ./layouts { Layout, box_around, resized, windows }
 import ./model/finale
 import ./model/sketches { furthest_orbits }
@@ -164,4 +165,27 @@ test "nothing on the page covers the fall, in each window and at each turn" {
   }
 
   expect found.join("\n") == ""
+}
+
+// How much of the tooth is on the canvas with nothing over it, from 0 to 1.
+fn share_showing(layout: Layout, now: Instant, is_still: Bool) -> F64 {
+  tooth = tooth_as_drawn(layout, now, Orbit {}, is_still)
+  box = box_around(tooth)
+  specks = spread(box.x, box.x + box.width, 20)
+    .flat_map(x => spread(box.y, box.y + box.height, 20).map(y => pixel(x, y)))
+    .filter(place => tooth.covers(place))
+    .map(place => BoundingBox { x: place.x, y: place.y, width: 0.1, height: 0.1 })
+  showing = specks.count(it => layout.holds(it) and not layout.parts.any(part => part.overlaps(it)))
+  F64(showing) / F64(specks.size)
+}
+
+test "on a sideways phone, the triumph shows its whole caption and half of the fallen tooth" {
+  (width, height) = each((667, 320), (568, 270))
+  tab = open_morning_seven()
+  tab.resize(width, height)
+  tab.click("Skip to Triumph")
+  wait(6s)
+  caption = css(".caption", showing: "The march returns in triumph")
+  expect Layout(tab).holds(tab.bounding_box(caption)) and not tab.overflows_horizontally(caption)
+  expect share_showing(Layout(tab), Instant(played(7), 361.0), false) >= 0.5
 }
