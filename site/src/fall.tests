@@ -58,13 +58,15 @@ fn instants_of_the_fall(seed: Seed) -> List<Instant> {
   List.filled_by(quarters, i => Instant(morning, F64(morning.plan.pop()) + F64(i) / 4.0))
 }
 
-// The tooth is drawn straight after its shadow.
+// The tooth is drawn straight after its shadow, and before the flash, which fills the canvas.
 fn tooth_as_drawn(layout: Layout, now: Instant, orbit: Orbit, is_still: Bool) -> Sketch {
   camera = layout.camera(now, orbit, is_still: is_still)
   var sketch = Sketch { camera }
   finale.draw(edit sketch, now, overhangs: layout.overhangs)
   shadow = sketch.marks.find_last_where(it => it is :blur(_, _, _)) else panic("it isn't drawn")
-  Sketch { camera, marks: sketch.marks[shadow + 1..] }
+  flash =
+    sketch.marks.find_where(it => it is :shape(corners, _, _) and corners[0] == pixel(0.0, 0.0))
+  Sketch { camera, marks: sketch.marks[shadow + 1..(flash else sketch.marks.size)] }
 }
 
 // The first thing to hide any of the tooth.
@@ -188,4 +190,27 @@ test "on a sideways phone, the triumph shows its whole caption and half of the f
   caption = css(".caption", showing: "The march returns in triumph")
   expect Layout(tab).holds(tab.bounding_box(caption)) and not tab.overflows_horizontally(caption)
   expect share_showing(Layout(tab), Instant(played(7), 361.0), false) >= 0.5
+}
+
+// The print goes on landing through a pause, so it can be down while the camera is still close.
+test "once there's a print, half of any fallen tooth shows past either caption, in each window" {
+  set_time_limit(3m)
+  (time, steps) = each((800ms, 1), (3s, 15))
+  lying = seeds.map(seed => Instant(played(seed), F64(Plan(seed).shutter() + steps)))
+  tab = open_morning_seven()
+  tab.click("Skip to Triumph")
+  wait(time)
+  tab.click("Pause")
+  var found = List<Text>()
+  for (width, height) in windows {
+    layout = resized(tab, width, height)
+    expect tab.count(css(".print")) == 1 and layout.holds(tab.bounding_box(css(".caption")))
+    shares =
+      lying.flat_map(now => [false, true].map(is_still => share_showing(layout, now, is_still)))
+    if shares.min() is some(least) and least < 0.5 {
+      found.push("{width}x{height}: {least.to_fixed(2)} shows")
+    }
+  }
+
+  expect found.join("\n") == ""
 }
