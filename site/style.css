@@ -90,10 +90,11 @@ h1 + p { margin: 0.5em 0 0; font: italic 0.85em/1.25 var(--font-heading); text-w
   justify-content: space-between;
 }
 
+/* In a small window, the caption has to fit below the fallen tooth. */
 @media (width < 56rem), (height < 36rem) {
   .stage > header { top: 0.75rem; left: 0.75rem; width: 12.6em; font-size: 0.82rem }
   h1 { font-size: 1.7em }
-  .caption { font-size: 0.95rem }
+  .caption { bottom: 0.25rem; padding: 0.15rem 0.7rem; font-size: 0.95rem; line-height: 1.2 }
   .drawing-sheet { padding-inline: 0.75rem }
 }
 
