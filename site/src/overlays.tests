@@ -1,5 +1,5 @@
 // Asks what the page lays over the canvas while the tongue plays.
-import test_tabs { BoundingBox, css, wait }
+import test_tabs { BoundingBox, BrowserTab, css, wait }
 import ./drawing/space { Camera }
 import ./layouts { Layout, windows }
 import ./model/colonnade
@@ -55,6 +55,25 @@ test "the title, the gauge, the print and the caption keep clear of the teeth, i
   }
 
   expect found.join("\n") == ""
+}
+
+// The page's words that the print lies over.
+fn words_under_print(tab: BrowserTab) -> List<Text> {
+  (print, words) = (tab.bounding_box(css(".print")), css(".stage :is(h1, h2, p)"))
+  var found = List<Text>()
+  for i, box in tab.bounding_boxes(words) {
+    if box.overlaps(print) { found.push(tab.texts(words)[i]) }
+  }
+
+  found
+}
+
+test "on a sideways phone, the print lands on no words and no crown" {
+  tab = open_morning_seven()
+  tab.resize(667, 320)
+  tab.click("Skip to Triumph")
+  wait(6s)
+  expect words_under_print(tab) + obstructions(Layout(tab), Instant(played(7), 361.0)) == []
 }
 
 test "on a phone, the teeth are painted and clicked just where the test above takes them to be" {
