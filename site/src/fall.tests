@@ -2,7 +2,7 @@
 import test_tabs { BoundingBox, BrowserTab, becomes_true, css, open_tab, role, wait }
 import ./drawing/sketch { Sketch }
 import ./drawing/space { pixel, spread }
-import ./layouts { Layout, box_around, resized, windows }
+import ./layouts { Layout, box_around, corners_in, resized, windows }
 import ./model/finale
 import ./model/sketches { furthest_orbits }
 import ./model/viewpoint { Orbit }
@@ -72,7 +72,7 @@ fn tooth_as_drawn(layout: Layout, now: Instant, orbit: Orbit, is_still: Bool) ->
 // The first thing to hide any of the tooth.
 fn hindrance(layout: Layout, fall: [Instant], orbit: Orbit, is_still: Bool = false) -> Text? {
   for now in fall {
-    tooth = box_around(tooth_as_drawn(layout, now, orbit, is_still))
+    tooth = box_around(corners_in(tooth_as_drawn(layout, now, orbit, is_still)))
     if not layout.holds(tooth, margin: focus_ring) { return "it's off the edge at {now.time}" }
     if layout.parts.find_where(part => part.overlaps(tooth)) is some(i) {
       return "part {i} covers the tooth at {now.time}"
@@ -172,7 +172,7 @@ test "nothing on the page covers the fall, in each window and at each turn" {
 // How much of the tooth is on the canvas with nothing over it, from 0 to 1.
 fn share_showing(layout: Layout, now: Instant, is_still: Bool) -> F64 {
   tooth = tooth_as_drawn(layout, now, Orbit {}, is_still)
-  box = box_around(tooth)
+  box = box_around(corners_in(tooth))
   specks = spread(box.x, box.x + box.width, 20)
     .flat_map(x => spread(box.y, box.y + box.height, 20).map(y => pixel(x, y)))
     .filter(place => tooth.covers(place))

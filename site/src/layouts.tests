@@ -34,8 +34,11 @@ pub fn Layout.camera(self, now: Instant, orbit: Orbit, is_still: Bool = false) -
   viewpoint.camera(now, orbit, @size, is_still: is_still, overhangs: @overhangs)
 }
 
-pub fn box_around(sketch: Sketch) -> BoundingBox {
-  corners = sketch.marks.flat_map(mark => if mark is :shape(it, _, _) { it } else { [] })
+pub fn corners_in(sketch: Sketch) -> List<Pixel> {
+  sketch.marks.flat_map(mark => if mark is :shape(it, _, _) { it } else { [] })
+}
+
+pub fn box_around(corners: [Pixel]) -> BoundingBox {
   var least = corners[0], most = corners[0]
   for corner in corners { (least, most) = (least.min(corner), most.max(corner)) }
   BoundingBox { x: least.x, y: least.y, width: most.x - least.x, height: most.y - least.y }

@@ -1,9 +1,10 @@
 // Asks what the page lays over the canvas while the tongue plays.
 import test_tabs { BoundingBox, BrowserTab, css, wait }
 import ./drawing/space { Camera }
-import ./layouts { Layout, windows }
+import ./layouts { Layout, box_around, windows }
 import ./model/colonnade
-import ./model/sketches { furthest_orbits }
+import ./model/scene
+import ./model/sketches { block_around, furthest_orbits }
 import ./model/viewpoint { Orbit }
 import ./music/speaker { Speaker }
 import ./rules/instant { Instant }
@@ -74,6 +75,41 @@ test "on a sideways phone, the print lands on no words and no crown" {
   tab.click("Skip to Triumph")
   wait(6s)
   expect words_under_print(tab) + obstructions(Layout(tab), Instant(played(7), 361.0)) == []
+}
+
+// The same for what's written on the model, at any turn. The ruler's figures aren't words.
+fn lettering_under(print: BoundingBox, layout: Layout, now: Instant) -> List<Text> {
+  var found = List<Text>()
+  for camera in furthest_orbits.map(orbit => layout.camera(now, orbit)) {
+    for mark in scene.backdrop(camera) + scene.foreground(now, camera) {
+      :words(text, center, across, down, _) = mark else continue
+      box = box_around(block_around(text, center, across, down))
+      if text.to_int() is none and box.overlaps(print) and not found.has(text) { found.push(text) }
+    }
+  }
+
+  found
+}
+
+test "the print lies over no words, on the page or on the model, in each window" {
+  set_time_limit(3m)
+  now = Instant(played(7), 345.0)
+  tab = open_morning_seven()
+  tab.set_reduced_motion(each(false, true))
+  tab.click("Skip to Triumph")
+  wait(3s)
+  tab.click("Pause")
+  var found = List<Text>()
+
+  // The print grows with a laptop's window, and only clears the title from some height up.
+  for (width, height) in windows + List.filled_by(8, i => (1366, 570 + 15 * i)) {
+    tab.resize(width, height)
+    print = tab.bounding_box(css(".print"))
+    hidden = words_under_print(tab) + lettering_under(print, Layout(tab), now)
+    found.extend(hidden.map(it => "{width}x{height}: {it}"))
+  }
+
+  expect found.join("\n") == ""
 }
 
 test "on a phone, the teeth are painted and clicked just where the test above takes them to be" {

@@ -39,6 +39,11 @@ fn passes_within(path: [Pixel], place: Pixel, distance: F64) -> Bool {
   false
 }
 
+pub fn block_around(text: Str, center: Pixel, across: Pixel, down: Pixel) -> List<Pixel> {
+  half = 0.3 * F64(text.char_count())
+  rectangle(-half, -0.5, half, 0.5).map(it => center + across * it.x + down * it.y)
+}
+
 // How much a mark hides of what's under it at this place, from 0 to 1. Words count as a solid
 // block.
 pub fn opacity_at(mark: Mark, place: Pixel) -> F64 {
@@ -47,11 +52,8 @@ pub fn opacity_at(mark: Mark, place: Pixel) -> F64 {
     :lines(paths, ink, width) => (paths.any(path => passes_within(path, place, width / 2.0)), ink)
     :ball(center, radius, fill) => ((place - center).length() <= radius, fill)
     :blur(shapes, fill, _) => (shapes.any(corners => encloses(corners, place)), fill)
-    :words(text, center, across, down, ink) => {
-      half = 0.3 * F64(text.char_count())
-      block = rectangle(-half, -0.5, half, 0.5).map(it => center + across * it.x + down * it.y)
-      (encloses(block, place), ink)
-    }
+    :words(text, center, across, down, ink) =>
+      (encloses(block_around(text, center, across, down), place), ink)
   }
 
   if is_over { color.opacity } else { 0.0 }
