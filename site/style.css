@@ -75,6 +75,13 @@ h1 + p { margin: 0.5em 0 0; font: italic 0.85em/1.25 var(--font-heading); text-w
   .stage > button ~ .caption { left: calc(17cqh + 1.5rem) }
 }
 
+/* On a low, wide stage, the title gives way to the print. Its box stays, so that the camera doesn't
+   jump, and so do its words for a screen reader. */
+@container (aspect-ratio >= 1.9) and (height < 28rem) {
+  .stage > header:has(~ button) { background: none; box-shadow: none }
+  .stage > header:has(~ button) > * { translate: -100vw }
+}
+
 .drawing-sheet {
   display: grid;
   gap: 0.4rem;

@@ -87,7 +87,8 @@ fn draw_board(edit sketch: Sketch) {
   for y in spread(-13.73, -0.47, 9) { paving.push(top.outline([pixel(-14.6, y), pixel(14.6, y)])) }
   sketch.lines(paving, graphite.faded(0.09), 0.025)
 
-  edge = Frame { origin: point(-9.0, plaza - board_thickness / 2.0, 15.2) }
+  // The print lands on the left, so the lettering is on the right.
+  edge = Frame { origin: point(9.0, plaza - board_thickness / 2.0, 15.2) }
   sketch.words(
     "Proposed smile  ·  Scale 1:200  ·  Please do not wiggle",
     edge,
