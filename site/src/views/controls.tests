@@ -1,4 +1,4 @@
-import test_tabs { css }
+import test_tabs { BrowserTab, css, open_blank_tab, wait }
 import ../music/speaker { Speaker }
 import ../visits { FakeSpeaker, open_morning_seven }
 
@@ -10,4 +10,42 @@ test "on an upright phone, the ⓘ button is beside the others, and the mishaps 
   tab.resize(375, 553)
   expect tab.bounding_box("How it works").y == tab.bounding_box("Start the march").y
   expect tab.bounding_boxes(css(".mishaps button")).all(it => it.y + it.height <= 553.0)
+}
+
+// Common phones, and then windows on each side of a breakpoint.
+const windows_from_360 = [
+  (360, 560), (375, 553), (390, 664), (412, 780), (415, 560), (416, 560), (639, 576), (640, 576),
+]
+
+fn expect_one_row(tab: BrowserTab, first: Str, least_side: F64) {
+  expect tab.texts(css(".play")) == [first]
+  for (width, height) in windows_from_360 {
+    tab.resize(width, height)
+    buttons = tab.bounding_boxes(css(".transport button"))
+    expect buttons.size == 4 and buttons.all(it => min(it.width, it.height) >= least_side)
+    for i in 1..buttons.size {
+      (before, button) = (buttons[i - 1], buttons[i])
+      expect button.y == before.y and button.x >= before.x + before.width + 6.0
+    }
+
+    expect not tab.overflows_horizontally(css("html, .controls, .transport, .transport button"))
+  }
+}
+
+test "from 360 wide, the four buttons share a row at their full height, whatever the first says" {
+  set_time_limit(3m)
+  (has_touch_screen, least_side) = each((true, 44.0), (false, 32.0))
+  tab = open_blank_tab()
+  if has_touch_screen { tab.add_touch_screen() }
+  tab.visit("/?morning=7")
+  tab.set_frame_rate(5)
+  expect_one_row(tab, "Start the march", least_side)
+  tab.click("Start the march")
+  expect_one_row(tab, "Pause", least_side)
+  tab.click("Pause")
+  expect_one_row(tab, "Carry on", least_side)
+  tab.click("Skip to Triumph")
+  wait(26s)
+  tab.click("Close")
+  expect_one_row(tab, "Play it again", least_side)
 }
