@@ -32,3 +32,11 @@
     text-transform: none;
   }
 }
+
+/* To share a row with the other two, the buttons that have names do without their icons. */
+@media (22.5rem <= width < 26rem) {
+  .transport { flex-wrap: nowrap }
+  .transport button:not(.icon) { flex: 1 1 auto; padding-inline: 0.3rem }
+  .transport button:not(.icon) :global(svg) { display: none }
+  .play { width: 7.8rem; min-width: 7.8rem }
+}
