@@ -32,3 +32,13 @@ test "there's no lean to measure once the tooth has gone" {
   expect tab.texts(css(".gauge p"))[..2] == ["Omitted on site.", "Now whistles."]
   expect tab.count(css(".gauge .tooth")) == 0
 }
+
+test "“100%” leaves the space before “tempted” clear" {
+  (width, height) = each((1280, 800), (390, 664))
+  tab = open_morning_seven()
+  tab.resize(width, height)
+  tab.click("Skip to Countdown")
+  wait(2s)
+  expect tab.texts(css(".gauge p"))[2] == "100% tempted"
+  expect not tab.overflows_horizontally(css(".gauge b", text: "100%"))
+}
