@@ -42,3 +42,20 @@ test "“100%” leaves the space before “tempted” clear" {
   expect tab.texts(css(".gauge p"))[2] == "100% tempted"
   expect not tab.overflows_horizontally(css(".gauge b", text: "100%"))
 }
+
+// The numbers are at their largest from the obsession to the pop.
+test "every reading has a clear space before its words, and fits on the card" {
+  set_time_limit(3m)
+  (width, height) = each((1280, 800), (390, 664), (320, 454))
+  tab = open_morning_seven()
+  tab.resize(width, height)
+  tab.click("Skip to Obsession")
+  for _ in 0..22 {
+    wait(600ms)
+    for number in tab.texts(css(".gauge b")) {
+      expect tab.texts(css(".gauge p")).any(line => line.starts_with("{number} "))
+    }
+
+    expect not tab.overflows_horizontally(css(".gauge, .gauge p, .gauge b"))
+  }
+}
