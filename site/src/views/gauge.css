@@ -24,7 +24,8 @@ p { margin: 0 }
 
 b {
   display: inline-block;
-  width: 2.9em;
+  min-width: 3.1em;
+  margin-right: 0.1em;
   font: 600 0.85em var(--font-sans);
   text-align: right;
   color: var(--red-pencil);
