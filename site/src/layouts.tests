@@ -35,7 +35,13 @@ pub fn Layout.camera(self, now: Instant, orbit: Orbit, is_still: Bool = false) -
 }
 
 pub fn corners_in(sketch: Sketch) -> List<Pixel> {
-  sketch.marks.flat_map(mark => if mark is :shape(it, _, _) { it } else { [] })
+  var corners = List<Pixel>()
+  for mark in sketch.marks {
+    if mark is :shape(outline, _, _) { corners.extend(outline) }
+    if mark is :lines(paths, _, _) { corners.extend(paths.flat_map(path => path)) }
+  }
+
+  corners
 }
 
 pub fn box_around(corners: [Pixel]) -> BoundingBox {

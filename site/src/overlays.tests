@@ -1,8 +1,11 @@
 // Asks what the page lays over the canvas while the tongue plays.
 import test_tabs { BoundingBox, BrowserTab, css, wait }
+import ./drawing/color { card }
+import ./drawing/sketch { Sketch }
 import ./drawing/space { Camera }
-import ./layouts { Layout, box_around, windows }
+import ./layouts { Layout, box_around, corners_in, windows }
 import ./model/colonnade
+import ./model/crowd
 import ./model/scene
 import ./model/sketches { block_around, furthest_orbits }
 import ./model/viewpoint { Orbit }
@@ -110,6 +113,38 @@ test "the print lies over no words, on the page or on the model, in each window"
   }
 
   expect found.join("\n") == ""
+}
+
+fn is_wholly_in_sight(sketch: Sketch, layout: Layout) -> Bool {
+  box = box_around(corners_in(sketch))
+  layout.holds(box) and not layout.parts.any(part => part.overlaps(box))
+}
+
+// How many of the band's seven players can be seen before the start.
+fn players_in_sight(layout: Layout) -> Int {
+  now = Instant(played(7), 0.0)
+  band = crowd.figures(now).filter(figure => figure.hat == :shako)
+  expect band.size == 7
+  band.count(player => {
+    var sketch = Sketch { camera: layout.camera(now, Orbit {}) }
+    player.draw(edit sketch)
+    is_wholly_in_sight(sketch, layout)
+  })
+}
+
+test "an upright phone opens on most of the band, and on all the teeth at their full size" {
+  tab = open_morning_seven()
+  tab.resize(375, 553)
+  layout = Layout(tab)
+  camera = layout.camera(Instant(played(7), 0.0), Orbit {})
+  expect camera.scale >= 17.44
+  for tooth in 0..teeth.count {
+    var sketch = Sketch { camera }
+    colonnade.draw_tooth(edit sketch, tooth, colonnade.socket(tooth), card, false)
+    expect is_wholly_in_sight(sketch, layout)
+  }
+
+  expect players_in_sight(layout) >= 4
 }
 
 test "on a phone, the teeth are painted and clicked just where the test above takes them to be" {
