@@ -147,6 +147,19 @@ test "an upright phone opens on most of the band, and on all the teeth at their 
   expect players_in_sight(layout) >= 4
 }
 
+test "each window opens on more than half of the band" {
+  set_time_limit(3m)
+  tab = open_morning_seven()
+  var found = List<Text>()
+  for (width, height) in windows {
+    tab.resize(width, height)
+    players = players_in_sight(Layout(tab))
+    if players < 4 { found.push("{width}x{height}: {players} in sight") }
+  }
+
+  expect found.join("\n") == ""
+}
+
 test "on a phone, the teeth are painted and clicked just where the test above takes them to be" {
   tab = open_morning_seven()
   tab.resize(450, 500, pixel_ratio: each(1.0, 3.0))
