@@ -40,6 +40,7 @@ fn teacher() -> Figure {
   Figure { feet: around(-0.42, 14.3, plaza), height: 1.45, coat: hex(0x6f8f5a), gear: :clipboard }
 }
 
+// They stand close to the stairs, so that an upright phone shows them.
 fn band(now: Instant) -> List<Figure> {
   stride = marking_time(now)
   instruments: List<Gear> = [:drum, :horn, :horn, :horn, :cymbals, :drum, :tuba]
@@ -48,7 +49,7 @@ fn band(now: Instant) -> List<Figure> {
     reach = 0.06 + 0.26 * stride.abs()
     is_blown = instruments[i] is :horn | :tuba
     Figure {
-      feet: around(0.74 + 0.1 * file + 0.03 * rank, 13.6 - 0.15 * file + 1.45 * rank, plaza),
+      feet: around(0.6 + 0.075 * file - 0.045 * rank, 13.0 - 0.12 * file + 1.9 * rank, plaza),
       height: 1.1,
       coat: tunic,
       hat: :shako,
