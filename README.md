@@ -49,15 +49,28 @@ panic. That a skip stays within the morning is checked at run time.
 | Rule | Proved | Only tested |
 |-|-|-|
 | Every melody note comes from a touch. | There's a note exactly when there's a touch, at that tooth's pitch in a major scale, and at least a step long. Each bar from the march's start to the pop, and from the triumph's start to its coda, begins with one, unless the tongue is ducking a mishap. | The note is heard. The band never carries the tune. |
-| The touch is visible. | Once the playback is told that the model is covered, nothing is cued until it's told otherwise. | An open dialog or a hidden tab tells it so. The tongue is drawn on that tooth, on the canvas, as the note begins. At least a third of its tip and of the crown show past the mishaps, the leaning tooth and the rest of the model. The title, gauge, caption and print keep off the crowns in 22 windows, from 320 by 454 and 568 by 270 up. The print covers them as it lands, but that's over before the melody returns. Scrolling leaves the model in sight. |
+| The touch is visible. | Once the playback is told that the model is covered, nothing is cued until it's told otherwise. | An open dialog or a hidden tab tells it so. The tongue is drawn on that tooth, on the canvas, as the note begins. At least a third of its tip and of the crown show past the mishaps, the leaning tooth and the rest of the model. The title, gauge, caption and print keep off the crowns in 23 windows, from 320 by 454 and 568 by 270 up. The print covers them as it lands, but that's over before the melody returns. Scrolling leaves the model in sight. |
 | The sourness matches the lean. | The bend that's handed to the synthesizer is three cents to a degree, and the lean never jumps between steps. | The tooth and the gauge are drawn at that lean. The samples measure that far out of tune, even for a note that's still ringing. |
 | Every touch loosens it further. | Each touch of the loose tooth loosens it, and so does each mishap that strikes it. Nothing else changes its looseness. | It leans further as it loosens. |
 | The arrows show where the tongue is tempted. | The tongue only goes to a tooth that was tempting it a step before. | That tooth has an arrow, and a stronger pull has a thicker one. |
 | The tune grows obsessed. | | Left alone, all 9,999 mornings play over half of the last strain before the countdown on the loose tooth. |
 | An apple and a sneeze make matters worse. | Both strike before the countdown. Mishaps come one at a time, each plays out in full, and none is under way from the countdown on. | They're seen and heard as they strike. One that the viewer asks for comes promptly. |
 | The tooth drops just before the shutter. | It stays in until the pop, and is out from then on. The timetable has "three, two, one", the pop, each stair and then the shutter, at most 2.5 seconds after the pop. The playback doesn't finish before the morning's end. | The fall, the flash and their sounds keep to that timetable. Nothing that's done after the shutter changes the photograph. |
+| The whole fall can be seen. | | In those 23 windows, for each loose tooth and either lean, the tooth stays on the canvas and clear of the title and the gauge from the pop to the shutter, unturned and at the furthest turns. The caption is tried at each of those turns, with one tooth and lean for each. Once the print has landed, at least half of the fallen tooth shows, with the model unturned. |
 | Afterward its place only whistles. | After the pop, every note there is a whistle, and no other note ever is. Every triumph has at least five. | The whistle is in tune, with nothing of the tooth's sound left in it. |
 | The sound keeps with the picture. | The cues are the steps of the morning that's on show, in order and with none left out. Each is timed by the picture's clock, at least 70 ms ahead on top of the speaker's latency. None is given while paused or muted, and only Mute unmutes. A cue says when the clock was put back before it. Each press either leaves the earlier cues right, or asks for them to be dropped. | The page draws the instant that this clock gives, passes the cues on, and drops them when asked. Web Audio plays each note in tune and within 50 ms of its touch, also after a slow skip, a stall, a pause or a new morning. Pause and Mute silence it within 80 ms, plus the latency. |
+
+These rules of the layout are only tested:
+
+- The caption is left out of the fall when the tooth's path would cross it, and a screen reader
+  still gets its words. The tooth leaps lower where it would go behind the title or the gauge.
+  Seen from above, the camera follows it down, and is back before the next touch.
+- Once it has landed, the print lies over no words, though it may lie on the ruler's figures. In a
+  low, wide window, the title gives way to it.
+- From 360 wide up, the first button, **New morning**, the sound button and ⓘ share one row, at
+  their full height. Under 416 wide, the first two drop their icons for that.
+- Each of the gauge's numbers has a clear space before its words.
+- When the page opens, more than half of the band's players are wholly in sight.
 
 The scripts in site/test record Chromium's own Web Audio on a clock that they move by hand, with a
 simulated latency. One more test uses a real AudioContext, and only asks for sound and silence.
@@ -66,6 +79,8 @@ Where the checks stop:
 
 - Nothing tests a sound card, or whether it reports its latency truly. The mix was set by measuring
   it, not by ear.
+- The layout is only measured in the fonts that the tests' Chromium has, and no real screen reader
+  has been tried.
 - The speaker lets the sound card's clock stray 60 ms from the screen's before it corrects that.
 - About half a second of sound is sent ahead. If the page stalls, that plays on, and its touches
   may never be drawn. The two meet again at the next step that's sent.
