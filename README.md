@@ -18,8 +18,11 @@ It's written in Stet, whose pages are experimental. It has only been tried in Ch
   tongue still keeps going back. The rule of over half is for a morning left alone.
 - The caption makes way for the fall. It may shrink or move, and for the fall alone it may be left
   out where there's no room, but a screen reader still gets its words.
-- **New morning** replaces the address, so Back doesn't return to the last one, and neither a replay
-  nor the address has the viewer's meddling.
+- A morning keeps its meddling, and plays exactly as it first did, whether it's replayed, opened from
+  its link or saved. No address can bring about a morning that breaks one of the rules below.
+- **New morning**, **Next, please!** and **Leave it alone** each add one step to the browser's
+  history, and nothing else does. Back and Forward bring back the morning that was there, with its
+  meddling, silent and waiting at the start.
 
 ## Using it
 
@@ -30,9 +33,17 @@ Turn the sound on, press **Start the march**, and watch. Or meddle:
 - Bring on an apple, a sneeze, a hiccup or a paper plane. They come one at a time, and not in the
   last few seconds before the countdown or after it.
 - Drag the model to turn it, or Tab to it and use the arrow keys.
-- Click a chapter to skip to it. Going back replays the morning without your meddling.
-- **New morning** changes the tune, the loose tooth, the mishaps and the child in the photograph,
-  which you can save. The address, such as `?morning=7`, brings the same morning back.
+- Click a chapter to skip to it. The chapters and **Play it again** replay your meddling, which is
+  marked in pencil on the chapters' bar.
+- Meddle during a replay, and you take over. What was still to come is dropped, unless it's already
+  on its way to the speaker. A press that's refused drops nothing, and isn't kept.
+- **Leave it alone** restarts the morning with no meddling.
+- **New morning** changes the tune, the loose tooth, the mishaps and the child in the photograph.
+- The address holds the morning and its meddling, in under 2,000 characters, and **Copy link** copies
+  it. A morning left alone has a plain one, such as `?morning=7`. If an address's meddling can't be
+  read, or no viewer could have done it, the morning opens left alone, and says so.
+- Open the photograph to save it, or to save the march as a 16-bit stereo WAV. That's the whole
+  morning as it stood at the press, with the rest as it would play, whatever was muted or skipped.
 - In a short window, scroll for the rest of the controls. They slide under the model.
 
 The ⓘ button lists the keys. The morning waits while its tab is hidden or a dialog is open, and for
@@ -70,7 +81,12 @@ These rules of the layout are only tested:
 - From 360 wide up, the first button, **New morning**, the sound button and ⓘ share one row, at
   their full height. Under 416 wide, the first two drop their icons for that.
 - Each of the gauge's numbers has a clear space before its words.
-- When the page opens, more than half of the band's players are wholly in sight.
+- When the page opens, more than half of the band's players are wholly in sight. More than half show
+  past the countdown's card, with the model unturned.
+- "Pop!" can be read whole, clear of the title and the gauge.
+- In each of the 23 windows, the open photograph shows the whole print and all its buttons without
+  scrolling.
+- **Copy link** and **Leave it alone** take no room from the model, the four buttons or the mishaps.
 
 The scripts in site/test record Chromium's own Web Audio on a clock that they move by hand, with a
 simulated latency. One more test uses a real AudioContext, and only asks for sound and silence.
