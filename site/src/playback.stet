@@ -1,5 +1,6 @@
 // Plays a morning, and keeps its picture and its sound together. Times are in milliseconds.
 import ./rules/instant { Instant }
+import ./rules/kept { KeptMorning }
 import ./rules/mishaps { Mishap }
 import ./rules/morning { Morning, Step }
 import ./rules/plan { Plan, Seed }
@@ -21,7 +22,7 @@ const notice = 70
 const longest_frame = 250
 
 pub type Playback {
-  pub readonly morning: Morning,
+  pub readonly kept: KeptMorning,
   pub readonly phase: Phase = :ready,
   pub readonly is_muted: Bool = false,
   pub readonly is_covered: Bool = false,  // By a dialog, or by another tab.
@@ -30,12 +31,15 @@ pub type Playback {
   next_to_sound: Size = 0,
 }
   // The picture never gets past a step that hasn't been cued.
-  claim @position <= @next_to_sound * @morning.plan.step_ms
+  claim @position <= @next_to_sound * @kept.morning.plan.step_ms
   // A morning is never called over before its last step has been shown.
-  claim if @phase == :finished { @position == @morning.plan.length() * @morning.plan.step_ms }
+  claim if @phase == :finished {
+    @position == @kept.morning.plan.length() * @kept.morning.plan.step_ms
+  }
   // Whatever has been cued is composed, and so can't change. So is the step after the one on show.
-  claim @next_to_sound <= @morning.steps.size
-  claim @morning.steps.size >= min(@position / @morning.plan.step_ms + 2, @morning.plan.length())
+  claim @next_to_sound <= @kept.morning.steps.size
+  claim @kept.morning.steps.size
+    >= min(@position / @kept.morning.plan.step_ms + 2, @kept.morning.plan.length())
 
 // It's the same morning, with perhaps some more steps.
 spec fn carries_on(before: Morning, after: Morning) -> Bool {
@@ -50,9 +54,9 @@ spec fn is_sounding(show: Playback) -> Bool { is_moving(show) and not show.is_mu
 // After a press, the speaker only keeps its cues if they're still right. Otherwise it either stays
 // silent, or begins again with the first step that the picture will come to.
 spec fn stays_together(before: Playback, after: Playback, sound: Interruption) -> Bool {
-  step_ms = after.morning.plan.step_ms
+  step_ms = after.kept.morning.plan.step_ms
   match sound {
-    :goes_on => carries_on(before.morning, after.morning)
+    :goes_on => carries_on(before.kept.morning, after.kept.morning)
       and (after.phase, after.is_muted) == (before.phase, before.is_muted)
       and (after.position, after.origin) == (before.position, before.origin)
       and (after.is_covered, after.next_to_sound) == (before.is_covered, before.next_to_sound)
@@ -64,7 +68,7 @@ spec fn stays_together(before: Playback, after: Playback, sound: Interruption) -
 }
 
 spec fn keeps_its_place(before: Playback, after: Playback) -> Bool {
-  carries_on(before.morning, after.morning) and after.position == before.position
+  carries_on(before.kept.morning, after.kept.morning) and after.position == before.position
 }
 
 // Only Mute turns the sound back on, and only `set_covered` uncovers the model.
@@ -73,25 +77,25 @@ spec fn keeps_its_silence(before: Playback, after: Playback) -> Bool {
 }
 
 pub fn Playback.new(seed: Seed) -> Playback {
-  var morning = Morning(seed)
-  compose_through(edit morning, 1)
-  Playback { morning }
+  var kept = KeptMorning(seed)
+  compose_through(edit kept, 1)
+  Playback { kept }
 }
 
 pub fn Playback.instant(self) -> Instant {
-  Instant(@morning, F64(@position) / F64(@morning.plan.step_ms))
+  Instant(@kept.morning, F64(@position) / F64(@kept.morning.plan.step_ms))
 }
 
-fn compose_through(edit morning: Morning, step: Int) {
-  claim carries_on(old morning, morning)
-  claim morning.steps.size >= min(step + 1, morning.plan.length())
+fn compose_through(edit kept: KeptMorning, step: Int) {
+  claim carries_on(old kept.morning, kept.morning)
+  claim kept.morning.steps.size >= min(step + 1, kept.morning.plan.length())
 
-  while morning.steps.size <= step and not morning.is_complete() { morning.advance() }
+  while kept.morning.steps.size <= step and not kept.morning.is_complete() { kept.advance() }
 }
 
 // `frame` is when the frame was due, which may be well before `now`.
 pub fn Playback.show_frame(edit self, frame: Int, now: Int, latency: Size) -> List<Cue> {
-  claim carries_on(old @morning, @morning) and keeps_its_silence(old self, self)
+  claim carries_on(old @kept.morning, @kept.morning) and keeps_its_silence(old self, self)
   claim @phase == old @phase or @phase == :finished
   claim if not is_moving(old self) { identical(self, old self) }
 
@@ -99,14 +103,14 @@ pub fn Playback.show_frame(edit self, frame: Int, now: Int, latency: Size) -> Li
   spec first = old @next_to_sound
   claim result.size == if is_sounding(old self) { @next_to_sound - first } else { 0 }
   claim every i, cue in result {
-    identical(cue.plan, @morning.plan)
-      and identical(cue.step, @morning.steps[first + i])
+    identical(cue.plan, @kept.morning.plan)
+      and identical(cue.step, @kept.morning.steps[first + i])
       and cue.delay >= latency + 70
   }
 
   // The sound and the picture go by one clock, and the next quarter of a second has been cued.
   claim if is_moving(old self) {
-    (steps, ms) = (@morning.plan.length(), @morning.plan.step_ms)
+    (steps, ms) = (@kept.morning.plan.length(), @kept.morning.plan.step_ms)
     @origin is some(zero)
       and (every i, cue in result { now + cue.delay == zero + (first + i) * ms })
       and @position == min(max(frame - zero, old @position), steps * ms)
@@ -117,11 +121,11 @@ pub fn Playback.show_frame(edit self, frame: Int, now: Int, latency: Size) -> Li
   claim every i, cue in result { cue.joins_on == (i > 0 or @origin == old @origin) }
   claim old @origin is none or @origin == old @origin or @next_to_sound > first
   claim if old @origin is some(zero) {
-    @origin == zero or zero + first * @morning.plan.step_ms < max(frame, now) + latency + 70
+    @origin == zero or zero + first * @kept.morning.plan.step_ms < max(frame, now) + latency + 70
   }
 
   if @phase != :playing or @is_covered { return [] }
-  (length, step_ms) = (@morning.plan.length(), @morning.plan.step_ms)
+  (length, step_ms) = (@kept.morning.plan.length(), @kept.morning.plan.step_ms)
   soonest = max(frame, now) + latency + notice
 
   // If the next step can't be heard in time, the whole morning is put back, and the picture waits.
@@ -134,10 +138,10 @@ pub fn Playback.show_frame(edit self, frame: Int, now: Int, latency: Size) -> Li
   while @next_to_sound < length {
     due = origin + @next_to_sound * step_ms
     if due >= soonest + longest_frame { break }
-    compose_through(edit @morning, @next_to_sound)
+    compose_through(edit @kept, @next_to_sound)
     cues.push(Cue {
-      plan: @morning.plan,
-      step: @morning.steps[@next_to_sound],
+      plan: @kept.morning.plan,
+      step: @kept.morning.steps[@next_to_sound],
       delay: due - now,
       joins_on: keeps_time or not cues.is_empty(),
     })
@@ -147,18 +151,18 @@ pub fn Playback.show_frame(edit self, frame: Int, now: Int, latency: Size) -> Li
 
   // The morning is composed a step ahead, so that the tongue has time to reach its next tooth.
   @position = (frame - origin).clamp(@position, length * step_ms)
-  compose_through(edit @morning, @position / step_ms + 1)
+  compose_through(edit @kept, @position / step_ms + 1)
   if @position == length * step_ms { @phase = :finished }
   if @is_muted { [] } else { cues }
 }
 
-fn Playback.start(edit self, take morning: Morning, position: Size) -> Interruption {
-  require position <= morning.plan.length() * morning.plan.step_ms
+fn Playback.start(edit self, take kept: KeptMorning, position: Size) -> Interruption {
+  require position <= kept.morning.plan.length() * kept.morning.plan.step_ms
 
-  step_ms = morning.plan.step_ms
-  compose_through(edit morning, position / step_ms + 1)
+  step_ms = kept.morning.plan.step_ms
+  compose_through(edit kept, position / step_ms + 1)
   self = Playback {
-    morning,
+    kept,
     phase: :playing,
     is_muted: @is_muted,
     is_covered: @is_covered,
@@ -171,21 +175,21 @@ fn Playback.start(edit self, take morning: Morning, position: Size) -> Interrupt
 
 pub fn Playback.start_morning(edit self, seed: Seed) -> Interruption {
   claim stays_together(old self, self, result) and keeps_its_silence(old self, self)
-  claim result == :restarts and @morning.plan.seed == seed and @position == 0
+  claim result == :restarts and @kept.morning.plan.seed == seed and @position == 0
 
-  @start(Morning(seed), 0)
+  @start(KeptMorning(seed), 0)
 }
 
-// Going back starts the morning afresh from its seed.
+// Going back starts the morning afresh from its seed, and replays its meddling.
 pub fn Playback.skip_to(edit self, step: Size) -> Interruption {
-  require step < @morning.plan.length()
+  require step < @kept.morning.plan.length()
   claim stays_together(old self, self, result) and keeps_its_silence(old self, self)
-  claim result == :restarts and @morning.plan.seed == old @morning.plan.seed
-  claim @position == step * @morning.plan.step_ms
+  claim result == :restarts and @kept.morning.plan.seed == old @kept.morning.plan.seed
+  claim @position == step * @kept.morning.plan.step_ms
 
-  is_back = step * @morning.plan.step_ms < @position
-  morning = if is_back { Morning(@morning.plan.seed) } else { @morning }
-  @start(morning, step * morning.plan.step_ms)
+  is_back = step * @kept.morning.plan.step_ms < @position
+  kept = if is_back { @kept.rewound() } else { @kept }
+  @start(kept, step * kept.morning.plan.step_ms)
 }
 
 pub fn Playback.play_or_pause(edit self) -> Interruption {
@@ -198,7 +202,7 @@ pub fn Playback.play_or_pause(edit self) -> Interruption {
       @phase = :paused
       :stops
     }
-    :ready | :paused => @start(@morning, @position)
+    :ready | :paused => @start(@kept, @position)
     :finished => @skip_to(0)
   }
 }
@@ -208,7 +212,7 @@ pub fn Playback.toggle_sound(edit self) -> Interruption {
   claim @is_muted != old @is_muted and @is_covered == old @is_covered and @phase == old @phase
 
   @is_muted = not @is_muted
-  if @phase == :playing and not @is_muted { @start(@morning, @position) } else { :stops }
+  if @phase == :playing and not @is_muted { @start(@kept, @position) } else { :stops }
 }
 
 // No touch can be seen while the model is covered, so the morning waits.
@@ -217,28 +221,28 @@ pub fn Playback.set_covered(edit self, is_covered: Bool) -> Interruption {
   claim @is_covered == is_covered and @is_muted == old @is_muted and @phase == old @phase
 
   @is_covered = is_covered
-  if @phase == :playing and not is_covered { @start(@morning, @position) } else { :stops }
+  if @phase == :playing and not is_covered { @start(@kept, @position) } else { :stops }
 }
 
 // Meddling sets a waiting morning going, so that there's something to see.
 pub fn Playback.tempt(edit self, tooth: Tooth) -> Interruption {
   claim stays_together(old self, self, result) and keeps_its_place(old self, self)
   claim keeps_its_silence(old self, self)
-  claim old @phase == :finished or (@morning.sprinkle == tooth and @phase == :playing)
+  claim old @phase == :finished or (@kept.morning.sprinkle == tooth and @phase == :playing)
 
   if @phase == :finished { return :goes_on }
-  @morning.tempt(tooth)
-  if @phase == :playing { :goes_on } else { @start(@morning, @position) }
+  @kept.tempt(tooth)
+  if @phase == :playing { :goes_on } else { @start(@kept, @position) }
 }
 
 pub fn Playback.provoke(edit self, mishap: Mishap) -> Interruption {
   claim stays_together(old self, self, result) and keeps_its_place(old self, self)
   claim keeps_its_silence(old self, self)
-  claim if old @morning.has_room_for_mishap() {
-    @morning.waiting == [mishap] and @phase == :playing
+  claim if old @kept.morning.has_room_for_mishap() {
+    @kept.morning.waiting == [mishap] and @phase == :playing
   }
 
-  if not @morning.has_room_for_mishap() { return :goes_on }
-  @morning.provoke(mishap)
-  if @phase == :playing { :goes_on } else { @start(@morning, @position) }
+  if not @kept.morning.has_room_for_mishap() { return :goes_on }
+  @kept.provoke(mishap)
+  if @phase == :playing { :goes_on } else { @start(@kept, @position) }
 }

@@ -1,4 +1,4 @@
-import ./rules/mornings { played }
+import ./rules/mornings { finished, played }
 import ./rules/story
 
 data Heard { seed: Seed, step: Step, at: Int, is_from_before_a_stall: Bool = false }
@@ -26,7 +26,7 @@ fn Theater.press(edit self, press: Press) {
     :play_or_pause => @show.play_or_pause()
     :mute => @show.toggle_sound()
     :dialog => @show.set_covered(not @show.is_covered)
-    :skip(chapter) => @show.skip_to(story.chapters(@show.morning.plan)[chapter].start)
+    :skip(chapter) => @show.skip_to(story.chapters(@show.kept.morning.plan)[chapter].start)
     :new_morning(seed) => @show.start_morning(seed)
     :tempt(tooth) => @show.tempt(tooth)
     :provoke(mishap) => @show.provoke(mishap)
@@ -65,7 +65,7 @@ fn Theater.watch(edit self, frames: Int, gap: Int) {
   }
 
   for i, it in @heard {
-    expect it.step == @show.morning.steps[@heard[0].step.number + i]
+    expect it.step == @show.kept.morning.steps[@heard[0].step.number + i]
   }
 }
 
@@ -106,14 +106,50 @@ test "after a pause anywhere between the pop and the shutter, the rest of the fa
   expect theater.heard[0].step.number == step + 1 and theater.show.instant().step.number > 330
 }
 
-test "skipping forward keeps the viewer's meddling, and going back forgets it" {
+test "skipping forward keeps the viewer's meddling, and going back replays it" {
   var theater = Theater { show: Playback(7) }
   theater.press(:provoke(:apple))
   theater.press(:skip(countdown))
-  expect theater.show.morning.steps[15].mishap?.mishap == :apple
+  expect theater.show.kept.morning.steps[15].mishap?.mishap == :apple
+  first_time = theater.show.kept.morning.steps[252]
   theater.press(:skip(obsession))
   theater.watch(10, 100)
-  expect theater.heard[0].step == played(7).steps[252]
+  expect theater.heard[0].step == first_time and first_time != played(7).steps[252]
+}
+
+test "whatever was pressed, playing it again sounds the same steps, on any device" (
+  seed: Seed,
+  latencies: (u8, u8),
+  presses: List<(Press, u8)>,
+) {
+  var theater = Theater { show: Playback(seed), latency: 2 * Int(latencies.0) }
+  for (press, frames) in presses {
+    theater.press(press)
+    theater.watch(frames / 8, 100)
+  }
+
+  first_time = finished(theater.show.kept).steps
+  if theater.show.is_muted { theater.press(:mute) }
+  if theater.show.is_covered { theater.press(:dialog) }
+  theater.latency = 2 * Int(latencies.1)
+  theater.press(:skip(0))
+  theater.watch(500, 200)
+  expect theater.heard.map(it => it.step) == first_time
+}
+
+test "a sprinkle in a replay spares the kept meddling that's on its way to the speaker" {
+  (frames, is_spared) = each((8, false), (12, true))
+  var theater = Theater { show: Playback(7), latency: 300 }
+  theater.press(:skip(obsession))
+  theater.watch(10, 100)
+  plane_step = theater.show.kept.morning.steps.size
+  theater.press(:provoke(:paper_plane))
+  theater.press(:skip(obsession))
+  theater.watch(frames, 100)
+  expect theater.show.instant().step.number < plane_step
+  expect theater.heard.any(it => it.step.number == plane_step) == is_spared
+  theater.press(:tempt(0))
+  expect (theater.show.kept.meddling[plane_step].mishap == :paper_plane) == is_spared
 }
 
 test "a sprinkle shows without a flicker until it's eaten, however far ahead the sound is" {
@@ -133,7 +169,7 @@ test "a sprinkle shows without a flicker until it's eaten, however far ahead the
 test "a sprinkle that the very next step will eat still shows until that step" {
   var theater = Theater { show: Playback(7) }
   theater.press(:skip(countdown))
-  while theater.show.morning.steps.size < 306 { theater.watch(1, 16) }
+  while theater.show.kept.morning.steps.size < 306 { theater.watch(1, 16) }
   theater.press(:tempt(5))
   while theater.show.instant().step.number < 305 { theater.watch(1, 16) }
   expect theater.show.instant().sprinkle == 5

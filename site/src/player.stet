@@ -8,11 +8,11 @@ import ./rules/plan { Seed }
 import ./rules/teeth { Tooth }
 
 var show = Playback(seed_in_address() else random_seed())
-pub live morning = @show.morning
+pub live morning = @show.kept.morning
 pub live phase = @show.phase
 pub live is_muted = @show.is_muted
 pub live now = @show.instant()
-live seed = @show.morning.plan.seed
+live seed = @show.kept.morning.plan.seed
 
 fn seed_in_address() -> Seed? { Seed.of(try (try router.query("morning")).to_int()) }
 fn random_seed() -> Seed { 1 + Random.below(9999) }

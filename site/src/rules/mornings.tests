@@ -1,4 +1,5 @@
 // Whole mornings, for any test that needs one.
+import ./kept { KeptMorning }
 import ./mishaps { Mishap }
 import ./morning { Morning }
 import ./plan { Seed }
@@ -29,4 +30,26 @@ pub fn meddle_until(edit morning: Morning, step_count: Int, habits: [Meddling]) 
 
     morning.advance()
   }
+}
+
+// The same, in a morning that keeps what's done to it.
+pub fn kept_with(seed: Seed, habits: [Meddling]) -> KeptMorning {
+  var kept = KeptMorning(seed)
+  while not kept.morning.is_complete() {
+    match habits.get(kept.morning.steps.size % (habits.size + 1)) {
+      some(:tempt(tooth)) => kept.tempt(tooth)
+      some(:provoke(mishap)) => kept.provoke(mishap)
+      some(:watch) | none => {}
+    }
+
+    kept.advance()
+  }
+
+  kept
+}
+
+// The morning as it would play out, with no further presses.
+pub fn finished(take kept: KeptMorning) -> Morning {
+  while not kept.morning.is_complete() { kept.advance() }
+  kept.morning
 }
