@@ -7,6 +7,9 @@ import ./teeth { Tooth }
 // An address has one letter for this count, so any more sprinkles in one step go uncounted.
 pub const most_sprinkles_counted = 26
 
+// The steps before this are composed as the page opens, before anything can be pressed.
+const first_chance = 2
+
 pub type SprinkleCount = Int where 1 <= it <= most_sprinkles_counted
 
 // Each sprinkle takes the place of the one before, so the tongue only finds a step's last one.
@@ -25,11 +28,25 @@ pub type KeptMorning {
 }
   claim @meddling.size == @morning.plan.length() + 1
 
-fn no_meddling(plan: Plan) -> List<Presses> { List.filled(plan.length() + 1, Presses {}) }
+pub fn no_meddling(plan: Plan) -> List<Presses> { List.filled(plan.length() + 1, Presses {}) }
 
 pub fn KeptMorning.new(seed: Seed) -> KeptMorning {
   morning = Morning(seed)
   KeptMorning { morning, meddling: no_meddling(morning.plan) }
+}
+
+// This is none if no viewer could have done it all.
+pub fn KeptMorning.of(seed: Seed, meddling: [Presses]) -> KeptMorning? {
+  morning = Morning(seed)
+  if meddling.size != morning.plan.length() + 1 { return none }
+  if meddling[..first_chance].any(presses => presses != Presses {}) { return none }
+  var rehearsal = KeptMorning { morning, meddling }
+  for presses in meddling[1..] {
+    if presses.mishap is not none and not rehearsal.morning.has_room_for_mishap() { return none }
+    rehearsal.advance()
+  }
+
+  rehearsal.rewound()
 }
 
 // The same morning and the same meddling, from the top.

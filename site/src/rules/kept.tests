@@ -1,4 +1,4 @@
-import ./mornings { Meddling, finished, kept_with, meddled_with, played }
+import ./mornings { Meddling, finished, kept_with, meddle_until, played }
 import ./story
 
 fn compose_until(edit kept: KeptMorning, step_count: Int) {
@@ -32,7 +32,11 @@ test "a replay has the same steps, and ends with the same sprinkles" (
   kept = kept_with(seed, habits)
   again = finished(kept.rewound())
   expect again.steps == kept.morning.steps and again.sprinkle == kept.morning.sprinkle
-  expect again.steps == meddled_with(seed, habits).steps
+
+  var unkept = Morning(seed)
+  unkept.advance()
+  meddle_until(edit unkept, unkept.plan.length(), habits)
+  expect again.steps == unkept.steps
 }
 
 test "an early apple makes morning 7 take 101 prods, again and again" {

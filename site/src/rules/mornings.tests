@@ -32,9 +32,10 @@ pub fn meddle_until(edit morning: Morning, step_count: Int, habits: [Meddling]) 
   }
 }
 
-// The same, in a morning that keeps what's done to it.
+// The same, in a morning that keeps what's done to it. As on the page, that begins with step 2.
 pub fn kept_with(seed: Seed, habits: [Meddling]) -> KeptMorning {
   var kept = KeptMorning(seed)
+  kept.advance()
   while not kept.morning.is_complete() {
     match habits.get(kept.morning.steps.size % (habits.size + 1)) {
       some(:tempt(tooth)) => kept.tempt(tooth)
