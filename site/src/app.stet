@@ -25,7 +25,11 @@ view Page() {
       <Gauge/>
       <Photograph/>
       <p class="caption" class.left-out={stage.is_caption_in_the_way} role="status">
-        {story.caption(player.now)}
+        if player.must_explain_link {
+          "That link’s meddling couldn’t be used, so this one is left alone."
+        } else {
+          {story.caption(player.now)}
+        }
       </p>
     </div>
     <div class="drawing-sheet">

@@ -76,8 +76,7 @@ spec fn keeps_its_silence(before: Playback, after: Playback) -> Bool {
   (after.is_muted, after.is_covered) == (before.is_muted, before.is_covered)
 }
 
-pub fn Playback.new(seed: Seed) -> Playback {
-  var kept = KeptMorning(seed)
+pub fn Playback.new(take kept: KeptMorning) -> Playback {
   compose_through(edit kept, 1)
   Playback { kept }
 }

@@ -1,4 +1,6 @@
+import ./rules/melody
 import ./rules/mornings { finished, played }
+import ./rules/shorthand
 import ./rules/story
 
 data Heard { seed: Seed, step: Step, at: Int, is_from_before_a_stall: Bool = false }
@@ -74,7 +76,7 @@ test "whatever is pressed, the picture and the sound are on the same step of the
   latency: u8,
   presses: List<(Press, u8, u8)>,
 ) {
-  var theater = Theater { show: Playback(seed), latency: 2 * Int(latency) }
+  var theater = Theater { show: Playback(KeptMorning(seed)), latency: 2 * Int(latency) }
   for (press, frames, gap) in presses {
     theater.press(press)
     theater.watch(frames, 16 + 2 * Int(gap))
@@ -83,7 +85,7 @@ test "whatever is pressed, the picture and the sound are on the same step of the
 
 test "a whole morning is heard without a break, and takes its proper time, at any frame rate" {
   gap = each(16, 100, 250)
-  var theater = Theater { show: Playback(7), latency: each(0, 300) }
+  var theater = Theater { show: Playback(KeptMorning(7)), latency: each(0, 300) }
   theater.press(:play_or_pause)
   while theater.show.phase == :playing { theater.watch(1, gap) }
   heard = theater.heard
@@ -94,7 +96,7 @@ test "a whole morning is heard without a break, and takes its proper time, at an
 
 test "after a pause anywhere between the pop and the shutter, the rest of the fall is heard" {
   step = each(318..330)
-  var theater = Theater { show: Playback(7), latency: each(0, 300) }
+  var theater = Theater { show: Playback(KeptMorning(7)), latency: each(0, 300) }
   theater.press(:skip(countdown))
   while theater.show.instant().time < F64(step) + 0.5 { theater.watch(1, 16) }
   theater.press(:play_or_pause)
@@ -107,7 +109,7 @@ test "after a pause anywhere between the pop and the shutter, the rest of the fa
 }
 
 test "skipping forward keeps the viewer's meddling, and going back replays it" {
-  var theater = Theater { show: Playback(7) }
+  var theater = Theater { show: Playback(KeptMorning(7)) }
   theater.press(:provoke(:apple))
   theater.press(:skip(countdown))
   expect theater.show.kept.morning.steps[15].mishap?.mishap == :apple
@@ -122,7 +124,7 @@ test "whatever was pressed, playing it again sounds the same steps, on any devic
   latencies: (u8, u8),
   presses: List<(Press, u8)>,
 ) {
-  var theater = Theater { show: Playback(seed), latency: 2 * Int(latencies.0) }
+  var theater = Theater { show: Playback(KeptMorning(seed)), latency: 2 * Int(latencies.0) }
   for (press, frames) in presses {
     theater.press(press)
     theater.watch(frames / 8, 100)
@@ -137,9 +139,40 @@ test "whatever was pressed, playing it again sounds the same steps, on any devic
   expect theater.heard.map(it => it.step) == first_time
 }
 
+test "a morning that's meddled with at every step comes back from its address, step for step" {
+  var theater = Theater { show: Playback(KeptMorning(7)) }, seen = List<Step>()
+  while theater.show.phase != :finished {
+    step = theater.show.instant().step
+    if seen.last() != step {
+      seen.push(step)
+      if step.number % 50 is 20 | 30 { theater.press(:mute) }
+      if step.number % 50 == 40 { theater.press(:play_or_pause) }
+      theater.press(:tempt(5 * step.number % 12))
+      theater.press(:provoke(Mishap.all[step.number % 4]))
+    }
+
+    theater.watch(1, 16)
+  }
+
+  text = shorthand.write(theater.show.kept.meddling)
+  expect 800 < text.size < 1000
+  opened = shorthand.read(7, text) else panic("it can't be read")
+  var afresh = Theater { show: Playback(opened), latency: 300 }
+  afresh.press(:play_or_pause)
+  afresh.watch(900, 100)
+  expect afresh.heard.map(it => it.step) == seen
+  for it in afresh.heard {
+    has_popped = it.at - afresh.heard[0].at >= 61056
+    expect (it.step.sway is none) == has_popped
+    if melody.note(Plan(7), it.step) is some(note) and note.tooth == 5 {
+      expect (note.timbre == :whistle) == has_popped
+    }
+  }
+}
+
 test "a sprinkle in a replay spares the kept meddling that's on its way to the speaker" {
   (frames, is_spared) = each((8, false), (12, true))
-  var theater = Theater { show: Playback(7), latency: 300 }
+  var theater = Theater { show: Playback(KeptMorning(7)), latency: 300 }
   theater.press(:skip(obsession))
   theater.watch(10, 100)
   plane_step = theater.show.kept.morning.steps.size
@@ -153,7 +186,7 @@ test "a sprinkle in a replay spares the kept meddling that's on its way to the s
 }
 
 test "a sprinkle shows without a flicker until it's eaten, however far ahead the sound is" {
-  var theater = Theater { show: Playback(7), latency: each(0, 400) }
+  var theater = Theater { show: Playback(KeptMorning(7)), latency: each(0, 400) }
   theater.press(:skip(obsession))
   theater.watch(400, 16)
   theater.press(:tempt(11))
@@ -167,7 +200,7 @@ test "a sprinkle shows without a flicker until it's eaten, however far ahead the
 
 // The tongue prods "mi" at step 306, for the count of two.
 test "a sprinkle that the very next step will eat still shows until that step" {
-  var theater = Theater { show: Playback(7) }
+  var theater = Theater { show: Playback(KeptMorning(7)) }
   theater.press(:skip(countdown))
   while theater.show.kept.morning.steps.size < 306 { theater.watch(1, 16) }
   theater.press(:tempt(5))
@@ -181,7 +214,7 @@ test "sprinkles stay where they were last put until the tongue is seen on that t
   latency: u8,
   clicks: List<(Tooth, u8)>,
 ) {
-  var theater = Theater { show: Playback(seed), latency: 2 * Int(latency) }
+  var theater = Theater { show: Playback(KeptMorning(seed)), latency: 2 * Int(latency) }
   theater.press(:skip(chapter))
   for (tooth, frames) in clicks {
     if theater.show.phase == :finished { return }

@@ -3,19 +3,38 @@ import browser
 import router
 import ./music/speaker { Speaker }
 import ./playback { Interruption, Playback }
+import ./rules/kept { KeptMorning }
 import ./rules/mishaps { Mishap }
 import ./rules/plan { Seed }
+import ./rules/shorthand
 import ./rules/teeth { Tooth }
 
-var show = Playback(seed_in_address() else random_seed())
+var show = Playback(morning_in_address())
+var is_link_set_aside = has_lost_meddling(@show.kept)
 pub live morning = @show.kept.morning
 pub live phase = @show.phase
 pub live is_muted = @show.is_muted
 pub live now = @show.instant()
+pub live must_explain_link = @is_link_set_aside and @phase == :ready
 live seed = @show.kept.morning.plan.seed
+live meddling = @show.kept.meddling
 
 fn seed_in_address() -> Seed? { Seed.of(try (try router.query("morning")).to_int()) }
 fn random_seed() -> Seed { 1 + Random.below(9999) }
+
+fn morning_in_address() -> KeptMorning {
+  asked = seed_in_address() else return KeptMorning(random_seed())
+  shorthand.read(asked, router.query("meddling") else "") else KeptMorning(asked)
+}
+
+fn has_lost_meddling(opened: KeptMorning) -> Bool {
+  router.query("meddling") is not none and opened.is_left_alone()
+}
+
+fn address() -> Href {
+  if @show.kept.is_left_alone() { return "?morning={@seed}" }
+  "?morning={@seed}&meddling={shorthand.write(@meddling)}"
+}
 
 // This runs from the start, even while nothing plays, so that it comes before each frame's
 // painting.
@@ -47,10 +66,10 @@ pub fn play_frame(frame: F64) {
 }
 
 task keep_address {
-  run while @phase != :ready
-  restart on @seed
+  run while @phase != :ready or @is_link_set_aside
+  restart on @seed, @meddling
 
-  router.replace("?morning={@seed}")
+  router.replace(address())
 }
 
 fn tell_speaker(interruption: Interruption) {

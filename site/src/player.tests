@@ -16,3 +16,12 @@ test "a new morning starts from the top, and its address brings it back" {
   tab.reload()
   expect tab.texts(css("h1 + p")) == subtitle
 }
+
+test "a reload waits at the start, and keeps the meddling" {
+  tab = open_morning_seven()
+  tab.click("Apple")
+  tab.reload()
+  expect tab.is_visible("Start the march") and tab.address() == "/?morning=7&meddling=2w"
+  tab.click("Skip to Triumph")
+  expect tab.count(css(".note.sour")) == 101
+}

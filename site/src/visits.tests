@@ -1,5 +1,5 @@
 // Helpers for the page tests.
-import test_tabs { BrowserTab, css, open_tab }
+import test_tabs { BrowserTab, css, open_tab, wait }
 import ./music/speaker { Speaker }
 import ./rules/morning { Step }
 import ./rules/plan { Plan }
@@ -25,3 +25,13 @@ pub fn open_morning_seven() -> BrowserTab {
 }
 
 pub fn caption(tab: BrowserTab) -> Text { tab.texts(css(".caption"))[0] }
+
+// Skips to the photograph, reads what's under it, and closes it.
+pub fn epitaph(tab: BrowserTab) -> Text {
+  tab.click("Skip to Triumph")
+  wait(1s)
+  tab.press_in("Look at the photograph", "enter")
+  written = tab.texts(css("dialog p"))[0]
+  tab.click("Close")
+  written
+}

@@ -54,6 +54,8 @@ pub fn KeptMorning.rewound(self) -> KeptMorning {
   KeptMorning { morning: Morning(@morning.plan.seed), meddling: @meddling }
 }
 
+pub fn KeptMorning.is_left_alone(self) -> Bool { @meddling.all(presses => presses == Presses {}) }
+
 pub fn KeptMorning.advance(edit self) {
   if @morning.is_complete() { return }
   @catch_up()
