@@ -89,6 +89,9 @@ h1 + p { margin: 0.5em 0 0; font: italic 0.85em/1.25 var(--font-heading); text-w
   padding: 0.4rem 1.5rem 0.8rem;
 }
 
+/* The stave shares its row, so that the buttons there take no height from the model. */
+.score { display: grid; gap: 0.5rem; grid-template-columns: minmax(0, 1fr) auto }
+
 .controls {
   display: flex;
   flex-wrap: wrap;

@@ -4,6 +4,7 @@ import ./rules/story
 import ./views/controls { Chapters, Transport }
 import ./views/gauge { Gauge }
 import ./views/help
+import ./views/keeping { Keeping }
 import ./views/meddling { Mishaps, Sprinkles }
 import ./views/photograph { Photograph }
 import ./views/stage { Stage }
@@ -33,7 +34,7 @@ view Page() {
       </p>
     </div>
     <div class="drawing-sheet">
-      <Stave/>
+      <div class="score"><Stave/><Keeping/></div>
       <Chapters/>
       <div class="controls"><Transport/><Sprinkles/><Mishaps/></div>
     </div>

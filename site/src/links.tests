@@ -75,3 +75,74 @@ test "meddling with no such morning is set aside too" {
   tab = open_link("/?morning=0&meddling=2w")
   expect caption(tab) == set_aside and not tab.address().contains("meddling")
 }
+
+test "Back and Forward go through the mornings, each with its meddling and waiting in silence" {
+  set_time_limit(3m)
+  tab = open_link("/?morning=7")
+  tab.click("Apple")
+  tab.click("Skip to Obsession")
+  tab.click("Leave it alone")
+  expect tab.address() == "/?morning=7" and tab.is_disabled("Leave it alone")
+  expect tab.is_visible("Pause") and caption(tab).starts_with("Picture day.")
+  expect epitaph(tab) == left_alone
+
+  tab.click("New morning")
+  for name in ["do", "fa", "la"] {
+    tab.click("Sprinkle {name}")
+    wait(400ms)
+  }
+
+  (new_morning, subtitle) = (tab.address(), tab.texts(css("h1 + p")))
+  expect new_morning.ends_with("&meddling=2d2g2i")
+  for (address, took) in [("/?morning=7", left_alone), (early_apple, with_apple)] {
+    hushes = Speaker.hush.calls.size
+    tab.back()
+    sounded = Speaker.play.calls.size
+    wait(1s)
+    expect Speaker.hush.calls.size > hushes and Speaker.play.calls.size == sounded
+    expect tab.address() == address and tab.is_visible("Start the march")
+    expect tab.count(css(".note")) == 0 and epitaph(tab) == took
+  }
+
+  tab.forward()
+  tab.forward()
+  expect tab.is_visible("Start the march") and tab.texts(css("h1 + p")) == subtitle
+  tab.click("Start the march")
+  expect tab.address() == new_morning
+}
+
+test "Back finds a morning that was never started, and no other press is a step on the way" {
+  tab = open_link("/")
+  first = tab.texts(css("h1 + p"))
+  tab.click("New morning")
+  tab.press_in("Leave it alone", "enter")
+  for label in ["Sneeze", "Skip to Obsession", "Sprinkle do", "Mute", "Pause", "Skip to March"] {
+    tab.click(label)
+  }
+
+  tab.back()
+  expect tab.texts(css("h1 + p")) == first and tab.attribute("Mute", "aria-pressed") == "true"
+}
+
+test "Back from the next child's morning brings the last one, from its start" {
+  tab = open_link(early_apple)
+  tab.click("Skip to Triumph")
+  wait(1s)
+  tab.press_in("Look at the photograph", "enter")
+  tab.click("Next, please!")
+  tab.back()
+  expect tab.address() == early_apple and tab.count(css("dialog, .print")) == 0
+  tab.click("Start the march")
+  wait(1.2s)
+  expect caption(tab) == "Somebody has packed an apple."
+}
+
+test "Back starts over even if the address is the same" {
+  tab = open_link(early_apple)
+  tab.click("Leave it alone")
+  tab.click("Apple")
+  expect tab.address() == early_apple
+  wait(1s)
+  tab.back()
+  expect tab.is_visible("Start the march")
+}

@@ -179,6 +179,14 @@ pub fn Playback.start_morning(edit self, seed: Seed) -> Interruption {
   @start(KeptMorning(seed), 0)
 }
 
+pub fn Playback.wait_at_start(edit self, take kept: KeptMorning) -> Interruption {
+  claim stays_together(old self, self, result) and keeps_its_silence(old self, self)
+  claim result == :stops and @phase == :ready and @position == 0
+
+  self = Playback { ..Playback(kept), is_muted: @is_muted, is_covered: @is_covered }
+  :stops
+}
+
 // Going back starts the morning afresh from its seed, and replays its meddling.
 pub fn Playback.skip_to(edit self, step: Size) -> Interruption {
   require step < @kept.morning.plan.length()

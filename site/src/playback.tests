@@ -16,6 +16,7 @@ type Press =
   | dialog
   | skip(Chapter)
   | new_morning(Seed)
+  | back(Seed)
   | tempt(Tooth)
   | provoke(Mishap)
 
@@ -30,6 +31,7 @@ fn Theater.press(edit self, press: Press) {
     :dialog => @show.set_covered(not @show.is_covered)
     :skip(chapter) => @show.skip_to(story.chapters(@show.kept.morning.plan)[chapter].start)
     :new_morning(seed) => @show.start_morning(seed)
+    :back(seed) => @show.wait_at_start(KeptMorning(seed))
     :tempt(tooth) => @show.tempt(tooth)
     :provoke(mishap) => @show.provoke(mishap)
   }

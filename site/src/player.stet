@@ -16,6 +16,7 @@ pub live phase = @show.phase
 pub live is_muted = @show.is_muted
 pub live now = @show.instant()
 pub live must_explain_link = @is_link_set_aside and @phase == :ready
+pub live is_left_alone = @show.kept.is_left_alone()
 live seed = @show.kept.morning.plan.seed
 live meddling = @show.kept.meddling
 
@@ -32,7 +33,7 @@ fn has_lost_meddling(opened: KeptMorning) -> Bool {
 }
 
 fn address() -> Href {
-  if @show.kept.is_left_alone() { return "?morning={@seed}" }
+  if @is_left_alone { return "?morning={@seed}" }
   "?morning={@seed}&meddling={shorthand.write(@meddling)}"
 }
 
@@ -72,6 +73,18 @@ task keep_address {
   router.replace(address())
 }
 
+// Back from another site may thaw the page as it was, and that sends no popstate.
+task follow_history {
+  window.on_popstate(_ => open_address())
+  window.on_pageshow(event => if event.persisted { open_address() })
+  await sleep(forever)
+}
+
+fn open_address() {
+  tell_speaker(@show.wait_at_start(morning_in_address()))
+  @is_link_set_aside = has_lost_meddling(@show.kept)
+}
+
 fn tell_speaker(interruption: Interruption) {
   if interruption != :goes_on { Speaker.hush() }
   if interruption == :restarts { Speaker.wake() }
@@ -86,5 +99,16 @@ pub fn provoke(mishap: Mishap) { tell_speaker(@show.provoke(mishap)) }
 pub fn start_another_morning() {
   var other = random_seed()
   while other == @seed { other = random_seed() }
-  tell_speaker(@show.start_morning(other))
+  move_on_to(other)
+}
+
+pub fn leave_alone() {
+  if not @is_left_alone { move_on_to(@seed) }
+}
+
+// A morning that hasn't been started may not be in the address yet, and Back has to find it there.
+fn move_on_to(next: Seed) {
+  router.replace(address())
+  tell_speaker(@show.start_morning(next))
+  router.step(address())
 }
