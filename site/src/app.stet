@@ -1,3 +1,4 @@
+import widgets/toasts
 import ./music/speaker { Speaker, WebAudio }
 import ./player
 import ./rules/story
@@ -27,7 +28,7 @@ view Page() {
       <Photograph/>
       <p class="caption" class.left-out={stage.is_caption_in_the_way} role="status">
         if player.must_explain_link {
-          "That link’s meddling couldn’t be used, so this one is left alone."
+          "That link’s meddling couldn’t be used, so the morning is left alone."
         } else {
           {story.caption(player.now)}
         }
@@ -38,5 +39,6 @@ view Page() {
       <Chapters/>
       <div class="controls"><Transport/><Sprinkles/><Mishaps/></div>
     </div>
+    <toasts.ToastList/>
   </main>
 }

@@ -9,7 +9,7 @@ with Speaker = FakeSpeaker {}
 const early_apple = "/?morning=7&meddling=2w"
 const left_alone = "It took 89 prods of the tongue and 3 mishaps to shift “mi”."
 const with_apple = "It took 101 prods of the tongue and 4 mishaps to shift “mi”."
-const set_aside = "That link’s meddling couldn’t be used, so this one is left alone."
+const set_aside = "That link’s meddling couldn’t be used, so the morning is left alone."
 
 fn open_link(address: Str) -> BrowserTab {
   tab = open_tab(address, browser: "a friend's")

@@ -61,6 +61,22 @@ test "the title, the gauge, the print and the caption keep clear of the teeth, i
   expect found.join("\n") == ""
 }
 
+test "a toast hides no tooth and no control, in each window" {
+  set_time_limit(3m)
+  now = Instant(played(7), 290.0)
+  tab = open_morning_seven()
+  tab.click("Copy link")
+  var found = List<Text>()
+  for (width, height) in windows {
+    tab.resize(width, height)
+    layout = Layout { ..Layout(tab), parts: [tab.bounding_box(css(".toast"))] }
+    expect layout.holds(layout.parts[0])
+    found.extend(obstructions(layout, now).map(it => "{width}x{height}: {it}"))
+  }
+
+  expect found.join("\n") == ""
+}
+
 // The page's words that the print lies over.
 fn words_under_print(tab: BrowserTab) -> List<Text> {
   (print, words) = (tab.bounding_box(css(".print")), css(".stage :is(h1, h2, p)"))
@@ -199,7 +215,9 @@ test "in each short window, every control can be reached with it and the whole m
   tab.resize(width, height)
 
   // This goes down through every row of controls, and back up.
-  rows = ["Skip to March", "Start the march", "Sprinkle fa", "Paper plane"]
+  rows = [
+    "Copy link", "Leave it alone", "Skip to March", "Start the march", "Sprinkle fa", "Paper plane",
+  ]
   for label in rows + rows.reversed() {
     tab.focus(label)
     (canvas, control) = (tab.bounding_box(css("#model")), tab.bounding_box(label))

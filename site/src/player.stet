@@ -66,6 +66,12 @@ pub fn play_frame(frame: F64) {
   for cue in cues { Speaker.play(cue.plan, cue.step, cue.delay, cue.joins_on) }
 }
 
+// The whole address, brought up to date even if the morning hasn't been started.
+pub fn link() -> Text {
+  router.replace(address())
+  window.origin + router.url
+}
+
 task keep_address {
   run while @phase != :ready or @is_link_set_aside
   restart on @seed, @meddling

@@ -4,13 +4,16 @@ import widgets/dialog
 import widgets/shortcuts { Command }
 import ../player
 import ../rules/mishaps { Mishap }
+import ./keeping
 
-type Shortcut = play_or_pause | mute | new_morning | provoke(Mishap)
+type Shortcut = play_or_pause | mute | new_morning | copy_link | leave_alone | provoke(Mishap)
 
 const commands: List<Command<Shortcut>> = [
   Command { id: :play_or_pause, label: "Play or pause", keys: "p" },
   Command { id: :mute, label: "Sound on or off", keys: "m" },
   Command { id: :new_morning, label: "Start a new morning", keys: "n" },
+  Command { id: :copy_link, label: "Copy the link", keys: "c" },
+  Command { id: :leave_alone, label: "Leave this morning alone", keys: "l" },
   Command { id: :provoke(:apple), label: "Bite an apple", keys: "a" },
   Command { id: :provoke(:sneeze), label: "Bring on a sneeze", keys: "s" },
   Command { id: :provoke(:hiccup), label: "Bring on a hiccup", keys: "h" },
@@ -26,6 +29,8 @@ pub fn press(event: KeyEvent) {
     :play_or_pause => player.play_or_pause()
     :mute => player.toggle_sound()
     :new_morning => player.start_another_morning()
+    :copy_link => keeping.copy_link()
+    :leave_alone => player.leave_alone()
     :provoke(mishap) => player.provoke(mishap)
   }
 }

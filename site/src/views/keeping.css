@@ -14,3 +14,5 @@
 
   .keeping :global(svg) { display: none }
 }
+
+textarea { max-height: 25dvh; word-break: break-all }

@@ -36,3 +36,7 @@ text { font: 700 21px "Times New Roman", serif; fill: var(--graphite) }
 .whistle { color: var(--blue-pencil) }
 .head { fill: currentColor }
 .held { fill: var(--paper); stroke-width: 1.8 }
+
+@media (width < 26rem) {
+  p { padding: 0 0.3rem; font-size: 0.8rem }
+}

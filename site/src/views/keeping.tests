@@ -1,0 +1,54 @@
+import test_tabs { css, open_blank_tab, open_tab }
+import ../layouts { windows }
+import ../music/speaker { Speaker }
+import ../visits { FakeSpeaker, open_morning_seven }
+
+with test_tabs
+with Speaker = FakeSpeaker {}
+
+const copied = "Link copied."
+
+test "Copy link copies the whole address, meddling and all, and says so" {
+  tab = open_morning_seven()
+  tab.click("Apple")
+  tab.click("Copy link")
+  expect tab.copied() == "https://page.test/?morning=7&meddling=2w" and tab.is_visible(copied)
+  expect tab.is_visible("Pause")
+}
+
+test "before the start, the link is to the morning that's waiting" {
+  tab = open_tab("/")
+  tab.click("Copy link")
+  (_, some(seed)) = (tab.copied() else "").cut_text("/?morning=") else panic("it has no morning")
+  expect tab.has_text(css("h1 + p"), "March no. {seed},") and tab.address() == "/?morning={seed}"
+  expect tab.is_visible("Start the march")
+}
+
+test "both can be used from the keyboard, and Leave it alone keeps the focus" {
+  tab = open_tab("/?morning=7&meddling=2w")
+  tab.press("c")
+  expect tab.copied() == "https://page.test/?morning=7&meddling=2w"
+  tab.press("l")
+  expect tab.address() == "/?morning=7"
+  tab.press("a")
+  tab.press_in("Copy link", "tab")
+  tab.press("enter")
+  expect tab.address() == "/?morning=7" and tab.is_focused("Leave it alone")
+}
+
+test "in each window, both fit beside the stave, whose row is no higher for them" {
+  set_time_limit(3m)
+  tab = open_blank_tab()
+  if each(true, false) { tab.add_touch_screen() }
+  tab.visit("/?morning=7")
+  for (width, height) in windows {
+    tab.resize(width, height)
+    row = tab.bounding_box(css(".score"))
+    expect row.height == 60.0 and tab.bounding_box(css(".stave")).width > row.width / 2.0
+    for it in tab.bounding_boxes(css(".keeping button, .stave p")) {
+      expect it.y >= row.y and it.y + it.height <= row.y + row.height
+    }
+
+    expect not tab.overflows_horizontally(css("html, .score, .keeping, .keeping button"))
+  }
+}

@@ -1,0 +1,63 @@
+#!/usr/bin/env node
+// Tries the built page's address against a real browser's history and clipboard.
+import assert from "node:assert/strict";
+import { test } from "node:test";
+import { setTimeout as sleep } from "node:timers/promises";
+import { browser } from "./support/listening.mjs";
+
+test("if the browser won't copy, the link is shown, and nothing says that it was copied", async () => {
+  const refusals = [
+    () => (navigator.clipboard.writeText = () => Promise.reject(new DOMException("", "NotAllowedError"))),
+    () => delete Navigator.prototype.clipboard,
+  ];
+
+  for (const refuse of refusals) {
+    const tab = await browser.open("/?morning=7", refuse);
+    await tab.run(() => (document.execCommand = () => false));
+    await tab.click("Copy link");
+    await tab.until(() => document.querySelector("dialog textarea:focus") !== null);
+    const { selected, origin, words } = await tab.run(() => {
+      const { value, selectionStart, selectionEnd } = document.activeElement;
+      const selected = value.slice(selectionStart, selectionEnd);
+      return { selected, origin: location.origin, words: document.body.innerText };
+    });
+
+    assert.equal(selected, `${origin}/?morning=7`);
+    assert.doesNotMatch(words, /copied/i);
+    assert.match(words, /Start the march/);
+    assert.equal(await tab.run(() => document.querySelector(".keeping > :last-child").ariaDisabled), "true");
+    await tab.close();
+  }
+});
+
+// Chromium ignores any more than 200 changes of address in ten seconds.
+test("the address keeps up with a flurry of presses, and Back finds the last of them", async () => {
+  const tab = await browser.open("/?morning=7", () => {});
+  const look = () => tab.run(() => ({ search: location.search, steps: history.length }));
+  const flurry = () =>
+    tab.run(async () => {
+      const teeth = document.querySelectorAll(".teeth button");
+      for (let i = 0; i < 300; i++) {
+        teeth[i % 11].click();
+        await new Promise((done) => setTimeout(done, 10));
+      }
+      teeth[11].click();
+    });
+
+  const before = await look();
+  await flurry();
+  await sleep(1000);
+  const after = await look();
+  assert.match(after.search, /^\?morning=7&meddling=2.*l[B-Z]?$/);
+  assert.equal(after.steps, before.steps);
+
+  await tab.click("Leave it alone");
+  await flurry();
+  await tab.click("New morning");
+  await tab.until(() => !location.search.includes("meddling"));
+  assert.equal((await look()).steps, before.steps + 2);
+  await tab.run(() => history.back());
+  await tab.until(() => document.querySelector(".play").textContent === "Start the march");
+  assert.match((await look()).search, /^\?morning=7&meddling=2.*l[B-Z]?$/);
+  await tab.close();
+});
