@@ -16,9 +16,9 @@ pub live phase = @show.phase
 pub live is_muted = @show.is_muted
 pub live now = @show.instant()
 pub live must_explain_link = @is_link_set_aside and @phase == :ready
+pub live meddling = @show.kept.meddling
 pub live is_left_alone = @show.kept.is_left_alone()
 live seed = @show.kept.morning.plan.seed
-live meddling = @show.kept.meddling
 
 fn seed_in_address() -> Seed? { Seed.of(try (try router.query("morning")).to_int()) }
 fn random_seed() -> Seed { 1 + Random.below(9999) }

@@ -1,5 +1,6 @@
 // The morning in words.
 import ./instant { Instant }
+import ./kept { Presses }
 import ./mishaps { Mishap }
 import ./morning { Morning }
 import ./plan { Plan, bar }
@@ -15,6 +16,12 @@ pub fn chapters(plan: Plan) -> List<Chapter> {
       Chapter { title: "Countdown", start: plan.countdown() },
       Chapter { title: "Triumph", start: plan.shutter() },
     ]
+}
+
+pub fn tally(meddling: [Presses]) -> Text {
+  sprinkles = meddling.sum(presses => presses.sprinkles?.count else 0)
+  mishaps = meddling.count(presses => presses.mishap is not none)
+  "Meddling: {sprinkles.with_noun("sprinkle", "sprinkles")} and {mishaps.with_noun("mishap", "mishaps")}."
 }
 
 // The number that the photographer has got to.

@@ -1,7 +1,7 @@
 .transport { display: flex; gap: 0.4rem }
 .play { min-width: 10rem }
 
-.chapters { display: flex }
+.chapters { position: relative; display: flex }
 
 .chapters button {
   display: block;
@@ -19,6 +19,19 @@
 .chapters button:hover, .chapters [aria-current="step"] { color: var(--red-pencil) }
 .bar { display: block; height: 7px; margin: 0 -1px 0.15rem 0; border: 1px solid var(--graphite) }
 .bar span { display: block; height: 100%; background: currentColor }
+
+/* They take no room. A sprinkle is a blue stroke on top of the bar, and a mishap is a red cross. */
+.marks { position: relative; display: block }
+.marks span { position: absolute; translate: -50% 0 }
+.sprinkle { bottom: 0; height: 6px; border-left: 2px solid var(--blue-pencil); rotate: 15deg }
+
+.mishap {
+  --stroke: transparent 42%, var(--red-pencil) 44% 56%, transparent 58%;
+  bottom: 0;
+  width: 9px;
+  height: 9px;
+  background: linear-gradient(45deg, var(--stroke)), linear-gradient(-45deg, var(--stroke));
+}
 
 @media (width < 40rem) {
   .transport { flex: 1 1 100%; flex-wrap: wrap }

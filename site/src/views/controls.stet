@@ -48,9 +48,26 @@ pub view Chapters() {
         aria-current={if chapter.start <= @step < end { "step" } else { "false" }}
         on.click={player.skip_to(chapter.start)}
       >
+        <Marks start={chapter.start} end={end}/>
         <span class="bar"><span style.width="{percent}%"></span></span>
         {chapter.title}
       </button>
     }
+    <p class="sr-only">{story.tally(player.meddling)}</p>
   </nav>
+}
+
+// Pencil marks over one chapter's part of the bar.
+view Marks(start: Int, end: Int) {
+  // The last chapter also has whatever was pressed after the last step.
+  live meddling =
+    player.meddling[start..(if end == player.meddling.size - 1 { end + 1 } else { end })]
+
+  <span class="marks">
+    for i, presses in @meddling key i {
+      percent = 100 * i / (end - start)
+      if presses.sprinkles is not none { <span class="sprinkle" style.left="{percent}%"></span> }
+      if presses.mishap is not none { <span class="mishap" style.left="{percent}%"></span> }
+    }
+  </span>
 }

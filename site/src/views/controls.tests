@@ -1,4 +1,4 @@
-import test_tabs { BrowserTab, css, open_blank_tab, wait }
+import test_tabs { BrowserTab, css, open_blank_tab, open_tab, wait }
 import ../music/speaker { Speaker }
 import ../visits { FakeSpeaker, open_morning_seven }
 
@@ -48,4 +48,38 @@ test "from 360 wide, the four buttons share a row at their full height, whatever
   wait(26s)
   tab.click("Close")
   expect_one_row(tab, "Play it again", least_side)
+}
+
+fn tally(tab: BrowserTab) -> List<Text> { tab.texts(css(".chapters p")) }
+
+test "an early apple gets a mishap's mark near the bar's left end, until it's left alone" {
+  tab = open_morning_seven()
+  expect tab.count(css(".marks *")) == 0 and tally(tab) == ["Meddling: 0 sprinkles and 0 mishaps."]
+  bar = tab.bounding_box(css(".chapters"))
+  tab.click("Apple")
+  expect tab.count(css(".marks *")) == 1 and tally(tab) == ["Meddling: 0 sprinkles and 1 mishap."]
+  expect (tab.bounding_box(css(".marks .mishap")).x - bar.x).abs() < 5.0
+  expect tab.bounding_box(css(".chapters")) == bar
+  tab.click("Leave it alone")
+  expect tab.count(css(".marks *")) == 0
+}
+
+test "each mark is in its own chapter, from before the start until it's dropped" {
+  // A plane and two sprinkles halfway through the obsession, and a sprinkle after the last step.
+  tab = open_tab("/?morning=7&meddling=2w274aBz186a")
+  tab.set_frame_rate(5)
+  expect tally(tab) == ["Meddling: 3 sprinkles and 2 mishaps."]
+  (obsession, triumph) =
+    (tab.bounding_box("Skip to Obsession"), tab.bounding_box("Skip to Triumph"))
+  [_, plane, sprinkles, last] = (
+    tab.bounding_boxes(css(".mishap")) + tab.bounding_boxes(css(".sprinkle"))
+  ).map(it => it.x + it.width / 2.0) else panic("there should be four marks")
+  expect [plane, sprinkles].all(x => x.is_near(obsession.x + obsession.width / 2.0, 1.0))
+  expect last.is_near(triumph.x + triumph.width, 1.0)
+
+  tab.click("Skip to Sneeze")
+  tab.click("Sprinkle do")
+  expect tally(tab) == ["Meddling: 1 sprinkle and 1 mishap."]
+  expect tab.count(css("[aria-label='Skip to Sneeze'] .sprinkle")) == 1
+  expect tab.count(css(".marks *")) == 2
 }
