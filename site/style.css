@@ -102,6 +102,7 @@ h1 + p { margin: 0.5em 0 0; font: italic 0.85em/1.25 var(--font-heading); text-w
 
 /* A toast lies on the gauge, where it hides no tooth and no control. */
 .toasts { --toasts-inset: 0.75rem 0.75rem auto auto; width: 11.1rem; font-size: 0.85rem }
+.toast ~ .toast { display: none } /* The newest comes first. */
 
 /* In a small window, the caption has to fit below the fallen tooth. */
 @media (width < 56rem), (height < 36rem) {

@@ -65,7 +65,7 @@ test "a toast hides no tooth and no control, in each window" {
   set_time_limit(3m)
   now = Instant(played(7), 290.0)
   tab = open_morning_seven()
-  tab.click("Copy link")
+  for _ in 0..3 { tab.click("Copy link") }
   var found = List<Text>()
   for (width, height) in windows {
     tab.resize(width, height)

@@ -1,5 +1,6 @@
+import ./rules/kept { finished }
 import ./rules/melody
-import ./rules/mornings { finished, played }
+import ./rules/mornings { played }
 import ./rules/shorthand
 import ./rules/story
 

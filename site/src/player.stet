@@ -11,6 +11,7 @@ import ./rules/teeth { Tooth }
 
 var show = Playback(morning_in_address())
 var is_link_set_aside = has_lost_meddling(@show.kept)
+pub live kept_morning = @show.kept
 pub live morning = @show.kept.morning
 pub live phase = @show.phase
 pub live is_muted = @show.is_muted

@@ -89,7 +89,7 @@ fn Hall.new(context: AudioContext) -> Hall {
   Hall { context, clap, room: Room(context, clap), synth: Synth(context.sample_rate) }
 }
 
-fn Room.new(context: AudioContext, clap: AudioBuffer) -> Room {
+fn Room.new(context: BaseAudioContext, clap: AudioBuffer) -> Room {
   (entrance, exit) = (GainNode(context, gain: 0.9), GainNode(context))
   (echo, echo_level) = (ConvolverNode(context, buffer: clap), GainNode(context, gain: 0.3))
   entrance.connect(exit)
@@ -98,6 +98,17 @@ fn Room.new(context: AudioContext, clap: AudioBuffer) -> Room {
   echo_level.connect(exit)
   exit.connect(context.destination)
   Room { entrance, exit }
+}
+
+// What the hall would make of this sound, until its echo has died away. Nothing is heard.
+pub fn with_echo(dry: Samples, sample_rate: F64) -> Samples {
+  clap = echo_of_a_clap(sample_rate)
+  context = OfflineAudioContext(2, dry.left.size + clap.left.size, sample_rate)
+  source = AudioBufferSourceNode(context, buffer: buffer_of(context, dry))
+  source.connect(Room(context, buffer_of(context, clap)).entrance)
+  source.start(0)
+  wet = await context.start_rendering()
+  Samples { left: wet.get_channel_data(0).list(), right: wet.get_channel_data(1).list() }
 }
 
 // An echo can't be emptied out of a room, so this shuts the door on it and moves to a new one.
@@ -119,7 +130,7 @@ fn echo_of_a_clap(sample_rate: F64) -> Samples {
   clap
 }
 
-fn buffer_of(context: AudioContext, samples: Samples) -> AudioBuffer {
+fn buffer_of(context: BaseAudioContext, samples: Samples) -> AudioBuffer {
   buffer = context.create_buffer(2, samples.left.size, context.sample_rate)
   buffer.copy_to_channel(Float32Array(samples.left), 0)
   buffer.copy_to_channel(Float32Array(samples.right), 1)

@@ -1,6 +1,6 @@
 // Turns the morning's steps into samples, one step at a time.
 import ../rules/melody
-import ../rules/morning { Step }
+import ../rules/morning { Morning, Step }
 import ../rules/plan { Plan }
 import ../rules/teeth
 import ../rules/wobble
@@ -20,6 +20,18 @@ pub type Synth {
 }
 
 pub fn Synth.new(sample_rate: F64) -> Synth { Synth { sample_rate } }
+
+// All of a morning's steps, end to end.
+pub fn render_all(morning: Morning, sample_rate: F64) -> Samples {
+  var synth = Synth(sample_rate), all = Samples { left: [], right: [] }
+  for step in morning.steps {
+    samples = synth.render(morning.plan, step)
+    all.left.extend(samples.left)
+    all.right.extend(samples.right)
+  }
+
+  all
+}
 
 // The sound of one step, including whatever is still ringing from those before it.
 pub fn Synth.render(edit self, plan: Plan, step: Step) -> Samples {

@@ -95,3 +95,9 @@ pub fn KeptMorning.provoke(edit self, mishap: Mishap) {
   @meddling[@morning.steps.size].mishap = mishap
   @morning.provoke(mishap)
 }
+
+// The morning as it would play out, with no further presses.
+pub fn finished(take kept: KeptMorning) -> Morning {
+  while not kept.morning.is_complete() { kept.advance() }
+  kept.morning
+}

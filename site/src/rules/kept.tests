@@ -1,4 +1,4 @@
-import ./mornings { Meddling, finished, kept_with, meddle_until, played }
+import ./mornings { Meddling, kept_with, meddle_until, played }
 import ./story
 
 fn compose_until(edit kept: KeptMorning, step_count: Int) {

@@ -48,9 +48,3 @@ pub fn kept_with(seed: Seed, habits: [Meddling]) -> KeptMorning {
 
   kept
 }
-
-// The morning as it would play out, with no further presses.
-pub fn finished(take kept: KeptMorning) -> Morning {
-  while not kept.morning.is_complete() { kept.advance() }
-  kept.morning
-}

@@ -1,4 +1,5 @@
-import ./mornings { Meddling, finished, kept_with }
+import ./kept { finished }
+import ./mornings { Meddling, kept_with }
 import ./teeth
 
 test "the links that have been sent keep their meaning" {

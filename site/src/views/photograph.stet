@@ -8,6 +8,7 @@ import ../player
 import ../rules/instant { Instant }
 import ../rules/story
 import ../rules/teeth
+import ./saving { SaveTheMarch }
 
 pub view Photograph() {
   if player.now.step.number > player.now.plan.shutter() { <Print/> }
@@ -34,8 +35,9 @@ view Print() {
           "Next, please!"
         </button>
         <button type="button" on.click={await save()}>
-          <Icon name={icons.download}/>"Save it"
+          <Icon name={icons.download}/>"Save the photograph"
         </button>
+        <SaveTheMarch/>
         <button type="button" autofocus on.click={@is_open = false}>"Close"</button>
       </div>
     </dialog.Dialog>

@@ -16,7 +16,7 @@ test "there's a photograph after the shutter, which counts the prods and can be 
   expect tab.texts(css("dialog p"))
     == ["It took {prods} prods of the tongue and 3 mishaps to shift “mi”."]
 
-  tab.click("Save it")
+  tab.click("Save the photograph")
   wait(400ms)
   [file] = tab.downloads() else panic("there should be one download")
   expect file.name == "picture-day-7.png" and file.body[1..].starts_with("PNG")
