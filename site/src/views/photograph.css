@@ -17,7 +17,15 @@ canvas { display: block; width: 100%; height: auto; box-shadow: 0 4px 14px #0006
 }
 
 .album { width: fit-content; text-align: center; background: var(--paper) }
-.album canvas { width: 48dvh; max-width: 100%; margin: 0.5rem auto 0; rotate: -1.5deg }
+
+/* The print gets the height that the words and the buttons leave, and is 0.79 times as wide. */
+.album canvas {
+  --rest: 18rem;
+  width: min(48dvh, 0.79 * (100dvh - var(--rest)));
+  max-width: 100%;
+  margin: 0.5rem auto 0;
+  rotate: -1.5deg;
+}
 
 .album p {
   max-width: 22rem;
@@ -26,7 +34,22 @@ canvas { display: block; width: 100%; height: auto; box-shadow: 0 4px 14px #0006
   color: var(--graphite);
 }
 
-.choices { display: flex; flex-wrap: wrap; gap: 0.4rem; justify-content: center }
+.choices { display: grid; gap: 0.4rem; grid-template-columns: 1fr 1fr }
+
+@media (width < 32rem), (height < 30rem) {
+  .album { padding: 0.9rem }
+  .album canvas { --rest: 15.5rem }
+  .album p { margin: 0.9rem auto 0.7rem; font-size: 1rem }
+  .choices :global(button) { height: 2.75rem; padding: 0 0.5rem; font-size: 0.85rem; line-height: 1.15; white-space: normal }
+}
+
+/* On a phone that's held sideways, the print is beside the rest. */
+@media (height < 30rem) and (orientation: landscape) {
+  .album { display: grid; gap: 0 1.2rem; grid-template-columns: auto minmax(0, 19rem) }
+  .album canvas { --rest: 4.5rem; width: min(36vw, 0.79 * (100dvh - var(--rest))); grid-row: span 2; margin: auto }
+  .album p { align-self: end; margin-top: 0 }
+  .choices { align-self: start }
+}
 
 @media (prefers-reduced-motion: no-preference) {
   .print { transform-origin: bottom left; animation: land 1.8s ease-in-out }

@@ -31,13 +31,13 @@ view Print() {
       <Portrait/>
       <p>{story.epitaph(player.morning)}</p>
       <div class="choices">
-        <button type="button" class="primary" on.click={player.start_another_morning()}>
-          "Next, please!"
-        </button>
         <button type="button" on.click={await save()}>
           <Icon name={icons.download}/>"Save the photograph"
         </button>
         <SaveTheMarch/>
+        <button type="button" class="primary" on.click={player.start_another_morning()}>
+          "Next, please!"
+        </button>
         <button type="button" autofocus on.click={@is_open = false}>"Close"</button>
       </div>
     </dialog.Dialog>

@@ -1,4 +1,5 @@
-import test_tabs { css, role, wait }
+import test_tabs { BoundingBox, css, open_blank_tab, role, wait }
+import ../layouts { windows }
 import ../music/speaker { Speaker }
 import ../visits { FakeSpeaker, caption, open_morning_seven }
 
@@ -41,4 +42,38 @@ test "the morning ends on the photograph, and can then be played again" {
   tab.click("Play it again")
   expect caption(tab).starts_with("Picture day.") and tab.address() == "/?morning=7"
   expect tab.count(css(".print")) == 0 and tab.count(css(".gauge .tooth")) == 1
+}
+
+fn is_within(inner: BoundingBox, outer: BoundingBox) -> Bool {
+  outer.x <= inner.x
+    and inner.x + inner.width <= outer.x + outer.width
+    and outer.y <= inner.y
+    and inner.y + inner.height <= outer.y + outer.height
+}
+
+test "in each window, the whole print and all its buttons show without scrolling" {
+  set_time_limit(3m)
+  tab = open_blank_tab()
+  if each(true, false) { tab.add_touch_screen() }
+  tab.visit("/?morning=7&meddling=2w")
+  tab.set_frame_rate(5)
+  tab.resize(568, 270)
+  tab.click("Skip to Triumph")
+  wait(26s)
+  var found = List<Text>()
+  for (width, height) in windows {
+    tab.resize(width, height)
+    (album, print) = (tab.bounding_box(role(:dialog)), tab.bounding_box(css("dialog canvas")))
+    rest = tab.bounding_boxes(css("dialog :is(p, button)"))
+    expect rest.size == 5 and not tab.overflows_horizontally(css("dialog, dialog button"))
+    expect is_within(album, BoundingBox { x: 0.0, y: 0.0, width: F64(width), height: F64(height) })
+    if not (rest + [print]).all(it => is_within(it, album)) {
+      found.push("{width}x{height}: cut off")
+    }
+
+    if rest.any(it => it.overlaps(print)) { found.push("{width}x{height}: overlapped") }
+    if print.height < 0.4 * F64(height) { found.push("{width}x{height}: a small print") }
+  }
+
+  expect found.join("\n") == ""
 }
