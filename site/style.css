@@ -101,7 +101,9 @@ h1 + p { margin: 0.5em 0 0; font: italic 0.85em/1.25 var(--font-heading); text-w
 }
 
 /* A toast lies on the gauge, where it hides no tooth and no control. */
-.toasts { --toasts-inset: 0.75rem 0.75rem auto auto; width: 11.1rem; font-size: 0.85rem }
+.toasts { --toasts-inset: 0.5rem 0.75rem auto auto; width: fit-content; max-width: 11.1rem }
+.toast { gap: 0.2rem; padding: 0.35rem 0.2rem 0.35rem 0.6rem; font-size: 0.8rem; line-height: 1.2 }
+.toast kbd { display: none }
 .toast ~ .toast { display: none } /* The newest comes first. */
 
 /* In a small window, the caption has to fit below the fallen tooth. */

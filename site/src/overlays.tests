@@ -66,11 +66,19 @@ test "a toast hides no tooth and no control, in each window" {
   now = Instant(played(7), 290.0)
   tab = open_morning_seven()
   for _ in 0..3 { tab.click("Copy link") }
+  if each(false, true) {
+    tab.click("Skip to Triumph")
+    wait(1s)
+    tab.press_in("Look at the photograph", "enter")
+    tab.click("Save the march")
+    expect tab.has_text(css(".toasts"), "Saving the march…")
+  }
+
   var found = List<Text>()
   for (width, height) in windows {
     tab.resize(width, height)
     layout = Layout { ..Layout(tab), parts: [tab.bounding_box(css(".toast"))] }
-    expect layout.holds(layout.parts[0])
+    expect layout.holds(layout.parts[0]) and not tab.overflows_horizontally(css(".toast"))
     found.extend(obstructions(layout, now).map(it => "{width}x{height}: {it}"))
   }
 
