@@ -4,7 +4,7 @@ import ./drawing/sketch { Sketch }
 import ./drawing/space { pixel, spread }
 import ./layouts { Layout, box_around, corners_in, resized, windows }
 import ./model/finale
-import ./model/sketches { furthest_orbits }
+import ./model/sketches { furthest_orbits, opacity_at }
 import ./model/viewpoint { Orbit }
 import ./music/speaker { Speaker }
 import ./rules/instant { Instant }
@@ -213,4 +213,62 @@ test "once there's a print, half of any fallen tooth shows past either caption, 
   }
 
   expect found.join("\n") == ""
+}
+
+// The first thing to hide any of the slip that says "Pop!", which is drawn just before its word.
+fn hindrance_to_pop(layout: Layout, fall: [Instant], orbit: Orbit, is_still: Bool) -> Text? {
+  for now in fall[1..24] {
+    var sketch = Sketch { camera: layout.camera(now, orbit, is_still: is_still) }
+    finale.draw(edit sketch, now, overhangs: layout.overhangs)
+    [_, :shape(corners, _, _), :words(text, _, _, _, _), ..] = sketch.marks else panic("no slip")
+    expect text == "Pop!"
+    slip = box_around(corners)
+    if not layout.holds(slip) { return "it's off the edge at {now.time}" }
+    if layout.parts.find_where(part => part.overlaps(slip)) is some(i) {
+      return "part {i} covers it at {now.time}"
+    }
+
+    // When the model is turned, the tooth may fly past in front of it.
+    if orbit != Orbit {} { continue }
+    (word, tooth) = (sketch.marks[2], tooth_as_drawn(layout, now, orbit, is_still))
+    if corners_in(tooth).any(it => opacity_at(word, it) > 0.0) {
+      return "the tooth covers it at {now.time}"
+    }
+  }
+
+  none
+}
+
+test "“Pop!” is whole, for each loose tooth, in each window and at each turn" {
+  set_time_limit(5m)
+  falls = seeds.map(seed => instants_of_the_fall(seed))
+  tab = paused_in_the_fall(7)
+  var found = List<Text>()
+  for (width, height) in windows {
+    layout = resized(tab, width, height)
+    hindrances = [false, true].flat_map(is_still => falls.flat_map(fall => {
+      furthest_orbits.filter_map(orbit => hindrance_to_pop(layout, fall, orbit, is_still))
+    }))
+
+    if hindrances.first() is some(it) { found.push("{width}x{height}: {it}") }
+  }
+
+  expect found.join("\n") == ""
+}
+
+test "on an upright phone, “Pop!” is painted under the title, and not behind it" {
+  tab = open_morning_seven()
+  tab.resize(375, 553, pixel_ratio: each(1.0, 3.0))
+  tab.click("Skip to Countdown")
+  wait(4200ms)
+  layout = Layout(tab)
+  var sketch = Sketch { camera: layout.camera(Instant(played(7), 321.0), Orbit {}) }
+  finale.draw(edit sketch, Instant(played(7), 321.0), overhangs: layout.overhangs)
+  :words(_, middle, _, down, _) = sketch.marks[2] else panic("it has no word")
+
+  // There's plain card above the word and below it.
+  for patch in [middle - down * 0.55, middle + down * 0.55] {
+    color = tab.color_at(css("#model"), patch.x, patch.y)
+    expect color.a == 255 and color.g > 200 and patch.y > layout.overhangs[0].bottom
+  }
 }

@@ -113,8 +113,9 @@ pub fn draw(edit sketch: Sketch, now: Instant, overhangs: [Area] = []) {
 }
 
 fn draw_fallen_tooth(edit sketch: Sketch, plan: Plan, since_pop: F64, overhangs: [Area]) {
-  beside = around(bearing_of(plan.loose) + 0.4.copysign(bearing_of(plan.loose)), 9.0, 5.0)
-  shout(edit sketch, "Pop!", beside, 1.3, red_pencil, since_pop, 6.0)
+  beside = around(bearing_of(plan.loose) + 0.47.copysign(bearing_of(plan.loose)), 9.0, 5.0)
+  in_sight = lettering.place_below(overhangs, "Pop!", beside, 1.3, sketch.camera)
+  shout(edit sketch, "Pop!", in_sight, 1.3, red_pencil, since_pop, 6.0)
   is_leaping = since_pop < F64(flight_time)
   leap = if is_leaping { leap_under(overhangs, plan, sketch.camera) } else { full_leap }
   feet = feet_of(tumbling(plan, since_pop, leap: leap))
