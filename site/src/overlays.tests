@@ -6,6 +6,7 @@ import ./drawing/space { Camera }
 import ./layouts { Layout, box_around, corners_in, windows }
 import ./model/colonnade
 import ./model/crowd
+import ./model/finale
 import ./model/scene
 import ./model/sketches { block_around, furthest_orbits }
 import ./model/viewpoint { Orbit }
@@ -144,9 +145,8 @@ fn is_wholly_in_sight(sketch: Sketch, layout: Layout) -> Bool {
   layout.holds(box) and not layout.parts.any(part => part.overlaps(box))
 }
 
-// How many of the band's seven players can be seen before the start.
-fn players_in_sight(layout: Layout) -> Int {
-  now = Instant(played(7), 0.0)
+// How many of the band's seven players can be seen.
+fn players_in_sight(layout: Layout, now: Instant) -> Int {
   band = crowd.figures(now).filter(figure => figure.hat == :shako)
   expect band.size == 7
   band.count(player => {
@@ -168,7 +168,7 @@ test "an upright phone opens on most of the band, and on all the teeth at their 
     expect is_wholly_in_sight(sketch, layout)
   }
 
-  expect players_in_sight(layout) >= 4
+  expect players_in_sight(layout, Instant(played(7), 0.0)) >= 4
 }
 
 test "each window opens on more than half of the band" {
@@ -177,8 +177,38 @@ test "each window opens on more than half of the band" {
   var found = List<Text>()
   for (width, height) in windows {
     tab.resize(width, height)
-    players = players_in_sight(Layout(tab))
+    players = players_in_sight(Layout(tab), Instant(played(7), 0.0))
     if players < 4 { found.push("{width}x{height}: {players} in sight") }
+  }
+
+  expect found.join("\n") == ""
+}
+
+test "in each window, the countdown's card is whole, and more than half of the band shows past it" {
+  set_time_limit(3m)
+  morning = played(7)
+  tab = open_morning_seven()
+  tab.click("Skip to Countdown")
+  wait(2s)
+  tab.click("Pause")
+  var found = List<Text>()
+  for (width, height) in windows {
+    tab.resize(width, height)
+    layout = Layout(tab)
+
+    // The card is at its largest just after it springs up.
+    for now in [300.6, 306.6, 310.4, 312.6].map(time => Instant(morning, time)) {
+      var slip = Sketch { camera: layout.camera(now, Orbit {}) }
+      finale.draw(edit slip, now)
+      expect is_wholly_in_sight(slip, layout)
+      players = players_in_sight(
+        Layout { ..layout, parts: layout.parts + [box_around(corners_in(slip))] },
+        now,
+      )
+      if players < 4 {
+        found.push("{width}x{height}: {players} in sight at {now.time}")
+      }
+    }
   }
 
   expect found.join("\n") == ""

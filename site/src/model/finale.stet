@@ -15,6 +15,7 @@ import ./lettering { shout }
 const half_height = colonnade.height / 2.0
 const time_to_rest = flight_time + stair_count + 1
 const full_leap = 5.0
+const countdown_card = flash_lamp + point(-2.1, -0.2, 0.0)  // The band is on the other side.
 const confetti_colors = [0xffd75e, 0xe2527a, 0x62aef0, 0xfffdf7, 0x8fd07a]
 
 // Where the tooth hits a stair. It veers across them, toward the middle and past it.
@@ -100,7 +101,7 @@ fn leap_under(overhangs: [Area], plan: Plan, camera: Camera) -> F64 {
 pub fn draw(edit sketch: Sketch, now: Instant, overhangs: [Area] = []) {
   if story.count(now) is some(number) {
     age = now.since(now.plan.pop() - number * bar)
-    shout(edit sketch, "{number}", flash_lamp + point(2.0, 0.9, 0.0), 1.5, graphite, age, F64(bar))
+    shout(edit sketch, "{number}", countdown_card, 1.5, graphite, age, F64(bar))
   }
 
   if now.lean() is none {
