@@ -42,7 +42,7 @@ pub view Help() {
     <Icon name={icons.info}/>
   </button>
   if @is_open {
-    <dialog.Dialog aria-label="Notes on the model" on.close={@is_open = false}>
+    <dialog.Dialog class="notes" aria-label="Notes on the model" on.close={@is_open = false}>
       <h2>"Notes on the model"</h2>
       <p>
         "Each tooth is a note, and the tongue plays the tune. The pencil arrows show where it’s "
@@ -56,8 +56,18 @@ pub view Help() {
         "Click a tooth to put sprinkles on it. To turn the model, drag it, or Tab to it and use the "
         "arrow keys. You can distract the tongue, but you can’t save the tooth."
       </p>
+      <p>
+        "The morning keeps your meddling, and plays it again. Over the chapters, a blue stroke marks "
+        "sprinkles and a red cross marks a mishap. If you meddle during a replay, you take over, and "
+        "what was still to come is dropped."
+      </p>
+      <p>
+        "The address holds it all, so “Copy link” lets a friend hear the same morning. “Leave it "
+        "alone” starts over with no meddling, and the browser’s Back brings it back. To take the "
+        "sound home, open the photograph and press “Save the march”."
+      </p>
       <shortcuts.Sheet commands={commands}/>
-      <button type="button" on.click={@is_open = false}>"Close"</button>
+      <button type="button" class="close" on.click={@is_open = false}>"Close"</button>
     </dialog.Dialog>
   }
 }

@@ -25,3 +25,15 @@ test "the notes open and close" {
   tab.click("Close")
   expect tab.count(role(:dialog)) == 0
 }
+
+test "the notes explain what's kept, and open at their top on a phone" {
+  tab = open_morning_seven()
+  tab.resize(375, 553)
+  tab.click("How it works")
+  for words in ["take over", "red cross", "“Copy link”", "“Leave it alone”", "“Save the march”"] {
+    expect tab.has_text(role(:dialog), words)
+  }
+
+  expect tab.bounding_box(role(:heading, "Notes on the model")).y > 0.0
+  expect tab.bounding_box("Close").y < 500.0 and tab.is_focused("Close")
+}
