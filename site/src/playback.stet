@@ -1,6 +1,6 @@
 // Plays a morning, and keeps its picture and its sound together. Times are in milliseconds.
 import ./rules/instant { Instant }
-import ./rules/kept { KeptMorning }
+import ./rules/kept { KeptMorning, Presses, takes_over }
 import ./rules/mishaps { Mishap }
 import ./rules/morning { Morning, Step }
 import ./rules/plan { Plan, Seed }
@@ -76,6 +76,11 @@ spec fn keeps_its_silence(before: Playback, after: Playback) -> Bool {
   (after.is_muted, after.is_covered) == (before.is_muted, before.is_covered)
 }
 
+// Only a sprinkle or a mishap changes what's kept of a morning.
+spec fn keeps_its_meddling(before: Playback, after: Playback) -> Bool {
+  after.kept.meddling == before.kept.meddling
+}
+
 pub fn Playback.new(take kept: KeptMorning) -> Playback {
   compose_through(edit kept, 1)
   Playback { kept }
@@ -86,7 +91,7 @@ pub fn Playback.instant(self) -> Instant {
 }
 
 fn compose_through(edit kept: KeptMorning, step: Int) {
-  claim carries_on(old kept.morning, kept.morning)
+  claim carries_on(old kept.morning, kept.morning) and kept.meddling == old kept.meddling
   claim kept.morning.steps.size >= min(step + 1, kept.morning.plan.length())
 
   while kept.morning.steps.size <= step and not kept.morning.is_complete() { kept.advance() }
@@ -95,6 +100,7 @@ fn compose_through(edit kept: KeptMorning, step: Int) {
 // `frame` is when the frame was due, which may be well before `now`.
 pub fn Playback.show_frame(edit self, frame: Int, now: Int, latency: Size) -> List<Cue> {
   claim carries_on(old @kept.morning, @kept.morning) and keeps_its_silence(old self, self)
+  claim keeps_its_meddling(old self, self)
   claim @phase == old @phase or @phase == :finished
   claim if not is_moving(old self) { identical(self, old self) }
 
@@ -175,6 +181,7 @@ fn Playback.start(edit self, take kept: KeptMorning, position: Size) -> Interrup
 pub fn Playback.start_morning(edit self, seed: Seed) -> Interruption {
   claim stays_together(old self, self, result) and keeps_its_silence(old self, self)
   claim result == :restarts and @kept.morning.plan.seed == seed and @position == 0
+  claim every presses in @kept.meddling { presses == Presses {} }
 
   @start(KeptMorning(seed), 0)
 }
@@ -182,6 +189,7 @@ pub fn Playback.start_morning(edit self, seed: Seed) -> Interruption {
 pub fn Playback.wait_at_start(edit self, take kept: KeptMorning) -> Interruption {
   claim stays_together(old self, self, result) and keeps_its_silence(old self, self)
   claim result == :stops and @phase == :ready and @position == 0
+  claim carries_on(old kept.morning, @kept.morning) and @kept.meddling == old kept.meddling
 
   self = Playback { ..Playback(kept), is_muted: @is_muted, is_covered: @is_covered }
   :stops
@@ -192,7 +200,7 @@ pub fn Playback.skip_to(edit self, step: Size) -> Interruption {
   require step < @kept.morning.plan.length()
   claim stays_together(old self, self, result) and keeps_its_silence(old self, self)
   claim result == :restarts and @kept.morning.plan.seed == old @kept.morning.plan.seed
-  claim @position == step * @kept.morning.plan.step_ms
+  claim @position == step * @kept.morning.plan.step_ms and keeps_its_meddling(old self, self)
 
   is_back = step * @kept.morning.plan.step_ms < @position
   kept = if is_back { @kept.rewound() } else { @kept }
@@ -203,6 +211,8 @@ pub fn Playback.play_or_pause(edit self) -> Interruption {
   claim stays_together(old self, self, result) and keeps_its_silence(old self, self)
   claim (@phase == :playing) == (old @phase != :playing)
   claim old @phase == :finished or keeps_its_place(old self, self)
+  claim @kept.morning.plan.seed == old @kept.morning.plan.seed
+    and keeps_its_meddling(old self, self)
 
   match @phase {
     :playing => {
@@ -217,6 +227,7 @@ pub fn Playback.play_or_pause(edit self) -> Interruption {
 pub fn Playback.toggle_sound(edit self) -> Interruption {
   claim stays_together(old self, self, result) and keeps_its_place(old self, self)
   claim @is_muted != old @is_muted and @is_covered == old @is_covered and @phase == old @phase
+  claim keeps_its_meddling(old self, self)
 
   @is_muted = not @is_muted
   if @phase == :playing and not @is_muted { @start(@kept, @position) } else { :stops }
@@ -226,6 +237,7 @@ pub fn Playback.toggle_sound(edit self) -> Interruption {
 pub fn Playback.set_covered(edit self, is_covered: Bool) -> Interruption {
   claim stays_together(old self, self, result) and keeps_its_place(old self, self)
   claim @is_covered == is_covered and @is_muted == old @is_muted and @phase == old @phase
+  claim keeps_its_meddling(old self, self)
 
   @is_covered = is_covered
   if @phase == :playing and not is_covered { @start(@kept, @position) } else { :stops }
@@ -236,6 +248,12 @@ pub fn Playback.tempt(edit self, tooth: Tooth) -> Interruption {
   claim stays_together(old self, self, result) and keeps_its_place(old self, self)
   claim keeps_its_silence(old self, self)
   claim old @phase == :finished or (@kept.morning.sprinkle == tooth and @phase == :playing)
+  claim if old @phase == :finished {
+    identical(self, old self)
+  } else {
+    takes_over(old @kept, @kept)
+      and @kept.meddling[old @kept.morning.steps.size].sprinkles?.tooth == tooth
+  }
 
   if @phase == :finished { return :goes_on }
   @kept.tempt(tooth)
@@ -247,6 +265,12 @@ pub fn Playback.provoke(edit self, mishap: Mishap) -> Interruption {
   claim keeps_its_silence(old self, self)
   claim if old @kept.morning.has_room_for_mishap() {
     @kept.morning.waiting == [mishap] and @phase == :playing
+  }
+
+  claim if old @kept.morning.has_room_for_mishap() {
+    takes_over(old @kept, @kept) and @kept.meddling[old @kept.morning.steps.size].mishap == mishap
+  } else {
+    identical(self, old self)
   }
 
   if not @kept.morning.has_room_for_mishap() { return :goes_on }

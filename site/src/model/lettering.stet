@@ -11,7 +11,13 @@ const overshoot = 0.2
 fn half_width(text: Str) -> F64 { 0.3 + 0.3 * F64(text.char_count()) }
 
 // Moves a slip's place down the screen, as far as it takes to be on it, and clear of `overhangs`.
-pub fn place_below(overhangs: [Area], text: Str, place: Point, height: F64, camera: Camera) -> Point {
+pub fn place_below(
+  overhangs: [Area],
+  text: Str,
+  place: Point,
+  height: F64,
+  camera: Camera,
+) -> Point {
   (middle, scale) = (camera.project(place), camera.scale_at(place))
   half = pixel(half_width(text), half_height)
   reach = (half + pixel(half.y, half.x) * tilt) * (height * (1.0 + overshoot) * scale)
@@ -37,7 +43,8 @@ pub fn shout(
   life: F64,
 ) {
   if age <= 0.0 or age >= life { return }
-  size = height * (ease(age, 0.0, 0.4) + overshoot * hop(age, 0.2, 1.0) - ease(age, life - 0.6, life))
+  size =
+    height * (ease(age, 0.0, 0.4) + overshoot * hop(age, 0.2, 1.0) - ease(age, life - 0.6, life))
   slip = Frame { ..sketch.camera.frame, origin: place }.rolled(tilt.copysign(place.x))
   half = half_width(text)
   corners = rectangle(-half, -0.68, half, half_height).map(corner => corner * size)

@@ -27,6 +27,74 @@ pub type KeptMorning {
   is_caught_up: Bool = false,
 }
   claim @meddling.size == @morning.plan.length() + 1
+  // However it got here, the morning is just what its seed and its kept meddling make.
+  claim started(@morning.plan.seed)?.plan == @morning.plan
+  claim {
+    so_far = replayed(@morning.plan.seed, @meddling, @morning.steps.size)
+    presses = @meddling[@morning.steps.size]
+    so_far is some(plain)
+      and identical(some(@morning), if @is_caught_up { pressed(plain, presses) } else { so_far })
+  }
+
+// These three are for the claims, which take a call that panics to give none.
+fn started(seed: Seed) -> Morning? { Morning(seed) }
+
+fn pressed(take morning: Morning, presses: Presses) -> Morning? {
+  if presses.sprinkles is some(sprinkles) { morning.tempt(sprinkles.tooth) }
+  if presses.mishap is some(mishap) { morning.provoke(mishap) }
+  morning
+}
+
+fn advanced(take morning: Morning) -> Morning? {
+  morning.advance()
+  morning
+}
+
+// The first so many steps, played straight through from the top.
+spec fn replayed(seed: Seed, meddling: [Presses], step_count: Int) -> Morning? {
+  if step_count <= 1 or step_count > meddling.size { return started(seed) }
+  advanced(try pressed(try replayed(seed, meddling, step_count - 1), meddling[step_count - 1]))
+}
+
+proof fn later_meddling_changes_nothing(seed: Seed, a: [Presses], b: [Presses], step_count: Int) {
+  require step_count <= a.size and step_count <= b.size
+  require every step in 0..step_count { a[step] == b[step] }
+  claim identical(replayed(seed, a, step_count), replayed(seed, b, step_count))
+
+  if step_count > 1 { later_meddling_changes_nothing(seed, a, b, step_count - 1) }
+}
+
+proof fn earlier_steps_stay(seed: Seed, meddling: [Presses], fewer: Int, more: Int, step: Size) {
+  require 1 <= fewer <= more <= meddling.size
+  claim if replayed(seed, meddling, more) is some(later) {
+    replayed(seed, meddling, fewer) is some(earlier)
+      and if step < earlier.steps.size {
+        step < later.steps.size and identical(later.steps[step], earlier.steps[step])
+      }
+  }
+
+  if fewer < more { earlier_steps_stay(seed, meddling, fewer, more - 1, step) }
+}
+
+// A replay never differs from the morning as it was first played, whenever either was meddled with,
+// skipped or rewound. The same seed and the same kept meddling are enough.
+pub proof fn plays_as_it_first_did(first: KeptMorning, again: KeptMorning, step: Size) {
+  require first.morning.plan.seed == again.morning.plan.seed and first.meddling == again.meddling
+  require step < first.morning.steps.size and step < again.morning.steps.size
+  claim identical(again.morning.steps[step], first.morning.steps[step])
+
+  (a, b) = (first.morning.steps.size, again.morning.steps.size)
+  earlier_steps_stay(first.morning.plan.seed, first.meddling, min(a, b), max(a, b), step)
+}
+
+// What has been composed keeps its meddling, and there's none after the press.
+pub spec fn takes_over(before: KeptMorning, after: KeptMorning) -> Bool {
+  moment = before.morning.steps.size
+  after.meddling.size == before.meddling.size and every step, presses in after.meddling {
+    (if step < moment { presses == before.meddling[step] })
+      and (if step > moment { presses == Presses {} })
+  }
+}
 
 pub fn no_meddling(plan: Plan) -> List<Presses> { List.filled(plan.length() + 1, Presses {}) }
 
@@ -37,6 +105,8 @@ pub fn KeptMorning.new(seed: Seed) -> KeptMorning {
 
 // This is none if no viewer could have done it all.
 pub fn KeptMorning.of(seed: Seed, meddling: [Presses]) -> KeptMorning? {
+  claim if result is some(kept) { kept.morning.plan.seed == seed and kept.meddling == meddling }
+
   morning = Morning(seed)
   if meddling.size != morning.plan.length() + 1 { return none }
   if meddling[..first_chance].any(presses => presses != Presses {}) { return none }
@@ -79,25 +149,54 @@ fn KeptMorning.take_over(edit self) {
   first_to_come = @morning.steps.size + (if @is_caught_up { 1 } else { 0 })
   for step in first_to_come..@meddling.size { @meddling[step] = Presses {} }
   @is_caught_up = true
+  proof later_meddling_changes_nothing(
+    @morning.plan.seed,
+    old @meddling,
+    @meddling,
+    @morning.steps.size,
+  )
 }
 
 pub fn KeptMorning.tempt(edit self, tooth: Tooth) {
+  claim takes_over(old self, self) and @meddling[@morning.steps.size].sprinkles?.tooth == tooth
+
   @take_over()
   edit presses = @meddling[@morning.steps.size]
   count = min((presses.sprinkles?.count else 0) + 1, most_sprinkles_counted)
   presses.sprinkles = Sprinkles { tooth, count }
   @morning.tempt(tooth)
+  proof later_meddling_changes_nothing(
+    @morning.plan.seed,
+    old @meddling,
+    @meddling,
+    @morning.steps.size,
+  )
 }
 
 pub fn KeptMorning.provoke(edit self, mishap: Mishap) {
+  claim if old @morning.has_room_for_mishap() {
+    takes_over(old self, self) and @meddling[@morning.steps.size].mishap == mishap
+  } else {
+    identical(self, old self)
+  }
+
   if not @morning.has_room_for_mishap() { return }
   @take_over()
   @meddling[@morning.steps.size].mishap = mishap
   @morning.provoke(mishap)
+  proof later_meddling_changes_nothing(
+    @morning.plan.seed,
+    old @meddling,
+    @meddling,
+    @morning.steps.size,
+  )
 }
 
 // The morning as it would play out, with no further presses.
 pub fn finished(take kept: KeptMorning) -> Morning {
+  claim result.is_complete()
+  claim every i, step in old kept.morning.steps { identical(result.steps[i], step) }
+
   while not kept.morning.is_complete() { kept.advance() }
   kept.morning
 }

@@ -135,7 +135,7 @@ pub proof fn mishaps_come_before_the_countdown(morning: Morning) {
 }
 
 pub fn Morning.new(seed: Seed) -> Morning {
-  claim result.plan.seed == seed
+  claim result.plan.seed == seed and result.steps.size == 1
 
   plan = Plan(seed)
   slots = tune.compose(plan)

@@ -7,8 +7,16 @@ import ./mishaps { Mishap }
 import ./plan { Plan, Seed }
 
 pub fn write(meddling: [Presses]) -> Text {
+  claim result.size <= 4 * meddling.size
+
   var text = "", previous = 0
   for step, presses in meddling {
+    invariant if text.is_empty() {
+      previous == 0
+    } else {
+      0 <= previous < step and text.size <= 4 * previous + 4
+    }
+
     if presses == Presses {} { continue }
     text.add("{step - previous}")
     if presses.sprinkles is some(sprinkles) {
@@ -21,6 +29,11 @@ pub fn write(meddling: [Presses]) -> Text {
   }
 
   text
+}
+
+// That leaves over a hundred of an address's 2,000 characters for the site's own name.
+pub proof fn fits_in_an_address(any_morning: KeptMorning) {
+  claim write(any_morning.meddling).size <= 1852
 }
 
 // This is none unless it's just what `write` gives for something that a viewer could have done.
