@@ -40,13 +40,20 @@ canvas { display: block; width: 100%; height: auto; box-shadow: 0 4px 14px #0006
   .album { padding: 0.9rem }
   .album canvas { --rest: 15.5rem }
   .album p { margin: 0.9rem auto 0.7rem; font-size: 1rem }
-  .choices :global(button) { height: 2.75rem; padding: 0 0.5rem; font-size: 0.85rem; line-height: 1.15; white-space: normal }
+
+  .choices :global(button) {
+    height: 2.75rem;
+    padding: 0 0.5rem;
+    font-size: 0.85rem;
+    line-height: 1.15;
+    white-space: normal;
+  }
 }
 
 /* On a phone that's held sideways, the print is beside the rest. */
 @media (height < 30rem) and (orientation: landscape) {
   .album { display: grid; gap: 0 1.2rem; grid-template-columns: auto minmax(0, 19rem) }
-  .album canvas { --rest: 4.5rem; width: min(36vw, 0.79 * (100dvh - var(--rest))); grid-row: span 2; margin: auto }
+  .album canvas { width: min(36vw, 0.79 * (100dvh - 5.25rem)); grid-row: span 2; margin: auto }
   .album p { align-self: end; margin-top: 0 }
   .choices { align-self: start }
 }
