@@ -55,7 +55,8 @@ camera holds still.
 The proofs hold for every seed and whatever the viewer does. They're about the morning's steps, in
 site/src/rules, and about when each step is shown and cued for the speaker, in
 site/src/playback.stet. What's then drawn and heard is only tested, and so is that the code doesn't
-panic. That a skip stays within the morning is checked at run time.
+panic. That a skip stays within the morning is checked at run time. A morning from an address is
+held to the same proofs as any other.
 
 | Rule | Proved | Only tested |
 |-|-|-|
@@ -70,6 +71,10 @@ panic. That a skip stays within the morning is checked at run time.
 | The whole fall can be seen. | | In those 23 windows, for each loose tooth and either lean, the tooth stays on the canvas and clear of the title and the gauge from the pop to the shutter, unturned and at the furthest turns. The caption is tried at each of those turns, with one tooth and lean for each. Once the print has landed, at least half of the fallen tooth shows, with the model unturned. |
 | Afterward its place only whistles. | After the pop, every note there is a whistle, and no other note ever is. Every triumph has at least five. | The whistle is in tune, with nothing of the tooth's sound left in it. |
 | The sound keeps with the picture. | The cues are the steps of the morning that's on show, in order and with none left out. Each is timed by the picture's clock, at least 70 ms ahead on top of the speaker's latency. None is given while paused or muted, and only Mute unmutes. A cue says when the clock was put back before it. Each press either leaves the earlier cues right, or asks for them to be dropped. | The page draws the instant that this clock gives, passes the cues on, and drops them when asked. Web Audio plays each note in tune and within 50 ms of its touch, also after a slow skip, a stall, a pause or a new morning. Pause and Mute silence it within 80 ms, plus the latency. |
+| A kept morning plays as it first did. | Two mornings with the same seed and the same kept meddling have the same steps. Skips, replays, pauses, mutes and frames leave what's kept as it was. | The photograph is the same too. The marks and their count match what's kept. |
+| Meddling takes over. | The last sprinkle before each step is kept there, and so is each mishap that's accepted. What came before stays, and whatever was kept for a later step is dropped. A refused press changes nothing. | What was kept for that very step is dropped too, unless the viewer has only just done it. |
+| The address holds it. | The meddling is spelled in at most 1,852 characters. | The busiest takes under 1,400, and it reads back the same. What can't be read, or no viewer could have done, is set aside. The address keeps up with the presses, and Back and Forward find each morning. |
+| The saved march is the one that plays. | The morning that's recorded is complete, and has every step that was already composed. | The file has its notes, pop and shutter in tune and on time, and a second more for the echo. Its first four seconds match the speaker's samples. If it would clip, all of it is turned down. A failure is reported. |
 
 These rules of the layout are only tested:
 
@@ -83,13 +88,15 @@ These rules of the layout are only tested:
 - Each of the gauge's numbers has a clear space before its words.
 - When the page opens, more than half of the band's players are wholly in sight. More than half show
   past the countdown's card, with the model unturned.
-- "Pop!" can be read whole, clear of the title and the gauge.
+- "Pop!" is clear of the title and the gauge at each turn, and of the leaping tooth when unturned.
 - In each of the 23 windows, the open photograph shows the whole print and all its buttons without
   scrolling.
-- **Copy link** and **Leave it alone** take no room from the model, the four buttons or the mishaps.
+- **Copy link** and **Leave it alone** share the stave's row, and so take no room from the model,
+  the four buttons or the mishaps. A toast lies on the gauge, clear of the crowns.
 
 The scripts in site/test record Chromium's own Web Audio on a clock that they move by hand, with a
 simulated latency. One more test uses a real AudioContext, and only asks for sound and silence.
+Others listen to the saved file, and try the browser's own history and a clipboard that refuses.
 
 Where the checks stop:
 
@@ -100,21 +107,30 @@ Where the checks stop:
 - The speaker lets the sound card's clock stray 60 ms from the screen's before it corrects that.
 - About half a second of sound is sent ahead. If the page stalls, that plays on, and its touches
   may never be drawn. The two meet again at the next step that's sent.
+- A press reaches the morning at the first step that hasn't been composed, about half a second on.
+  In a replay, sprinkles appear when that step is composed, so a little sooner or later than they
+  first did. The steps themselves are the same.
+- Of several sprinkles within one step, the tongue only finds the last. They share one mark, and up
+  to 26 of them are counted.
+- Browsers limit how often the address may change. After some dozens of quick presses, it's written
+  twice a second. Back within that half second then loses the last presses, and two new mornings
+  within it make one step.
+- Saving the march takes about six seconds here, and holds the page up for a tenth of a second at most.
 - A stall just as the print appears makes it land that much later, since CSS times the landing.
 
 ## The code
 
 | In site/src | |
 |-|-|
-| rules/ | The seed's plan, the tune, the tongue's temptations and the wobble. Start at morning.stet. |
-| music/ | The band and the synthesizer, which turn a step into samples, and the speaker. |
+| rules/ | The seed's plan, the tune, the tongue's temptations and the wobble. Start at morning.stet. kept.stet replays the meddling, and shorthand.stet spells it for the address. |
+| music/ | The band and the synthesizer, which turn a step into samples, the speaker and the recording. |
 | drawing/ | Perspective, card and shadows, as a list of marks for a canvas. |
 | model/ | Each part of the model, drawn from an instant of the morning. |
 | playback.stet | The clock, and what each press does to the picture and the sound. |
-| player.stet | Ties the playback to the browser's frames, the dialogs and the speaker. |
+| player.stet | Ties the playback to the browser's frames, the dialogs, the address and the speaker. |
 | views/ | The stage, the stave, the gauge, the photograph and the controls. |
 
-It uses Stet's look, icons, dialog, shortcuts and gestures. It leaves out tooltips, since all but
-two buttons show their names and the other two are the usual icons, and toasts, since the caption
-already says what's happening. It renders sound a step at a time in place of using `sound.keep`,
-which needs https.
+It uses Stet's look, icons, dialog, toasts, shortcuts and gestures. It leaves out tooltips, since all
+but two buttons show their names and the other two are the usual icons. It renders sound a step at a
+time in place of using `sound.keep`, which needs https. It writes the WAV itself, since this copy of
+Stet has no extra/audio.

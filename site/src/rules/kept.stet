@@ -5,7 +5,7 @@ import ./plan { Plan, Seed }
 import ./teeth { Tooth }
 
 // An address has one letter for this count, so any more sprinkles in one step go uncounted.
-pub const most_sprinkles_counted = 26
+const most_sprinkles_counted = 26
 
 // The steps before this are composed as the page opens, before anything can be pressed.
 const first_chance = 2
@@ -27,8 +27,8 @@ pub type KeptMorning {
   is_caught_up: Bool = false,
 }
   claim @meddling.size == @morning.plan.length() + 1
-  // However it got here, the morning is just what its seed and its kept meddling make.
   claim started(@morning.plan.seed)?.plan == @morning.plan
+  // However it got here, the morning is just what its seed and its kept meddling make.
   claim {
     so_far = replayed(@morning.plan.seed, @meddling, @morning.steps.size)
     presses = @meddling[@morning.steps.size]
