@@ -44,6 +44,7 @@ Turn the sound on, press **Start the march**, and watch. Or meddle:
   read, or no viewer could have done it, the morning opens left alone, and says so.
 - Open the photograph to save it, or to save the march as a 16-bit stereo WAV. That's the whole
   morning as it stood at the press, with the rest as it would play, whatever was muted or skipped.
+  The work goes on if the photograph is closed, and its toast can stop it.
 - In a short window, scroll for the rest of the controls. They slide under the model.
 
 The ⓘ button lists the keys. The morning waits while its tab is hidden or a dialog is open, and for

@@ -77,3 +77,19 @@ test "in each window, the whole print and all its buttons show without scrolling
 
   expect found.join("\n") == ""
 }
+
+// The scripts in site/test listen to the file.
+test "a save shows that it's working, also once the photograph is closed, and can be stopped" {
+  set_time_limit(2m)
+  tab = open_morning_seven()
+  tab.click("Skip to Triumph")
+  wait(1s)
+  tab.press_in("Look at the photograph", "enter")
+  tab.click("Save the march")
+  expect tab.attribute("Save the march", "aria-busy") == "true"
+  tab.click("Close")
+  expect tab.has_text(css("main"), "Saving the march…")
+  tab.click("Stop")
+  wait(1s)
+  expect not tab.has_text(css("main"), "Saving the march…") and tab.downloads().is_empty()
+}
