@@ -12,6 +12,12 @@ It's written in Stet, whose pages are experimental. It has only been tried in Ch
     stet prove
     stet release        # writes the site to site/dist
 
+## A question for the owner
+
+What should **Take it back** do when the mark has already played? For now, the morning goes back to
+that mark's moment. If it stayed where it was, the tooth would tighten, a mishap could vanish halfway,
+and a photograph that had been taken would change, all of which the rules below forbid.
+
 ## What the owner has settled
 
 - Sprinkles may hold back the obsession. A viewer who clicks at every note has earned that, and the
@@ -23,6 +29,8 @@ It's written in Stet, whose pages are experimental. It has only been tried in Ch
 - **New morning**, **Next, please!** and **Leave it alone** each add one step to the browser's
   history, and nothing else does. Back and Forward bring back the morning that was there, with its
   meddling, silent and waiting at the start.
+- One press of **Take it back** takes away one mark, and all the other meddling stays at its moment.
+  The morning's own three mishaps are never taken back.
 
 ## Using it
 
@@ -37,6 +45,10 @@ Turn the sound on, press **Start the march**, and watch. Or meddle:
   marked in pencil on the chapters' bar.
 - Meddle during a replay, and you take over. What was still to come is dropped, unless it's already
   on its way to the speaker. A press that's refused drops nothing, and isn't kept.
+- **Take it back** removes the mark that's latest in the morning, and says what went. Sprinkles that
+  share a mark go together, and a mishap goes before the sprinkles of its moment. There's no redo.
+  If that moment has been shown, the morning goes back to it, and otherwise it keeps its place. It
+  never sets the march going, so one that had finished is left paused there.
 - **Leave it alone** restarts the morning with no meddling.
 - **New morning** changes the tune, the loose tooth, the mishaps and the child in the photograph.
 - The address holds the morning and its meddling, in under 2,000 characters, and **Copy link** copies
