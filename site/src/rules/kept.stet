@@ -18,6 +18,10 @@ pub data Sprinkles { tooth: Tooth, count: SprinkleCount = 1 }
 // What the viewer did just before a step was composed.
 pub data Presses { sprinkles: Sprinkles? = none, mishap: Mishap? = none }
 
+// One mark on the chapters' bar, and the step that it came before.
+pub data Mark { step: Size, kind: MarkKind }
+pub type MarkKind = sprinkles(Tooth) | mishap(Mishap)
+
 pub type KeptMorning {
   pub readonly morning: Morning,
   // The presses before each step, and then those after the last.
@@ -190,6 +194,32 @@ pub fn KeptMorning.provoke(edit self, mishap: Mishap) {
     @meddling,
     @morning.steps.size,
   )
+}
+
+// Of two marks at one moment, the mishap counts as the later.
+pub fn KeptMorning.last_mark(self) -> Mark? {
+  step = try @meddling.find_last_where(presses => presses != Presses {})
+  presses = @meddling[step]
+  if presses.mishap is some(mishap) { return Mark { step, kind: :mishap(mishap) } }
+  Mark { step, kind: :sprinkles((try presses.sprinkles).tooth) }
+}
+
+// Removes the last mark. If the morning has had it, the steps from there on go too.
+pub fn KeptMorning.take_back(edit self) {
+  mark = @last_mark() else return
+  var meddling = @meddling
+  match mark.kind {
+    :mishap(_) => meddling[mark.step].mishap = none
+    :sprinkles(_) => meddling[mark.step].sprinkles = none
+  }
+
+  // A step can't be undone, so those that stay are composed again.
+  var again = KeptMorning { morning: Morning(@morning.plan.seed), meddling }
+  while again.morning.steps.size < min(mark.step, @morning.steps.size) { again.advance() }
+
+  // Sprinkles that the morning has had stay on their tooth, and aren't there to be taken over.
+  if @is_caught_up or mark.step < @morning.steps.size { again.catch_up() }
+  self = again
 }
 
 // The morning as it would play out, with no further presses.

@@ -1,4 +1,5 @@
 import ./mornings { Meddling, kept_with, meddle_until, played }
+import ./shorthand
 import ./story
 
 fn compose_until(edit kept: KeptMorning, step_count: Int) {
@@ -90,4 +91,63 @@ test "a sprinkle after the last step is kept" {
   compose_until(edit kept, 462)
   kept.tempt(3)
   expect finished(kept.rewound()).sprinkle == 3
+}
+
+test "the marks go from the latest, a mishap before its sprinkles, and shared sprinkles together" {
+  var kept = shorthand.read(7, "2w98aC160lz202f") else panic("it's a good one")
+  compose_until(edit kept, each(2, 100, 101, 260, 261, 462))
+  for (step, kind, left) in [
+    (462, MarkKind.sprinkles(5), "2w98aC160lz"),
+    (260, MarkKind.mishap(:paper_plane), "2w98aC160l"),
+    (260, MarkKind.sprinkles(11), "2w98aC"),
+    (100, MarkKind.sprinkles(0), "2w"),
+    (2, MarkKind.mishap(:apple), ""),
+  ] {
+    expect kept.last_mark() == Mark { step, kind }
+    kept.take_back()
+    expect shorthand.write(kept.meddling) == left
+  }
+
+  expect kept.last_mark() is none
+  kept.take_back()
+  expect finished(kept).steps == played(7).steps
+}
+
+test "what's left after taking back has an address, and plays as that address does" (
+  seed: Seed,
+  habits: List<Meddling>,
+  step_count: u8,
+  presses: u8,
+) {
+  var kept = kept_with(seed, habits).rewound()
+  compose_until(edit kept, min(2 * Int(step_count), kept.morning.plan.length()))
+  for _ in 0..=presses % 8 { kept.take_back() }
+  opened = if kept.is_left_alone() {
+    KeptMorning(seed)
+  } else {
+    shorthand.read(seed, shorthand.write(kept.meddling)) else panic("it can't be read")
+  }
+
+  expect finished(kept).steps == finished(opened).steps
+}
+
+test "sprinkles stay on their tooth when their moment's mishap goes, and the next press spares them" {
+  var kept = KeptMorning(7)
+  kept.advance()
+  kept.tempt(11)
+  kept.provoke(:apple)
+  compose_until(edit kept, each(2, 3, 40))
+  kept.take_back()
+  expect kept.morning.sprinkle == 11 and kept.morning.has_room_for_mishap()
+  kept.provoke(:sneeze)
+  expect shorthand.write(kept.meddling) == "2lx"
+}
+
+test "taking back in a replay leaves what's still to come open to being taken over" {
+  var kept = replay_of_seven()
+  compose_until(edit kept, 100)
+  kept.take_back()
+  expect steps_meddled_at(kept) == [2, 100] and kept.morning.sprinkle is none
+  kept.tempt(11)
+  expect kept.meddling[100].sprinkles == Sprinkles { tooth: 11 }
 }
