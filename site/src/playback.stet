@@ -76,7 +76,7 @@ spec fn keeps_its_silence(before: Playback, after: Playback) -> Bool {
   (after.is_muted, after.is_covered) == (before.is_muted, before.is_covered)
 }
 
-// Only a sprinkle or a mishap changes what's kept of a morning.
+// Only a sprinkle, a mishap or taking one back changes what's kept of a morning.
 spec fn keeps_its_meddling(before: Playback, after: Playback) -> Bool {
   after.kept.meddling == before.kept.meddling
 }
@@ -276,4 +276,21 @@ pub fn Playback.provoke(edit self, mishap: Mishap) -> Interruption {
   if not @kept.morning.has_room_for_mishap() { return :goes_on }
   @kept.provoke(mishap)
   if @phase == :playing { :goes_on } else { @start(@kept, @position) }
+}
+
+// What has been shown can't be changed, so the morning goes back to a mark that it has passed.
+pub fn Playback.take_back(edit self) -> Interruption {
+  mark = @kept.last_mark() else return :goes_on
+  var kept = @kept
+  kept.take_back()
+  if mark.step >= @kept.morning.steps.size {
+    @kept = kept
+    return :goes_on
+  }
+
+  phase = @phase
+  sound = @start(kept, min(@position, mark.step * kept.morning.plan.step_ms))
+  if phase == :playing { return sound }
+  @phase = if phase == :finished { :paused } else { phase }
+  :stops
 }

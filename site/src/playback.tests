@@ -20,6 +20,7 @@ type Press =
   | back(Seed)
   | tempt(Tooth)
   | provoke(Mishap)
+  | take_back
 
 const obsession = 4
 const countdown = 5
@@ -35,6 +36,7 @@ fn Theater.press(edit self, press: Press) {
     :back(seed) => @show.wait_at_start(KeptMorning(seed))
     :tempt(tooth) => @show.tempt(tooth)
     :provoke(mishap) => @show.provoke(mishap)
+    :take_back => @show.take_back()
   }
 
   expect (@show.is_muted != was_muted) == (press == :mute)
@@ -231,4 +233,75 @@ test "sprinkles stay where they were last put until the tongue is seen on that t
       shown = now.sprinkle
     }
   }
+}
+
+fn morning_seven_with(meddling: Str) -> KeptMorning {
+  shorthand.read(7, meddling) else panic("it can't be read")
+}
+
+test "taking back a mark that's still to come leaves the sound unbroken" {
+  var theater = Theater { show: Playback(morning_seven_with("2w98aC160lz")), latency: each(0, 300) }
+  theater.press(:play_or_pause)
+  theater.watch(100, 100)
+  theater.press(:take_back)
+  theater.watch(900, 100)
+  heard = theater.heard
+  expect heard.map(it => it.step) == finished(morning_seven_with("2w98aC160l")).steps
+  expect heard.all(it => it.at == heard[0].at + 192 * it.step.number)
+  expect story.epitaph(theater.show.kept.morning).contains("95 prods of the tongue and 4 mishaps")
+}
+
+test "a mark that's on its way to the speaker is never heard, and no step is lost or repeated" {
+  var theater = Theater { show: Playback(morning_seven_with("2w257z")), latency: each(0, 300) }
+  theater.press(:skip(obsession))
+  while not theater.heard.any(it => it.step.number == 259) { theater.watch(1, 16) }
+  before = theater.show.instant()
+  theater.press(:take_back)
+  expect before.step.number < 259 and theater.show.instant().time == before.time
+  theater.watch(500, 100)
+  expect theater.heard.map(it => it.step)
+    == finished(morning_seven_with("2w")).steps[before.step.number + 1..]
+}
+
+test "the morning goes back to a mark that has been shown, and only plays if it was playing" {
+  (frames, is_paused, phase) = each(
+    (40, false, Phase.playing),  // The plane is in the air.
+    (40, true, Phase.paused),
+    (200, false, Phase.playing),  // The photograph has been taken.
+    (500, false, Phase.paused),   // The morning is over.
+  )
+
+  var theater = Theater { show: Playback(morning_seven_with("2w257z")) }
+  theater.press(:skip(obsession))
+  theater.watch(frames, 100)
+  if is_paused { theater.press(:play_or_pause) }
+  theater.press(:take_back)
+  expect theater.show.phase == phase and theater.show.instant().time == 259.0
+  if phase == :paused {
+    theater.watch(10, 100)
+    theater.press(:play_or_pause)
+  }
+
+  theater.watch(500, 100)
+  expect theater.heard.map(it => it.step) == finished(morning_seven_with("2w")).steps[259..]
+}
+
+test "a morning that's over stays so when the sprinkles after its last step are taken back" {
+  var theater = Theater { show: Playback(morning_seven_with("462a")) }
+  theater.press(:skip(countdown))
+  theater.watch(400, 100)
+  expect theater.show.instant().sprinkle == 0
+  theater.press(:take_back)
+  expect theater.show.phase == :finished and theater.show.instant().sprinkle is none
+}
+
+test "sprinkles that are taken back at once leave their tooth, and the earlier ones return" {
+  var theater = Theater { show: Playback(KeptMorning(7)) }
+  theater.press(:tempt(11))
+  theater.watch(5, 100)
+  theater.press(:tempt(0))
+  theater.watch(each(0, 2, 8), 100)
+  theater.press(:take_back)
+  expect theater.show.instant().sprinkle == 11
+  expect shorthand.write(theater.show.kept.meddling) == "2l"
 }
