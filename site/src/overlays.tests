@@ -65,9 +65,16 @@ test "the title, the gauge, the print and the caption keep clear of the teeth, i
 test "a toast hides no tooth and no control, in each window" {
   set_time_limit(3m)
   now = Instant(played(7), 290.0)
+  last = each("Copy link", "Save the march", "Take it back")
   tab = open_morning_seven()
   for _ in 0..3 { tab.click("Copy link") }
-  if each(false, true) {
+  if last == "Take it back" {
+    tab.click("Sprinkle high do")
+    tab.click("Take it back")
+    expect tab.has_text(css(".toasts"), "Took back the sprinkles on high do.")
+  }
+
+  if last == "Save the march" {
     tab.click("Skip to Triumph")
     wait(1s)
     tab.press_in("Look at the photograph", "enter")
@@ -254,7 +261,8 @@ test "in each short window, every control can be reached with it and the whole m
 
   // This goes down through every row of controls, and back up.
   rows = [
-    "Copy link", "Leave it alone", "Skip to March", "Start the march", "Sprinkle fa", "Paper plane",
+    "Copy link", "Leave it alone", "Take it back", "Skip to March", "Start the march",
+    "Sprinkle fa", "Paper plane",
   ]
   for label in rows + rows.reversed() {
     tab.focus(label)

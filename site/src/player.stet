@@ -109,6 +109,12 @@ pub fn start_another_morning() {
   move_on_to(other)
 }
 
+// `keep_address` doesn't run for a morning that hasn't been started.
+pub fn take_back() {
+  tell_speaker(@show.take_back())
+  router.replace(address())
+}
+
 pub fn leave_alone() {
   if not @is_left_alone { move_on_to(@seed) }
 }

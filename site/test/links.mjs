@@ -25,7 +25,7 @@ test("if the browser won't copy, the link is shown, and nothing says that it was
     assert.equal(selected, `${origin}/?morning=7`);
     assert.doesNotMatch(words, /copied/i);
     assert.match(words, /Start the march/);
-    assert.equal(await tab.run(() => document.querySelector(".keeping > :last-child").ariaDisabled), "true");
+    assert.equal(await tab.run(() => document.querySelector(".keeping > :nth-child(2)").ariaDisabled), "true");
     await tab.close();
   }
 });

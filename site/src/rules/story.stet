@@ -1,6 +1,6 @@
 // The morning in words.
 import ./instant { Instant }
-import ./kept { Presses }
+import ./kept { Mark, Presses }
 import ./mishaps { Mishap }
 import ./morning { Morning }
 import ./plan { Plan, bar }
@@ -22,6 +22,13 @@ pub fn tally(meddling: [Presses]) -> Text {
   sprinkles = meddling.sum(presses => presses.sprinkles?.count else 0)
   mishaps = meddling.count(presses => presses.mishap is not none)
   "Meddling: {sprinkles.with_noun("sprinkle", "sprinkles")} and {mishaps.with_noun("mishap", "mishaps")}."
+}
+
+pub fn taken_back(mark: Mark) -> Text {
+  match mark.kind {
+    :sprinkles(tooth) => "Took back the sprinkles on {teeth.full_name(tooth)}."
+    :mishap(mishap) => "Took back the {mishap.label.lower_ascii()}."
+  }
 }
 
 // The number that the photographer has got to.

@@ -26,5 +26,11 @@ pub fn degree(tooth: Tooth) -> Int { (tooth - low_do).floor_mod(7) }
 
 pub fn name(tooth: Tooth) -> Text { names[degree(tooth)] }
 
+// No two teeth have the same one.
+pub fn full_name(tooth: Tooth) -> Text {
+  if tooth < low_do { return "low {name(tooth)}" }
+  if tooth >= high_do { "high {name(tooth)}" } else { name(tooth) }
+}
+
 expect name(0) == "sol" and name(low_do) == "do" and name(11) == "re"
 expect semitones(low_do) == 0 and semitones(7) == 7 and semitones(high_do) == 12

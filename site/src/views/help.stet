@@ -6,7 +6,14 @@ import ../player
 import ../rules/mishaps { Mishap }
 import ./keeping
 
-type Shortcut = play_or_pause | mute | new_morning | copy_link | leave_alone | provoke(Mishap)
+type Shortcut =
+  | play_or_pause
+  | mute
+  | new_morning
+  | copy_link
+  | leave_alone
+  | take_back
+  | provoke(Mishap)
 
 const commands: List<Command<Shortcut>> = [
   Command { id: :play_or_pause, label: "Play or pause", keys: "p" },
@@ -14,6 +21,7 @@ const commands: List<Command<Shortcut>> = [
   Command { id: :new_morning, label: "Start a new morning", keys: "n" },
   Command { id: :copy_link, label: "Copy the link", keys: "c" },
   Command { id: :leave_alone, label: "Leave this morning alone", keys: "l" },
+  Command { id: :take_back, label: "Take back the last mark", keys: "u" },
   Command { id: :provoke(:apple), label: "Bite an apple", keys: "a" },
   Command { id: :provoke(:sneeze), label: "Bring on a sneeze", keys: "s" },
   Command { id: :provoke(:hiccup), label: "Bring on a hiccup", keys: "h" },
@@ -31,6 +39,7 @@ pub fn press(event: KeyEvent) {
     :new_morning => player.start_another_morning()
     :copy_link => keeping.copy_link()
     :leave_alone => player.leave_alone()
+    :take_back => keeping.take_back()
     :provoke(mishap) => player.provoke(mishap)
   }
 }
@@ -60,6 +69,10 @@ pub view Help() {
         "The morning keeps your meddling, and plays it again. Over the chapters, a blue stroke marks "
         "sprinkles and a red cross marks a mishap. If you meddle during a replay, you take over, and "
         "what was still to come is dropped."
+      </p>
+      <p>
+        "“Take it back”, the curved arrow, removes the last mark over the chapters, one for each "
+        "press. If that mark has already played, the morning goes back to its moment. There’s no redo."
       </p>
       <p>
         "The address holds it all, so “Copy link” lets a friend hear the same morning. “Leave it "

@@ -30,7 +30,10 @@ test "the notes explain what's kept, and open at their top on a phone" {
   tab = open_morning_seven()
   tab.resize(375, 553)
   tab.click("How it works")
-  for words in ["take over", "red cross", "“Copy link”", "“Leave it alone”", "“Save the march”"] {
+  for words in [
+    "take over", "red cross", "“Copy link”", "“Leave it alone”", "“Save the march”",
+    "“Take it back”", "Take back the last mark",
+  ] {
     expect tab.has_text(role(:dialog), words)
   }
 

@@ -4,6 +4,7 @@ import icons { Icon }
 import widgets/dialog
 import widgets/toasts
 import ../player
+import ../rules/story
 
 var link_to_show: Text? = none
 
@@ -18,12 +19,26 @@ pub action copy_link() {
   }
 }
 
+pub fn take_back() {
+  mark = player.kept_morning.last_mark() else return
+  player.take_back()
+  toasts.show(story.taken_back(mark), duration: 3s)
+}
+
 // A button that was really disabled would lose the keyboard's focus as soon as it was pressed.
 pub view Keeping() {
   <div class="keeping">
     <button on.click={copy_link()}><Icon name={icons.link}/>"Copy link"</button>
-    <button aria-disabled={player.is_left_alone} on.click={player.leave_alone()}>
+    <button class="leave" aria-disabled={player.is_left_alone} on.click={player.leave_alone()}>
       <Icon name={icons.eraser}/>"Leave it alone"
+    </button>
+    <button
+      class="undo"
+      aria-label="Take it back"
+      aria-disabled={player.is_left_alone}
+      on.click={take_back()}
+    >
+      <Icon name={icons.undo_2}/><span>"Take it back"</span>
     </button>
   </div>
   if @link_to_show is some(link) {

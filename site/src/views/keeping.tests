@@ -1,4 +1,4 @@
-import test_tabs { css, open_blank_tab, open_tab }
+import test_tabs { css, open_blank_tab, open_tab, role }
 import ../layouts { windows }
 import ../music/speaker { Speaker }
 import ../visits { FakeSpeaker, open_morning_seven }
@@ -36,7 +36,7 @@ test "both can be used from the keyboard, and Leave it alone keeps the focus" {
   expect tab.address() == "/?morning=7" and tab.is_focused("Leave it alone")
 }
 
-test "in each window, both fit beside the stave, whose row is no higher for them" {
+test "in each window, all three fit beside the stave, whose row is no higher for them" {
   set_time_limit(3m)
   tab = open_blank_tab()
   if each(true, false) { tab.add_touch_screen() }
@@ -50,5 +50,20 @@ test "in each window, both fit beside the stave, whose row is no higher for them
     }
 
     expect not tab.overflows_horizontally(css("html, .score, .keeping, .keeping button"))
+  }
+}
+
+test "in each window, Take it back has its name, and is beside Leave it alone and a Tab from it" {
+  set_time_limit(3m)
+  tab = open_tab("/?morning=7&meddling=2w")
+  for (width, height) in windows {
+    tab.resize(width, height)
+    tab.press_in("Leave it alone", "tab")
+    expect tab.is_focused(role(:button, "Take it back"))
+    (leave, undo) = (tab.bounding_box("Leave it alone"), tab.bounding_box("Take it back"))
+    expect undo.y == leave.y and 0.0 < undo.x - leave.x - leave.width < 6.0
+    expect undo.y + undo.height < F64(height) + 1.0 and undo.width > 36.0
+    expect not undo.overlaps(tab.bounding_box(css("#model")))
+    expect tab.bounding_box(css(".undo svg")).width > 10.0
   }
 }

@@ -2,12 +2,7 @@
 import icons { Icon }
 import ../player
 import ../rules/mishaps { Mishap }
-import ../rules/teeth { Tooth }
-
-fn full_name(tooth: Tooth) -> Text {
-  if tooth < teeth.low_do { return "low {teeth.name(tooth)}" }
-  if tooth >= teeth.high_do { "high {teeth.name(tooth)}" } else { teeth.name(tooth) }
-}
+import ../rules/teeth
 
 pub view Sprinkles() {
   <fieldset class="teeth">
@@ -19,7 +14,7 @@ pub view Sprinkles() {
         class.loose={is_loose}
         class.gone={is_loose and player.now.lean() is none}
         class.touched={player.now.step.touch == tooth}
-        aria-label="Sprinkle {full_name(tooth)}"
+        aria-label="Sprinkle {teeth.full_name(tooth)}"
         aria-pressed={player.now.sprinkle == tooth}
         aria-disabled={player.phase == :finished}
         on.click={player.tempt(tooth)}

@@ -1,0 +1,127 @@
+// Asks what Take it back does to the page. The scripts in site/test count the history's steps, and
+// listen to the file that's saved.
+import test_tabs { BrowserTab, css, open_tab, wait }
+import ./music/speaker { Speaker }
+import ./visits { FakeSpeaker, epitaph }
+
+with test_tabs
+with Speaker = FakeSpeaker {}
+
+fn open_with(meddling: Str) -> BrowserTab {
+  tab = open_tab("/?morning=7&meddling={meddling}")
+  tab.resize(400, 700)
+  tab.set_frame_rate(5)
+  tab
+}
+
+// The newest toast, which is the one that shows.
+fn says(tab: BrowserTab, words: Str) -> Bool { tab.has_text(css(".toast:first-of-type"), words) }
+
+fn place(tab: BrowserTab) -> Text? { tab.attribute(css(".stave svg"), "width") }
+fn steps_sounded() -> List<Int> { Speaker.play.calls.map(call => call.args.step.number) }
+
+test "before the start, a link's last mark goes, and the morning still waits in silence" {
+  set_time_limit(3m)
+  tab = open_with("2w257z")
+  if each(false, true) {
+    expect epitaph(tab).contains("93 prods of the tongue and 5 mishaps")
+    return
+  }
+
+  tab.click("Take it back")
+  expect says(tab, "Took back the paper plane.") and tab.address() == "/?morning=7&meddling=2w"
+  wait(1s)
+  expect tab.is_visible("Start the march") and steps_sounded().is_empty()
+  expect epitaph(tab).contains("101 prods of the tongue and 4 mishaps")
+}
+
+test "each press of U takes one mark, until there are none and it does nothing" {
+  set_time_limit(3m)
+  tab = open_with("2w98aC160lz")
+  for (what, query, marks, tally) in [
+    ("paper plane", "&meddling=2w98aC160l", 3, "4 sprinkles and 1 mishap"),
+    ("sprinkles on high re", "&meddling=2w98aC", 2, "3 sprinkles and 1 mishap"),
+    ("sprinkles on low sol", "&meddling=2w", 1, "0 sprinkles and 1 mishap"),
+    ("apple", "", 0, "0 sprinkles and 0 mishaps"),
+  ] {
+    expect not tab.is_disabled("Take it back")
+    tab.press("u")
+    expect says(tab, "Took back the {what}.") and tab.address() == "/?morning=7{query}"
+    expect tab.count(css(".marks *")) == marks
+    expect tab.texts(css(".chapters p")) == ["Meddling: {tally}."]
+  }
+
+  expect tab.is_disabled("Take it back") and tab.is_disabled("Leave it alone")
+  wait(4s)
+  before = tab.screen()
+  tab.press("u")
+  tab.press_in("Take it back", "enter")
+  expect tab.screen() == before and tab.count(css(".toast")) == 0 and tab.address() == "/?morning=7"
+  expect epitaph(tab).contains("89 prods of the tongue and 3 mishaps")
+}
+
+test "ten seconds in, the march plays on, or else stays muted and paused at its place" {
+  set_time_limit(3m)
+  is_stopped = each(false, true)
+  tab = open_with("2w98aC160lz")
+  tab.click("Start the march")
+  wait(10s)
+  if is_stopped {
+    tab.click("Mute")
+    tab.click("Pause")
+  }
+
+  (before, hushes, sounded) = (place(tab), Speaker.hush.calls.size, steps_sounded().size)
+  tab.click("Take it back")
+  wait(1s)
+  expect tab.count(css(".marks .mishap")) == 1 and tab.count(css(".marks .sprinkle")) == 2
+  expect tab.attribute("Mute", "aria-pressed") == "{is_stopped}"
+  expect tab.is_visible("Carry on") == is_stopped and (place(tab) == before) == is_stopped
+  expect Speaker.hush.calls.size == hushes and (steps_sounded().size == sounded) == is_stopped
+  expect steps_sounded() == List.filled_by(steps_sounded().size, i => i)
+  expect epitaph(tab).contains("95 prods of the tongue and 4 mishaps")
+}
+
+test "another press can take the place of what went, and Back finds that one" {
+  set_time_limit(3m)
+  tab = open_with("2w257z")
+  tab.click("Take it back")
+  tab.click("Take it back")
+  expect tab.is_focused("Take it back")
+  tab.click("Sneeze")
+  expect tab.address() == "/?morning=7&meddling=2x"
+  expect epitaph(tab).contains("99 prods of the tongue and 4 mishaps")
+  tab.click("New morning")
+  tab.back()
+  expect tab.address() == "/?morning=7&meddling=2x"
+}
+
+test "Copy link gives what's left" {
+  tab = open_with("2l258z")
+  tab.click("Take it back")
+  tab.click("Copy link")
+  expect tab.copied() == "https://page.test/?morning=7&meddling=2l"
+}
+
+test "taking back what led up to the photograph puts the print away, until it's taken again" {
+  set_time_limit(3m)
+  tab = open_with("2w257z")
+  expect epitaph(tab).contains("93 prods") and tab.is_focused("Look at the photograph")
+
+  // Like the other keys, it does nothing behind a dialog.
+  tab.press("enter")
+  tab.press("u")
+  expect tab.address() == "/?morning=7&meddling=2w257z"
+  tab.click("Close")
+  wait(400ms)
+  (hushes, sounded) = (Speaker.hush.calls.size, steps_sounded().size)
+  tab.press("u")
+  wait(600ms)
+  expect Speaker.hush.calls.size > hushes and steps_sounded()[sounded] == 259
+  expect tab.count(css(".print")) == 0
+  expect tab.attribute("Skip to Obsession", "aria-current") == "step"
+
+  // The print had the focus, and the key still works without it.
+  tab.press("u")
+  expect tab.address() == "/?morning=7" and epitaph(tab).contains("89 prods")
+}
