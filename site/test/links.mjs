@@ -61,3 +61,50 @@ test("the address keeps up with a flurry of presses, and Back finds the last of 
   assert.match((await look()).search, /^\?morning=7&meddling=2.*l[B-Z]?$/);
   await tab.close();
 });
+
+test("Take it back adds no step to the history, and nor does the press that takes its place", async () => {
+  const tab = await browser.open("/?morning=7&meddling=2w257z", () => {});
+  const look = () => tab.run(() => ({ search: location.search, steps: history.length }));
+  const { steps } = await look();
+  for (const [label, search] of [
+    ["Take it back", "?morning=7&meddling=2w"],
+    ["Take it back", "?morning=7"],
+    ["Sneeze", "?morning=7&meddling=2x"],
+  ]) {
+    await tab.click(label);
+    await sleep(1000);
+    assert.deepEqual(await look(), { search, steps });
+  }
+
+  await tab.click("New morning");
+  await tab.until(() => !location.search.includes("meddling"));
+  assert.equal((await look()).steps, steps + 1);
+  await tab.close();
+});
+
+test("the address keeps up as the marks of a busy morning are all taken back", async () => {
+  const tab = await browser.open(`/?morning=7&meddling=2aZ${"1lZ".repeat(460)}`, () => {});
+  const look = () =>
+    tab.run(() => ({
+      search: location.search,
+      steps: history.length,
+      marks: document.querySelectorAll(".marks *").length,
+    }));
+  const press = (times) =>
+    tab.run(async (times) => {
+      for (let i = 0; i < times; i++) {
+        document.querySelector(".undo").click();
+        await new Promise((done) => setTimeout(done, 0));
+      }
+    }, times);
+
+  const { steps, marks } = await look();
+  assert.equal(marks, 461);
+  await press(458);
+  await sleep(1000);
+  assert.deepEqual(await look(), { search: "?morning=7&meddling=2aZ1lZ1lZ", steps, marks: 3 });
+  await press(3);
+  await sleep(1000);
+  assert.deepEqual(await look(), { search: "?morning=7", steps, marks: 0 });
+  await tab.close();
+});

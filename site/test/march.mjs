@@ -112,6 +112,22 @@ test("the file is of the morning at the press, and has the samples that the spea
   assert.ok(saved.every((sample, i) => Math.abs(sample - played[i]) < 0.001));
 });
 
+test("after Take it back, the file has the sound of the link that's left", async () => {
+  async function save(meddling, labels) {
+    const tab = await browser.open(`/?morning=7&meddling=${meddling}`, catchDownloads);
+    for (const label of labels) await tab.click(label);
+    await openPhotograph(tab);
+    await tab.click("Save the march");
+    const { sound } = await savedMarch(tab);
+    await tab.close();
+    return sound.samples;
+  }
+
+  const [undone, fresh] = [await save("2l258z", ["Take it back"]), await save("2l", [])];
+  assert.equal(undone.length, fresh.length);
+  assert.ok(undone.every((sample, i) => sample === fresh[i]));
+});
+
 for (const broken of ["Worker", "OfflineAudioContext"]) {
   test(`with no ${broken} the page says that it failed, and can try again`, async () => {
     const tab = await browser.open("/?morning=7", catchDownloads, { broken });
