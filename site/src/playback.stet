@@ -1,6 +1,6 @@
 // Plays a morning, and keeps its picture and its sound together. Times are in milliseconds.
 import ./rules/instant { Instant }
-import ./rules/kept { KeptMorning, Presses, takes_over }
+import ./rules/kept { KeptMorning, Presses, loses_last_mark, mark_count, takes_over }
 import ./rules/mishaps { Mishap }
 import ./rules/morning { Morning, Step }
 import ./rules/plan { Plan, Seed }
@@ -280,6 +280,23 @@ pub fn Playback.provoke(edit self, mishap: Mishap) -> Interruption {
 
 // What has been shown can't be changed, so the morning goes back to a mark that it has passed.
 pub fn Playback.take_back(edit self) -> Interruption {
+  claim stays_together(old self, self, result) and keeps_its_silence(old self, self)
+  claim loses_last_mark(old @kept.meddling, @kept.meddling)
+  claim mark_count(@kept.meddling) == max(0, mark_count(old @kept.meddling) - 1)
+  claim @phase == old @phase or (old @phase == :finished and @phase == :paused)
+  claim if old @kept.last_mark() is some(mark) {
+    @position == min(old @position, mark.step * @kept.morning.plan.step_ms)
+      and (result == :goes_on) == (mark.step >= old @kept.morning.steps.size)
+  } else {
+    identical(self, old self) and result == :goes_on
+  }
+
+  // The morning's own mishaps are booked in its plan, and nothing behind the picture is rewritten.
+  claim identical(@kept.morning.plan, old @kept.morning.plan)
+  claim every i, step in old @kept.morning.steps {
+    if i * @kept.morning.plan.step_ms < @position { identical(@kept.morning.steps[i], step) }
+  }
+
   mark = @kept.last_mark() else return :goes_on
   var kept = @kept
   kept.take_back()

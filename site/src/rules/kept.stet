@@ -100,6 +100,25 @@ pub spec fn takes_over(before: KeptMorning, after: KeptMorning) -> Bool {
   }
 }
 
+spec fn is_last_marked(meddling: [Presses], moment: Size) -> Bool {
+  every step, presses in meddling {
+    (if step == moment { presses != Presses {} }) and (if step > moment { presses == Presses {} })
+  }
+}
+
+// The last marked moment loses its mishap, or else all its sprinkles. No other moment changes.
+pub spec fn loses_last_mark(before: [Presses], after: [Presses]) -> Bool {
+  after.size == before.size and every step, presses in before {
+    left = if presses.mishap is none { none } else { presses.sprinkles }
+    after[step] == if is_last_marked(before, step) { Presses { sprinkles: left } } else { presses }
+  }
+}
+
+pub spec fn mark_count(meddling: [Presses]) -> Int {
+  meddling.count(presses => presses.sprinkles is not none)
+    + meddling.count(presses => presses.mishap is not none)
+}
+
 pub fn no_meddling(plan: Plan) -> List<Presses> { List.filled(plan.length() + 1, Presses {}) }
 
 pub fn KeptMorning.new(seed: Seed) -> KeptMorning {
@@ -198,6 +217,15 @@ pub fn KeptMorning.provoke(edit self, mishap: Mishap) {
 
 // Of two marks at one moment, the mishap counts as the later.
 pub fn KeptMorning.last_mark(self) -> Mark? {
+  claim (result is none) == (every presses in @meddling { presses == Presses {} })
+  claim if result is some(mark) {
+    mark.step < @meddling.size and is_last_marked(@meddling, mark.step) and match mark.kind {
+      :mishap(mishap) => @meddling[mark.step].mishap == mishap
+      :sprinkles(tooth) =>
+        @meddling[mark.step].mishap is none and @meddling[mark.step].sprinkles?.tooth == tooth
+    }
+  }
+
   step = try @meddling.find_last_where(presses => presses != Presses {})
   presses = @meddling[step]
   if presses.mishap is some(mishap) { return Mark { step, kind: :mishap(mishap) } }
@@ -206,6 +234,14 @@ pub fn KeptMorning.last_mark(self) -> Mark? {
 
 // Removes the last mark. If the morning has had it, the steps from there on go too.
 pub fn KeptMorning.take_back(edit self) {
+  claim loses_last_mark(old @meddling, @meddling) and identical(@morning.plan, old @morning.plan)
+  claim mark_count(@meddling) == max(0, mark_count(old @meddling) - 1)
+  claim if old @last_mark() is some(mark) {
+    @morning.steps.size == max(1, min(mark.step, old @morning.steps.size))
+  }
+
+  claim every i, step in @morning.steps { identical(step, old @morning.steps[i]) }
+
   mark = @last_mark() else return
   var meddling = @meddling
   match mark.kind {
@@ -219,6 +255,13 @@ pub fn KeptMorning.take_back(edit self) {
 
   // Sprinkles that the morning has had stay on their tooth, and aren't there to be taken over.
   if @is_caught_up or mark.step < @morning.steps.size { again.catch_up() }
+  spec seed = @morning.plan.seed
+  spec staying = again.morning.steps.size
+  proof later_meddling_changes_nothing(seed, @meddling, again.meddling, min(mark.step, staying))
+  prove every i in 0..staying { identical(again.morning.steps[i], @morning.steps[i]) } by {
+    earlier_steps_stay(seed, @meddling, staying, @morning.steps.size, i)
+  }
+
   self = again
 }
 
