@@ -86,6 +86,7 @@ held to the same proofs as any other.
 | The sound keeps with the picture. | The cues are the steps of the morning that's on show, in order and with none left out. Each is timed by the picture's clock, at least 70 ms ahead on top of the speaker's latency. None is given while paused or muted, and only Mute unmutes. A cue says when the clock was put back before it. Each press either leaves the earlier cues right, or asks for them to be dropped. | The page draws the instant that this clock gives, passes the cues on, and drops them when asked. Web Audio plays each note in tune and within 50 ms of its touch, also after a slow skip, a stall, a pause or a new morning. Pause and Mute silence it within 80 ms, plus the latency. |
 | A kept morning plays as it first did. | Two mornings with the same seed and the same kept meddling have the same steps. Skips, replays, pauses, mutes and frames leave what's kept as it was. | The photograph is the same too. The marks and their count match what's kept. |
 | Meddling takes over. | The last sprinkle before each step is kept there, and so is each mishap that's accepted. What came before stays, and whatever was kept for a later step is dropped. A refused press changes nothing. | What was kept for that very step is dropped too, unless the viewer has only just done it. |
+| **Take it back** takes one mark. | The latest marked moment loses its mishap, or else all its sprinkles, and no other moment changes. With no mark, nothing changes. The morning's own mishaps stay booked. The picture keeps its place, or goes back to the mark if it has passed it, and every step before that place stays the same. It never starts the march or changes Mute, and leaves the cues alone unless the mark's step was already composed. | The toast names what went. The marks, the count, the address and the saved file follow, with no step in the history. What's left reads back from its address. A print that came after the mark is put away, until it's taken again. |
 | The address holds it. | The meddling is spelled in at most 1,852 characters. | The busiest takes under 1,400, and it reads back the same. What can't be read, or no viewer could have done, is set aside. The address keeps up with the presses, and Back and Forward find each morning. |
 | The saved march is the one that plays. | The morning that's recorded is complete, and has every step that was already composed. | The file has its notes, pop and shutter in tune and on time, and a second more for the echo. Its first four seconds match the speaker's samples. If it would clip, all of it is turned down. A failure is reported. |
 
@@ -104,8 +105,9 @@ These rules of the layout are only tested:
 - "Pop!" is clear of the title and the gauge at each turn, and of the leaping tooth when unturned.
 - In each of the 23 windows, the open photograph shows the whole print and all its buttons without
   scrolling.
-- **Copy link** and **Leave it alone** share the stave's row, and so take no room from the model,
-  the four buttons or the mishaps. A toast lies on the gauge, clear of the crowns.
+- **Copy link**, **Leave it alone** and **Take it back** share the stave's row, and so take no room
+  from the model, the four buttons or the mishaps. Under 1,024 wide, **Take it back** is an icon
+  alone. A toast lies on the gauge, clear of the crowns.
 
 The scripts in site/test record Chromium's own Web Audio on a clock that they move by hand, with a
 simulated latency. One more test uses a real AudioContext, and only asks for sound and silence.
@@ -123,6 +125,8 @@ Where the checks stop:
 - A press reaches the morning at the first step that hasn't been composed, about half a second on.
   In a replay, sprinkles appear when that step is composed, so a little sooner or later than they
   first did. The steps themselves are the same.
+- Taking back a mark that's already on its way to the speaker restarts the sound at the next step, as
+  **Carry on** does, so a note that's ringing is cut short.
 - Of several sprinkles within one step, the tongue only finds the last. They share one mark, and up
   to 26 of them are counted.
 - Browsers limit how often the address may change. After some dozens of quick presses, it's written
@@ -144,6 +148,6 @@ Where the checks stop:
 | views/ | The stage, the stave, the gauge, the photograph and the controls. |
 
 It uses Stet's look, icons, dialog, toasts, shortcuts and gestures. It leaves out tooltips, since all
-but two buttons show their names and the other two are the usual icons. It renders sound a step at a
-time in place of using `sound.keep`, which needs https. It writes the WAV itself, since this copy of
-Stet has no extra/audio.
+but three buttons always show their names and those three are the usual icons. It renders sound a
+step at a time in place of using `sound.keep`, which needs https. It writes the WAV itself, since this
+copy of Stet has no extra/audio.
