@@ -65,30 +65,33 @@ camera holds still.
 
 ## The rules
 
-The proofs hold for every seed and whatever the viewer does. They're about the morning's steps, in
-site/src/rules, and about when each step is shown and cued for the speaker, in
-site/src/playback.stet. What's then drawn and heard is only tested, and so is that the code doesn't
-panic. That a skip stays within the morning is checked at run time. A morning from an address is
-held to the same proofs as any other.
+A morning is made of steps, each an eighth note of just under a fifth of a second. The page composes
+each step about half a second before it's shown, and sends it to the speaker.
+
+The proofs hold for every morning, whatever the viewer does and whatever address it came from. They're
+about what happens in each step (site/src/rules), and when it's shown and sent
+(site/src/playback.stet). For every rule, the rest is only tested: that a button or key does its job,
+what's drawn, heard and saved, and that the code doesn't panic. That a skip stays within the morning
+is checked at run time.
 
 | Rule | Proved | Only tested |
 |-|-|-|
-| Every melody note comes from a touch. | There's a note exactly when there's a touch, at that tooth's pitch in a major scale, and at least a step long. Each bar from the march's start to the pop, and from the triumph's start to its coda, begins with one, unless the tongue is ducking a mishap. | The note is heard. The band never carries the tune. |
-| The touch is visible. | Once the playback is told that the model is covered, nothing is cued until it's told otherwise. | An open dialog or a hidden tab tells it so. The tongue is drawn on that tooth, on the canvas, as the note begins. At least a third of its tip and of the crown show past the mishaps, the leaning tooth and the rest of the model. The title, gauge, caption and print keep off the crowns in 23 windows, from 320 by 454 and 568 by 270 up. The print covers them as it lands, but that's over before the melody returns. Scrolling leaves the model in sight. |
-| The sourness matches the lean. | The bend that's handed to the synthesizer is three cents to a degree, and the lean never jumps between steps. | The tooth and the gauge are drawn at that lean. The samples measure that far out of tune, even for a note that's still ringing. |
+| Every melody note comes from a touch. | There's a note exactly when there's a touch, at that tooth's pitch in a major scale, and at least a step long. Each bar begins with one, from the end of the opening drums to the pop and from the march's return to its coda, unless the tongue is ducking a mishap. | The note is heard. The band never carries the tune. |
+| The touch is visible. | While the model counts as covered, the morning waits and nothing is sent to the speaker. | An open dialog or a hidden tab counts as covering it. The tongue is drawn on that tooth, on the canvas, as the note begins. At least a third of its tip and of the crown show past the mishaps, the leaning tooth and the rest of the model. The title, gauge, caption and print keep off the crowns in 23 windows, from 320 by 454 and 568 by 270 up. The print covers them as it lands, but that's over before the melody returns. Scrolling leaves the model in sight. |
+| The sourness matches the lean. | The sourness is worked out as three cents for each degree of lean, and the lean never jumps between steps. | The tooth and the gauge are drawn at that lean. The loose tooth sounds that far out of tune, even in a note that's still ringing. |
 | Every touch loosens it further. | Each touch of the loose tooth loosens it, and so does each mishap that strikes it. Nothing else changes its looseness. | It leans further as it loosens. |
 | The arrows show where the tongue is tempted. | The tongue only goes to a tooth that was tempting it a step before. | That tooth has an arrow, and a stronger pull has a thicker one. |
 | The tune grows obsessed. | | Left alone, all 9,999 mornings play over half of the last strain before the countdown on the loose tooth. |
-| An apple and a sneeze make matters worse. | Both strike before the countdown. Mishaps come one at a time, each plays out in full, and none is under way from the countdown on. | They're seen and heard as they strike. One that the viewer asks for comes promptly. |
-| The tooth drops just before the shutter. | It stays in until the pop, and is out from then on. The timetable has "three, two, one", the pop, each stair and then the shutter, at most 2.5 seconds after the pop. The playback doesn't finish before the morning's end. | The fall, the flash and their sounds keep to that timetable. Nothing that's done after the shutter changes the photograph. |
+| An apple and a sneeze make matters worse. | Both strike before the countdown. Mishaps come one at a time, each plays out in full, and none is under way from the countdown on. | They're seen and heard as they strike. One that the viewer asks for is accepted when there's room, and comes promptly. |
+| The tooth drops just before the shutter. | It stays in until the pop, and is out from then on. The timetable has "three, two, one", the pop, each stair and then the shutter, at most 2.5 seconds after the pop. The morning never ends early. | The fall, the flash and their sounds keep to that timetable. Nothing that's done after the shutter changes the photograph. |
 | The whole fall can be seen. | | In those 23 windows, for each loose tooth and either lean, the tooth stays on the canvas and clear of the title and the gauge from the pop to the shutter, unturned and at the furthest turns. The caption is tried at each of those turns, with one tooth and lean for each. Once the print has landed, at least half of the fallen tooth shows, with the model unturned. |
 | Afterward its place only whistles. | After the pop, every note there is a whistle, and no other note ever is. Every triumph has at least five. | The whistle is in tune, with nothing of the tooth's sound left in it. |
-| The sound keeps with the picture. | The cues are the steps of the morning that's on show, in order and with none left out. Each is timed by the picture's clock, at least 70 ms ahead on top of the speaker's latency. None is given while paused or muted, and only Mute unmutes. A cue says when the clock was put back before it. Each press either leaves the earlier cues right, or asks for them to be dropped. | The page draws the instant that this clock gives, passes the cues on, and drops them when asked. Web Audio plays each note in tune and within 50 ms of its touch, also after a slow skip, a stall, a pause or a new morning. Pause and Mute silence it within 80 ms, plus the latency. |
-| A kept morning plays as it first did. | Two mornings with the same seed and the same kept meddling have the same steps. Skips, replays, pauses, mutes and frames leave what's kept as it was. | The photograph is the same too. The marks and their count match what's kept. |
-| Meddling takes over. | The last sprinkle before each step is kept there, and so is each mishap that's accepted. What came before stays, and whatever was kept for a later step is dropped. A refused press changes nothing. | What was kept for that very step is dropped too, unless the viewer has only just done it. |
-| **Take it back** takes one mark. | The latest marked moment loses its mishap, or else all its sprinkles, and no other moment changes. With no mark, nothing changes. The morning's own mishaps stay booked. The picture keeps its place, or goes back to the mark if it has passed it, and every step before that place stays the same. It never starts the march or changes Mute, and leaves the cues alone unless the mark's step was already composed. | The toast names what went. The marks, the count, the address and the saved file follow, with no step in the history. What's left reads back from its address. A print that came after the mark is put away, until it's taken again. |
-| The address holds it. | The meddling is spelled in at most 1,852 characters. | The busiest takes under 1,400, and it reads back the same. What can't be read, or no viewer could have done, is set aside. The address keeps up with the presses, and Back and Forward find each morning. |
-| The saved march is the one that plays. | The morning that's recorded is complete, and has every step that was already composed. | The file has its notes, pop and shutter in tune and on time, and a second more for the echo. Its first four seconds match the speaker's samples. If it would clip, all of it is turned down. A failure is reported. |
+| The sound keeps with the picture. | As the morning plays, its steps are sent to the speaker in order, with none left out. Each is timed to be heard as it's shown, and is sent at least 70 ms ahead, plus the speaker's latency. If one would be late, the picture and the sound both wait for it. Nothing is sent while paused or muted, and only Mute unmutes. If a press makes what was sent wrong, the speaker is told to drop it. | The picture keeps to those times, and the speaker drops what it's told to. Web Audio plays each note in tune and within 50 ms of its touch, also after a slow skip, a stall, a pause or a new morning. Pause and Mute silence it within 80 ms, plus the latency. |
+| A kept morning plays as it first did. | Two mornings with the same number and the same kept meddling have the same steps. Playing, skipping, replaying, pausing and muting don't change what's kept. | The photograph is the same too. The marks and their count match what's kept. |
+| Meddling takes over. | A sprinkle or an accepted mishap is kept at the next step to be composed. Meddling at earlier steps stays, and meddling at later steps is dropped. A refused press changes nothing. | Which presses for a mishap are refused. A sprinkle and a mishap that are pressed within one step are both kept. In a replay, the old meddling at that same step is dropped. |
+| **Take it back** takes one mark. | The latest marked moment loses its mishap, or else all its sprinkles, and no other moment changes. With no mark, nothing changes. The morning's own mishaps stay booked. The picture keeps its place, or goes back to the mark if it has passed it, and every step before that place stays the same. It never starts the march or changes Mute. It only interrupts the sound if the mark's step was already composed. | The toast names what went. The marks, the count, the address and the saved file follow, with no step in the history. What's left reads back from its address. A print that came after the mark is put away, until it's taken again. |
+| The address holds it. | Only its length: the meddling takes at most 1,852 characters. | An address opens the morning that it was copied from. The busiest meddling takes under 1,400 characters. What can't be read, or no viewer could have done, is set aside. The address keeps up with the presses, and Back and Forward find each morning. |
+| The saved march is the one that plays. | The morning to be saved runs to its end, and matches the one on show as far as that has been composed. | The rest of it has the meddling that's still to come. The file has its notes, pop and shutter in tune and on time, and a second more for the echo. Its first four seconds match the speaker's samples. If it would clip, all of it is turned down. A failure is reported. |
 
 These rules of the layout are only tested:
 
