@@ -59,3 +59,65 @@ Both are as README.md describes them, but can cost a viewer something.
 Two slips, made in a scratch copy, left all 133 claims proved: saving the march without the meddling
 that's still to come, and refusing every mishap once the march is under way. The program has neither
 fault, and has tests for both. They're only tested, and not proved.
+
+## 2027-01-08, a second look, at 1d50d10
+
+One new bug, and three questions for the owner. The code hasn't changed, so the review above still
+stands. This one looked at what the browser and the device can do to the page. It used the released
+page in headless Chromium, with no real graphics card, sound card, phone or screen reader.
+
+### The bug: after a graphics reset the pictures stay blank, and the photograph saves as an empty file
+
+A browser empties its canvases when its graphics process restarts, as it can after a driver's reset
+or when a phone is short of memory. It then tells the page. I brought that about with DevTools'
+`Browser.crashGpuProcess`, and all four canvases got `contextlost` and then `contextrestored`. The
+results were the same with Chromium's default drawing and with SwiftShader.
+
+1. Open `?morning=7`, skip to Triumph, and let the morning end on the open photograph.
+2. Restart the graphics process, and wait six seconds.
+3. Press **Save the photograph**.
+
+**The right answer** is the model and the photograph as they were, and a file of that photograph, or
+else words that say it wasn't saved.
+
+**What it did:** the model, the print and the open photograph were all blank. It downloaded
+`picture-day-7.png`, 900 by 1,140, with every pixel transparent, and said nothing. Closing and
+opening the photograph brought that one picture back, but not the model or the print.
+
+After a reset before the start, the stage is bare green. **Start the march** brings back the teeth,
+the tongue and the figures, but they float with no building, stairs or desk for about 20 seconds,
+until the hiccup jolts the camera. **Play it again** floats in the same way.
+
+### For the owner to decide
+
+- **Without a graphics card, the page stalls itself as the camera closes in.** README.md says that
+  a stall's touches may never be drawn. At 1,440 by 900 and double density, morning 7 left alone fell
+  from about 24 frames a second to 5 for the obsession's first three bars. In two whole mornings, one
+  and then two of those 13 notes were played with no frame of their touch. After a skip to Obsession,
+  the sound also had 9 gaps of up to 124 ms, there and as the camera drew back. A phone's window with
+  the processor slowed four times was worse. With reduced motion, or at single density and full
+  speed, every touch was drawn. SPEC.md asks for a visible touch for every note. Do such devices count?
+- **A very large sound buffer makes the march stumble.** README.md allows the sound card's clock
+  60 ms. I made Chromium's real AudioContext use a buffer of 171 ms, by `latencyHint`. In 20 seconds,
+  30 of 105 joins between steps had a gap or an overlap, of up to about 140 ms. With buffers of 10 to
+  93 ms, none had. I couldn't learn here whether a viewer's device would use one so large.
+- **A dark high-contrast theme hides some of the sheet.** Open `?morning=7&meddling=2w98aC160lz`
+  with forced colors. The apple's cross isn't on the chapters' bar, though **Take it back** goes by
+  those marks. The stave's prim notes are dark gray on black, and the loose tooth's button looks like
+  the others. Nothing promises this theme. Should the page support it?
+
+### Tried, with nothing wrong
+
+- **Saving.** The photograph during a save of the march, **Next, please!** during one, and **Stop**
+  over the open photograph on three phones' windows. With the server gone, the save said that it had
+  failed, and it worked once the server was back.
+- **Pointers and keys.** A drag that's let go over a button, and one that the photograph interrupts.
+  Swipes and two-finger taps on the teeth sprinkled nothing, and a tap after scrolling did. With
+  Ctrl, Alt or Meta held, the page left the browser's own keys alone.
+- **Dialogs.** 900 random clicks, Tabs, Enters, Escapes and keys gave no error, and the morning never
+  moved behind a dialog. It also waited behind a second real tab.
+- **Sound.** 160 skips in a row left no lasting load on the audio thread. After the AudioContext was
+  suspended in mid-march, muting and unmuting woke it.
+- **Settings.** Dark mode, default fonts of 20 and 24 pixels on a desktop, and the countdown in windows
+  from 1 by 1 to 3,000 by 100. On plain http, the march saved, and **Copy link** gave the right link
+  from an address with a tracker and a fragment.
