@@ -12,12 +12,6 @@ It's written in Stet, whose pages are experimental. It has only been tried in Ch
     stet prove
     stet release        # writes the site to site/dist
 
-## A question for the owner
-
-What should **Take it back** do when the mark has already played? For now, the morning goes back to
-that mark's moment. If it stayed where it was, the tooth would tighten, a mishap could vanish halfway,
-and a photograph that had been taken would change, all of which the rules below forbid.
-
 ## What the owner has settled
 
 - Sprinkles may hold back the obsession. A viewer who clicks at every note has earned that, and the
@@ -31,6 +25,11 @@ and a photograph that had been taken would change, all of which the rules below 
   meddling, silent and waiting at the start.
 - One press of **Take it back** takes away one mark, and all the other meddling stays at its moment.
   The morning's own three mishaps are never taken back.
+- Taking back a mark that has played goes back to its moment, however far that is. It needs no
+  warning, and a ringing note may be cut short.
+- A sound buffer over about 90 ms may make the march stumble. That's accepted as a limit.
+- Two rules may stay only tested: that a saved march has the meddling that's still to come, and which
+  presses for a mishap are refused.
 
 ## Using it
 
@@ -122,7 +121,8 @@ Where the checks stop:
   it, not by ear.
 - The layout is only measured in the fonts that the tests' Chromium has, and no real screen reader
   has been tried.
-- The speaker lets the sound card's clock stray 60 ms from the screen's before it corrects that.
+- The speaker lets the sound card's clock stray 60 ms from the screen's before it corrects that. So
+  with a sound buffer over about 90 ms, the march may stumble.
 - About half a second of sound is sent ahead. If the page stalls, that plays on, and its touches
   may never be drawn. The two meet again at the next step that's sent.
 - A press reaches the morning at the first step that hasn't been composed, about half a second on.
