@@ -7,6 +7,7 @@ import { tmpdir } from "node:os";
 import { delimiter, extname, join } from "node:path";
 
 const types = { ".html": "text/html", ".js": "text/javascript", ".css": "text/css" };
+const phone = [400, 700, 1];
 
 async function serve(site) {
   const server = createServer((request, response) => {
@@ -62,7 +63,7 @@ export async function launch(site) {
   }
 
   // `prepare(options)` runs in the page, before the page's own scripts.
-  async function open(address, prepare, options = {}) {
+  async function open(address, prepare, options = {}, [width, height, density] = phone) {
     const { targetId } = await send("Target.createTarget", { url: "about:blank" });
     const { sessionId } = await send("Target.attachToTarget", { targetId, flatten: true });
     const tell = (method, params) => send(method, params, sessionId);
@@ -94,8 +95,8 @@ export async function launch(site) {
       }
     }
 
-    const phone = { width: 400, height: 700, deviceScaleFactor: 1, mobile: false };
-    await tell("Emulation.setDeviceMetricsOverride", phone);
+    const screen = { width, height, deviceScaleFactor: density, mobile: false };
+    await tell("Emulation.setDeviceMetricsOverride", screen);
     await tell("Page.enable");
     await tell("Page.addScriptToEvaluateOnNewDocument", { source: callOf(prepare, [options]) });
     await tell("Page.navigate", { url: `http://127.0.0.1:${server.address().port}${address}` });

@@ -1,11 +1,11 @@
 // This runs in the page. It gives the page an OfflineAudioContext, so that Chromium's own Web Audio
 // renders every sample, and it moves that clock and the screen's together, by hand. A recording is
 // then the same however busy the machine is. Times are in milliseconds.
-export function buildStudio({ latency = 0, wakingTime = 0, rate = 48000 }) {
+export function buildStudio({ latency = 0, wakingTime = 0, rate = 48000, seconds = 20, slowness = 0 }) {
   const frameTime = 32;
-  const context = new OfflineAudioContext(2, 20 * rate, rate);
-  let now = 0, awakeAt = Infinity, rendering = null, callbacks = [];
-  const frames = [];
+  const context = new OfflineAudioContext(2, seconds * rate, rate);
+  let now = 0, awakeAt = Infinity, rendering = null, callbacks = [], paintingTime = 0;
+  const frames = [], sounds = [];
 
   const resume = context.resume.bind(context);
   const render = () => (rendering ? resume() : (rendering = context.startRendering()));
@@ -31,6 +31,21 @@ export function buildStudio({ latency = 0, wakingTime = 0, rate = 48000 }) {
   let draws = 0;
   crypto.getRandomValues = (numbers) => numbers.fill(++draws);
 
+  const { start } = AudioBufferSourceNode.prototype;
+  AudioBufferSourceNode.prototype.start = function (at) {
+    sounds.push({ from: 1000 * at, to: 1000 * (at + this.buffer.duration) });
+    start.call(this, at);
+  };
+
+  // Painting holds up the next frame. A slowness of 1 is a laptop with no graphics card: at 1,440 by
+  // 900 and double density, it manages 17 frames a second, and 4 while the camera moves.
+  const { clearRect } = CanvasRenderingContext2D.prototype;
+  CanvasRenderingContext2D.prototype.clearRect = function (x, y, width, height) {
+    const perMegapixel = this.canvas.id === "model" ? 9 : 40;
+    paintingTime += Math.round(slowness * (20 + (perMegapixel * width * height) / 1e6));
+    clearRect.call(this, x, y, width, height);
+  };
+
   const settle = () => new Promise((done) => setTimeout(done));
 
   // Time passes, and the page gets no frames.
@@ -44,7 +59,8 @@ export function buildStudio({ latency = 0, wakingTime = 0, rate = 48000 }) {
 
   // A frame that was held up still carries the time at which it was due.
   async function frame(lateness = 0) {
-    await stall(frameTime + lateness);
+    await stall(Math.max(frameTime, paintingTime) + lateness);
+    paintingTime = 0;
     for (const callback of callbacks.splice(0)) callback(now - lateness);
     await settle();
     frames.push({ time: now, ...look() });
@@ -81,5 +97,5 @@ export function buildStudio({ latency = 0, wakingTime = 0, rate = 48000 }) {
     return { frames, latency, rate, samples: btoa(bytes.join("")) };
   }
 
-  window.studio = { stall, frame, watch, finish };
+  window.studio = { stall, frame, watch, finish, frames, sounds };
 }

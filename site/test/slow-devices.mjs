@@ -1,0 +1,41 @@
+#!/usr/bin/env node
+// Plays the built page on devices that are slow to paint, and looks for each note's touch.
+import assert from "node:assert/strict";
+import { test } from "node:test";
+import { browser } from "./support/listening.mjs";
+import { buildStudio } from "./support/studio.mjs";
+
+const laptop = [1440, 900, 2];
+
+// Presses a button, and watches until something matches `ending`.
+async function watch(tab, label, ending) {
+  const start = await tab.run(() => studio.watch(600));
+  await tab.click(label);
+  await tab.run(async (ending) => {
+    while (!document.querySelector(ending)) await studio.frame();
+  }, ending);
+  return { start, ...(await tab.run(() => ({ frames: studio.frames, sounds: studio.sounds }))) };
+}
+
+// The notes, by number, that were written on the stave after `from` with no frame of their touch.
+function unseenNotes(frames, from) {
+  const first = frames.findLast((frame) => frame.time <= from).noteCount + 1;
+  const notes = Array.from({ length: frames.at(-1).noteCount - first + 1 }, (_, i) => first + i);
+  assert.ok(notes.length > 0);
+  return notes.filter((note) => !frames.some((it) => it.noteCount === note && it.tooth >= 0));
+}
+
+// The times after `from` at which a step's sound doesn't begin just as the last one's ends.
+function gaps(sounds, from) {
+  assert.ok(sounds.at(-1).from > from);
+  const isApart = (sound, i) => i > 0 && Math.abs(sound.from - sounds[i - 1].to) > 0.01;
+  return sounds.filter(isApart).map((sound) => sound.from).filter((time) => time > from);
+}
+
+test("with no graphics card, each note of the obsession is seen, and the sound has no gap", async () => {
+  const tab = await browser.open("/?morning=7", buildStudio, { slowness: 1 }, laptop);
+  const { start, frames, sounds } = await watch(tab, "Skip to Obsession", ".teeth .gone");
+  await tab.close();
+  const from = start + 1000;
+  assert.deepEqual({ unseen: unseenNotes(frames, from), gaps: gaps(sounds, from) }, { unseen: [], gaps: [] });
+});
