@@ -39,3 +39,37 @@ test("with no graphics card, each note of the obsession is seen, and the sound h
   const from = start + 1000;
   assert.deepEqual({ unseen: unseenNotes(frames, from), gaps: gaps(sounds, from) }, { unseen: [], gaps: [] });
 });
+
+// The fastest morning, from its last mishap until the march has returned. That has every way in which
+// the camera moves: it's jolted, closes in, follows the fall and draws back.
+async function watchTheCameraWork(slowness, screen) {
+  const tab = await browser.open("/?morning=22", buildStudio, { slowness, seconds: 45 }, screen);
+  const lastMishap = await tab.run(() => document.querySelectorAll(".chapters button")[3].ariaLabel);
+  const seen = await watch(tab, lastMishap, ".note.whistle ~ .note.whistle");
+  const outcome = await tab.run(() => ({
+    notes: [...document.querySelectorAll(".note")].map((note) => note.outerHTML),
+    photograph: document.querySelector(".print canvas").toDataURL(),
+  }));
+  await tab.close();
+  return { ...seen, outcome };
+}
+
+let onAFastDevice;
+
+test("a device that keeps up has a pixel of the model for each of its own, throughout", async () => {
+  const { frames, outcome } = await watchTheCameraWork(0.2, laptop);
+  assert.deepEqual(new Set(frames.flatMap((frame) => frame.widths)), new Set([2880]));
+  onAFastDevice = outcome;
+});
+
+for (const [slowness, screen] of [[1, [1920, 1000, 2]], [2, laptop], [2, [1920, 1000, 1]], [2.5, [390, 664, 3]]]) {
+  test(`at a slowness of ${slowness} and ${screen.join(" by ")}, the whole morning is seen and heard`, async () => {
+    const { start, frames, sounds, outcome } = await watchTheCameraWork(slowness, screen);
+    assert.deepEqual(unseenNotes(frames, start + 1000), []);
+
+    // The mishap has jolted the camera by then.
+    assert.deepEqual(gaps(sounds, start + 5000), []);
+    assert.deepEqual(outcome.notes, onAFastDevice.notes);
+    assert.ok(outcome.photograph === onAFastDevice.photograph, "it's a different photograph");
+  });
+}

@@ -46,6 +46,14 @@ export function buildStudio({ latency = 0, wakingTime = 0, rate = 48000, seconds
     clearRect.call(this, x, y, width, height);
   };
 
+  // Where that time is simulated, really painting the stage would only slow the test.
+  for (const name of slowness > 0 ? ["fill", "stroke", "fillText"] : []) {
+    const draw = CanvasRenderingContext2D.prototype[name];
+    CanvasRenderingContext2D.prototype[name] = function (...args) {
+      if (!this.canvas.matches("#model, #backdrop")) draw.apply(this, args);
+    };
+  }
+
   const settle = () => new Promise((done) => setTimeout(done));
 
   // Time passes, and the page gets no frames.
@@ -79,6 +87,7 @@ export function buildStudio({ latency = 0, wakingTime = 0, rate = 48000, seconds
       timbre: ["prim", "sour", "whistle"].find((name) => notes.at(-1)?.classList.contains(name)),
       cents: way === "flat" ? -cents : +cents,
       isFlashing: corner.data[3] > 100,
+      widths: [...document.querySelectorAll("#model, #backdrop")].map((canvas) => canvas.width),
     };
   }
 
