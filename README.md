@@ -62,6 +62,10 @@ The ⓘ button lists the keys. The morning waits while its tab is hidden or a di
 up to a second and a half while the speaker wakes. If your device asks for reduced motion, the
 camera holds still.
 
+If a device can't keep up, the model is painted more coarsely. While the march plays, two frames in
+three that take over 120 ms halve its sharpness, at most twice, or once on a screen of under double
+density. It sharpens again after eight frames in a row of under 30 ms with the camera moving.
+
 ## The rules
 
 A morning is made of steps, each an eighth note of just under a fifth of a second. The page composes
@@ -77,6 +81,7 @@ is checked at run time.
 |-|-|-|
 | Every melody note comes from a touch. | There's a note exactly when there's a touch, at that tooth's pitch in a major scale, and at least a step long. Each bar begins with one, from the end of the opening drums to the pop and from the march's return to its coda, unless the tongue is ducking a mishap. | The note is heard. The band never carries the tune. |
 | The touch is visible. | While the model counts as covered, the morning waits and nothing is sent to the speaker. | An open dialog or a hidden tab counts as covering it. The tongue is drawn on that tooth, on the canvas, as the note begins. At least a third of its tip and of the crown show past the mishaps, the leaning tooth and the rest of the model. The title, gauge, caption and print keep off the crowns in 23 windows, from 320 by 454 and 568 by 270 up. The print covers them as it lands, but that's over before the melody returns. Scrolling leaves the model in sight. |
+| A slow device loses nothing. | | Within the limit below, each note has a frame in its step and the sound has no gap, through every move of the camera. The notes and the photograph are a fast device's, and the fall is the same to scale. A device that keeps up stays sharp, even through a stall. |
 | The sourness matches the lean. | The sourness is worked out as three cents for each degree of lean, and the lean never jumps between steps. | The tooth and the gauge are drawn at that lean. The loose tooth sounds that far out of tune, even in a note that's still ringing. |
 | Every touch loosens it further. | Each touch of the loose tooth loosens it, and so does each mishap that strikes it. Nothing else changes its looseness. | It leans further as it loosens. |
 | The arrows show where the tongue is tempted. | The tongue only goes to a tooth that was tempting it a step before. | That tooth has an arrow, and a stronger pull has a thicker one. |
@@ -113,6 +118,7 @@ These rules of the layout are only tested:
 
 The scripts in site/test record Chromium's own Web Audio on a clock that they move by hand, with a
 simulated latency. One more test uses a real AudioContext, and only asks for sound and silence.
+One charges that clock for each pixel that's painted, to stand in for a slow device.
 Others listen to the saved file, and try the browser's own history and a clipboard that refuses.
 
 Where the checks stop:
@@ -125,6 +131,14 @@ Where the checks stop:
   with a sound buffer over about 90 ms, the march may stumble.
 - About half a second of sound is sent ahead. If the page stalls, that plays on, and its touches
   may never be drawn. The two meet again at the next step that's sent.
+- A device has to paint the coarsest model six times a second while the camera moves. On a slower
+  one, some notes have no visible touch, and under four times a second the sound has gaps. Chromium's
+  default drawing with no graphics card is well within that, but forced onto SwiftShader it isn't.
+  Under about 17 frames a second, a short note's frame may show the tongue already leaving the tooth,
+  which is still lit.
+- The page needs two slow frames for each halving, and those can cost a note or leave a gap. Played
+  from the start, they come at the first jolt, while the tongue is ducking. After a skip to Obsession,
+  they take about a second at four frames a second, and longer on a slower device.
 - A press reaches the morning at the first step that hasn't been composed, about half a second on.
   In a replay, sprinkles appear when that step is composed, so a little sooner or later than they
   first did. The steps themselves are the same.

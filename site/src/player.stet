@@ -14,6 +14,7 @@ var is_link_set_aside = has_lost_meddling(@show.kept)
 pub live kept_morning = @show.kept
 pub live morning = @show.kept.morning
 pub live phase = @show.phase
+pub live is_moving = @phase == :playing and not @show.is_covered
 pub live is_muted = @show.is_muted
 pub live now = @show.instant()
 pub live must_explain_link = @is_link_set_aside and @phase == :ready

@@ -40,36 +40,40 @@ test("with no graphics card, each note of the obsession is seen, and the sound h
   assert.deepEqual({ unseen: unseenNotes(frames, from), gaps: gaps(sounds, from) }, { unseen: [], gaps: [] });
 });
 
-// The fastest morning, from its last mishap until the march has returned. That has every way in which
-// the camera moves: it's jolted, closes in, follows the fall and draws back.
-async function watchTheCameraWork(slowness, screen) {
+// Plays the fastest morning from one of its chapters until the march has returned.
+async function playFrom(chapter, slowness, screen) {
   const tab = await browser.open("/?morning=22", buildStudio, { slowness, seconds: 45 }, screen);
-  const lastMishap = await tab.run(() => document.querySelectorAll(".chapters button")[3].ariaLabel);
-  const seen = await watch(tab, lastMishap, ".note.whistle ~ .note.whistle");
+  const label = await tab.run((i) => document.querySelectorAll(".chapters button")[i].ariaLabel, chapter);
+  const seen = await watch(tab, label, ".note.whistle ~ .note.whistle");
   const outcome = await tab.run(() => ({
     notes: [...document.querySelectorAll(".note")].map((note) => note.outerHTML),
     photograph: document.querySelector(".print canvas").toDataURL(),
   }));
   await tab.close();
-  return { ...seen, outcome };
+  return { ...seen, ...outcome };
 }
 
-let onAFastDevice;
+// From the last mishap on, the camera makes every move that it has. It's jolted, closes in, follows
+// the fall and draws back.
+const [lastMishap, triumph] = [3, 6];
+const fast = 0.2;
 
 test("a device that keeps up has a pixel of the model for each of its own, throughout", async () => {
-  const { frames, outcome } = await watchTheCameraWork(0.2, laptop);
+  const { frames } = await playFrom(lastMishap, fast, laptop);
   assert.deepEqual(new Set(frames.flatMap((frame) => frame.widths)), new Set([2880]));
-  onAFastDevice = outcome;
 });
 
 for (const [slowness, screen] of [[1, [1920, 1000, 2]], [2, laptop], [2, [1920, 1000, 1]], [2.5, [390, 664, 3]]]) {
-  test(`at a slowness of ${slowness} and ${screen.join(" by ")}, the whole morning is seen and heard`, async () => {
-    const { start, frames, sounds, outcome } = await watchTheCameraWork(slowness, screen);
+  test(`at a slowness of ${slowness} and ${screen.join(" by ")}, the same morning is seen and heard`, async () => {
+    const { start, frames, sounds, notes, photograph } = await playFrom(lastMishap, slowness, screen);
     assert.deepEqual(unseenNotes(frames, start + 1000), []);
 
     // The mishap has jolted the camera by then.
     assert.deepEqual(gaps(sounds, start + 5000), []);
-    assert.deepEqual(outcome.notes, onAFastDevice.notes);
-    assert.ok(outcome.photograph === onAFastDevice.photograph, "it's a different photograph");
+
+    // The screen is the same, since Chromium's lettering goes by its density.
+    const onAFastDevice = await playFrom(triumph, fast, screen);
+    assert.deepEqual(notes, onAFastDevice.notes);
+    assert.ok(photograph === onAFastDevice.photograph, "it's a different photograph");
   });
 }

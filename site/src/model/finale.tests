@@ -1,3 +1,4 @@
+import ../layouts { corners_in }
 import ../rules/mornings { played }
 import ../rules/plan { Seed }
 import ./sketches { blank_sketch, words_on }
@@ -69,4 +70,27 @@ test "a speck over any corner of the tooth, at any moment of its fall, is in the
   for corner in layers[0] + layers[2] {
     expect is_in_the_way(space.area_around([camera.project(corner)], 0.0), now, camera)
   }
+}
+
+test "a coarser picture has the same fall, to scale" (seed: Seed, width: u8, height: u8, time: u8) {
+  (morning, share) = (played(seed), each(0.5, 0.25))
+  now = Instant(morning, F64(morning.plan.pop()) + F64(time % 48) / 4.0)
+  size = pixel(320.0 + 3.0 * F64(width), 200.0 + F64(height))
+  [sharp, coarse] = [1.0, share].map(scale => {
+    overhangs = [12.0, size.x - 180.0].map(left => Area {
+      left: scale * left,
+      top: scale * 12.0,
+      right: scale * (left + 168.0),
+      bottom: scale * 95.0,
+    })
+
+    var sketch = Sketch {
+      camera: viewpoint.camera(now, Orbit {}, size * scale, overhangs: overhangs),
+    }
+
+    draw_fallen_tooth(edit sketch, now.plan, now.since(now.plan.pop()), overhangs)
+    corners_in(sketch)
+  }) else panic("there are two")
+
+  expect not sharp.is_empty() and coarse == sharp.map(corner => corner * share)
 }

@@ -2,6 +2,7 @@
 import browser
 import extra/gestures
 import ../drawing/paint { paint }
+import ../drawing/sharpness { FrameCost, Sharpness }
 import ../drawing/space { Area, Camera, pixel }
 import ../model/finale
 import ../model/scene
@@ -12,10 +13,12 @@ import ../rules/teeth { Tooth }
 
 var orbit = Orbit {}
 var pointers = gestures.Pointers()
+var sharpness = Sharpness()
 var is_over_tooth = false
 pub var is_caption_in_the_way = false
 
 fn screen_density() -> F64 { min(window.device_pixel_ratio, 2.0) }
+fn painted_density() -> F64 { screen_density() * @sharpness.share(screen_density()) }
 
 // The place that's laid out for a card, even while the card has been moved out of sight.
 fn area_of(card: HTMLElement, density: F64) -> Area {
@@ -37,24 +40,37 @@ fn camera_for(width: F64, height: F64, density: F64) -> Camera {
   viewpoint.camera(player.now, @orbit, size, is_still: is_still, overhangs: overhangs(density))
 }
 
-// Gives the canvas a pixel for each of the screen's, and returns its camera.
-fn fit_to_screen(canvas: HTMLCanvasElement) -> Camera {
+// It's rounded before it's shrunk, so that a coarse picture is the sharp one exactly to scale.
+fn painted_length(on_page: Int) -> F64 {
   density = screen_density()
-  width = (F64(canvas.client_width) * density).to_int_clamped(1, 8000)
-  height = (F64(canvas.client_height) * density).to_int_clamped(1, 8000)
+  F64((F64(on_page) * density).to_int_clamped(1, 8000)) * @sharpness.share(density)
+}
+
+// Gives the canvas its share of the screen's pixels, and returns its camera.
+fn fit_to_screen(canvas: HTMLCanvasElement) -> Camera {
+  size = pixel(painted_length(canvas.client_width), painted_length(canvas.client_height))
+  (width, height) = (size.x.ceil().to_int_clamped(), size.y.ceil().to_int_clamped())
   if canvas.width != width { canvas.width = width }
   if canvas.height != height { canvas.height = height }
-  camera_for(F64(width), F64(height), density)
+  camera_for(size.x, size.y, painted_density())
 }
 
 fn keep_backdrop_painted(canvas: HTMLCanvasElement) {
   pen = canvas.get_context("2d") else return
-  var painted: Camera? = none
+  var painted: Camera? = none, last_frame: F64? = none
   loop {
     camera = fit_to_screen(canvas)
-    if painted != camera { paint(pen, scene.backdrop(camera)) }
+    has_camera_moved = painted != camera
+    if has_camera_moved { paint(pen, scene.backdrop(camera)) }
     painted = camera
-    _ = await Window.next_frame()
+    frame = await Window.next_frame()
+
+    // A browser paints after the page's own work, so only the next frame tells what that cost.
+    if last_frame is some(last) and player.is_moving {
+      @sharpness.adapt(FrameCost { ms: frame - last, has_camera_moved })
+    }
+
+    last_frame = frame
   }
 }
 
@@ -64,11 +80,11 @@ fn keep_foreground_painted(canvas: HTMLCanvasElement) {
   loop {
     camera = fit_to_screen(canvas)
     if painted != (player.now, camera) {
-      paint(pen, scene.foreground(player.now, camera, overhangs: overhangs(screen_density())))
+      paint(pen, scene.foreground(player.now, camera, overhangs: overhangs(painted_density())))
     }
 
     painted = (player.now, camera)
-    caption = area_of(document.element("p.caption"), screen_density())
+    caption = area_of(document.element("p.caption"), painted_density())
     @is_caption_in_the_way = finale.is_in_the_way(caption, player.now, camera)
     _ = await Window.next_frame()
   }

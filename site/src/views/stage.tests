@@ -92,3 +92,21 @@ test "a right click on a tooth doesn't start the march" {
   tab.click(css(model))
   expect tab.is_visible("Pause")
 }
+
+fn canvas_widths(tab: BrowserTab) -> List<Text> {
+  ["#backdrop", model].filter_map(canvas => tab.attribute(css(canvas), "width"))
+}
+
+test "slow frames coarsen the model only while the march plays, and quick ones bring it back" {
+  set_time_limit(2m)
+  tab = open_morning_seven()
+  tab.resize(400, 700, pixel_ratio: 2.0)
+  wait(2s)
+  expect canvas_widths(tab) == ["800", "800"]
+  tab.click("Skip to Obsession")
+  wait(1.2s)
+  expect canvas_widths(tab) == ["200", "200"]
+  tab.set_frame_rate(60)
+  wait(600ms)
+  expect canvas_widths(tab) == ["800", "800"]
+}
