@@ -1,6 +1,6 @@
 // This has the real speaker. A reload hides the tab, which hushes the speaker, and a page that's
 // unloading can't call a fake.
-import test_tabs { css }
+import test_tabs { css, open_tab, wait }
 import ./visits { caption, open_morning_seven }
 
 with test_tabs
@@ -24,4 +24,22 @@ test "a reload waits at the start, and keeps the meddling" {
   expect tab.is_visible("Start the march") and tab.address() == "/?morning=7&meddling=2w"
   tab.click("Skip to Triumph")
   expect tab.count(css(".note.sour")) == 101
+}
+
+test "a reload forgets what a takeover dropped" {
+  set_time_limit(3m)
+  tab = open_tab("/?morning=7&meddling=2w98aC160lz")
+  tab.resize(400, 700)
+  tab.set_frame_rate(5)
+  tab.click("Start the march")
+  wait(10s)
+  tab.click("Sprinkle low ti")
+  wait(2s)
+  tab.click("Sprinkle high re")
+  tab.reload()
+  tab.press("u")
+  tab.press("u")
+  expect tab.address() == "/?morning=7&meddling=2w"
+  expect tab.has_text(css(".toasts"), "Took back the sprinkles on low ti.")
+  expect not tab.has_text(css(".toasts"), "The rest is back.")
 }

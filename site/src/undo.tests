@@ -125,3 +125,74 @@ test "taking back what led up to the photograph puts the print away, until it's 
   tab.press("u")
   expect tab.address() == "/?morning=7" and epitaph(tab).contains("89 prods")
 }
+
+const rest_is_back = "The rest is back."
+
+test "taking back a stray press brings back the four marks that it dropped" {
+  set_time_limit(3m)
+  tab = open_with("2w98aC160lz")
+  tab.click("Sprinkle do")
+  expect tab.address() == "/?morning=7&meddling=2d"
+  wait(each(0s, 2s))
+  tab.press("u")
+  expect says(tab, "Took back the sprinkles on do. {rest_is_back}")
+  expect tab.address() == "/?morning=7&meddling=2w98aC160lz" and tab.count(css(".marks *")) == 4
+  expect epitaph(tab).contains("90 prods of the tongue and 5 mishaps")
+  tab.press("u")
+  expect says(tab, "Took back the paper plane.") and not says(tab, rest_is_back)
+  expect tab.address() == "/?morning=7&meddling=2w98aC160l"
+}
+
+test "the rest only comes back with the press that dropped it, and not after a later one" {
+  set_time_limit(3m)
+  tab = open_with("2w98aC160lz")
+  tab.click("Start the march")
+  wait(10s)
+  tab.click("Sprinkle low ti")
+  taken_over = tab.address()
+  wait(2s)
+  tab.click("Sprinkle high re")
+  tab.press("u")
+  expect tab.address() == taken_over and tab.count(css(".marks *")) == 2
+  expect says(tab, "Took back the sprinkles on high re.") and not says(tab, rest_is_back)
+  tab.press("u")
+  expect tab.address() == "/?morning=7&meddling=2w98aC160lz" and says(tab, rest_is_back)
+}
+
+test "only the latest takeover is remembered" {
+  set_time_limit(3m)
+  tab = open_with("2w257z")
+  tab.click("Start the march")
+  wait(10s)
+  tab.click("Sprinkle low ti")
+  taken_over = tab.address()
+  tab.click("Skip to March")
+  wait(5s)
+  tab.click("Sprinkle do")
+  expect tab.address() != taken_over and tab.count(css(".marks *")) == 2
+  tab.press("u")
+  expect tab.address() == taken_over and says(tab, rest_is_back)
+  tab.press("u")
+  expect tab.address() == "/?morning=7&meddling=2w" and not says(tab, rest_is_back)
+}
+
+test "a takeover is forgotten on leaving its morning, even if Back returns to it" {
+  set_time_limit(3m)
+  way_out = each("New morning", "Leave it alone", "Next, please!")
+  tab = open_with("2w98aC160lz")
+  tab.click("Sprinkle do")
+  if way_out == "Next, please!" {
+    tab.click("Skip to Triumph")
+    wait(1s)
+    tab.press_in("Look at the photograph", "enter")
+  }
+
+  tab.click(way_out)
+  tab.click("Sprinkle do")
+  tab.press("u")
+  expect tab.count(css(".marks *")) == 0 and not says(tab, rest_is_back)
+  tab.back()
+  expect tab.address() == "/?morning=7&meddling=2d"
+  tab.press("u")
+  expect tab.address() == "/?morning=7" and not says(tab, rest_is_back)
+}
