@@ -265,6 +265,25 @@ pub fn KeptMorning.take_back(edit self) {
   self = again
 }
 
+// This is for the claim below.
+fn pressed_and_taken_back(take kept: KeptMorning, press: MarkKind) -> KeptMorning? {
+  match press {
+    :sprinkles(tooth) => kept.tempt(tooth)
+    :mishap(mishap) => kept.provoke(mishap)
+  }
+
+  kept.take_back()
+  kept
+}
+
+// Taking back a press leaves exactly the meddling that was there before it. That leaves out a press
+// that's refused, and one that joins others which the morning has just had.
+pub proof fn a_stray_press_loses_nothing(kept: KeptMorning, press: MarkKind) {
+  require press is :sprinkles(_) or kept.morning.has_room_for_mishap()
+  require not kept.is_caught_up or kept.meddling[kept.morning.steps.size] == Presses {}
+  claim if pressed_and_taken_back(kept, press) is some(after) { after.meddling == kept.meddling }
+}
+
 // The morning as it would play out, with no further presses.
 pub fn finished(take kept: KeptMorning) -> Morning {
   claim result.is_complete()

@@ -151,3 +151,87 @@ test "taking back in a replay leaves what's still to come open to being taken ov
   kept.tempt(11)
   expect kept.meddling[100].sprinkles == Sprinkles { tooth: 11 }
 }
+
+type Move = wait(u8) | replay_until(u8) | press(MarkKind) | take_back
+
+// A slow model of the marks, in order. `dropped` has the latest takeover's moment, and what it
+// lost.
+data Pencil { marks: List<Mark>, dropped: (Size, List<Mark>)? = none }
+
+fn marks_in(meddling: [Presses]) -> List<Mark> {
+  var marks = List<Mark>()
+  for step, presses in meddling {
+    if presses.sprinkles is some(it) { marks.push(Mark { step, kind: :sprinkles(it.tooth) }) }
+    if presses.mishap is some(it) { marks.push(Mark { step, kind: :mishap(it) }) }
+  }
+
+  marks
+}
+
+fn Pencil.press(edit self, mark: Mark, first_to_come: Int) {
+  lost = @marks.filter(it => it.step >= first_to_come)
+  if not lost.is_empty() { @dropped = (mark.step, lost) }
+  @marks.retain(it => it.step < first_to_come)
+  if mark.kind is :sprinkles(_) {
+    @marks.retain(it => it.step != mark.step or it.kind is :mishap(_))
+  }
+
+  @marks.push(mark)
+  @marks.sort_by(it => (it.step, it.kind is :mishap(_)))
+}
+
+fn Pencil.take_back(edit self) {
+  gone = @marks.pop() else return
+  (moment, lost) = @dropped else return
+  if gone.step != moment or @marks.any(it => it.step == moment) { return }
+  @marks.extend(lost)
+  @dropped = none
+}
+
+test "through any presses, replays and takings back, the marks are those of a plain list" (
+  seed: Seed,
+  habits: List<Meddling>,
+  moves: List<Move>,
+) {
+  // Only a few marks are left, so that taking back gets as far as the takeovers.
+  var meddling = kept_with(seed, habits).meddling
+  for step in 0..meddling.size {
+    if step > 4 and step % 64 != 0 { meddling[step] = Presses {} }
+  }
+
+  var kept = KeptMorning.of(seed, meddling) else KeptMorning(seed)
+  var pencil = Pencil { marks: marks_in(kept.meddling) }
+  for move in moves + List.filled(4, Move.take_back) {
+    compose_until(edit kept, 2)
+    (moment, length) = (kept.morning.steps.size, kept.morning.plan.length())
+    match move {
+      :wait(steps) => compose_until(edit kept, min(moment + Int(steps), length))
+      :replay_until(step_count) => {
+        kept = kept.rewound()
+        compose_until(edit kept, step_count)
+      }
+      :press(kind) => {
+        if kind is :sprinkles(_) or kept.morning.has_room_for_mishap() {
+          pencil.press(
+            Mark { step: moment, kind },
+            moment + (if kept.is_caught_up { 1 } else { 0 }),
+          )
+        }
+
+        match kind {
+          :sprinkles(tooth) => kept.tempt(tooth)
+          :mishap(mishap) => kept.provoke(mishap)
+        }
+      }
+      :take_back => {
+        pencil.take_back()
+        kept.take_back()
+      }
+    }
+
+    expect marks_in(kept.meddling) == pencil.marks
+  }
+
+  opened = KeptMorning.of(seed, kept.meddling) else panic("no viewer could have done it")
+  expect finished(kept).steps == finished(opened).steps
+}
