@@ -65,13 +65,20 @@ test "the title, the gauge, the print and the caption keep clear of the teeth, i
 test "a toast hides no tooth and no control, in each window" {
   set_time_limit(3m)
   now = Instant(played(7), 290.0)
-  last = each("Copy link", "Save the march", "Take it back")
+  last = each("Copy link", "Save the march", "Take it back", "Take back a takeover")
   tab = open_morning_seven()
   for _ in 0..3 { tab.click("Copy link") }
   if last == "Take it back" {
     tab.click("Sprinkle high do")
     tab.click("Take it back")
     expect tab.has_text(css(".toasts"), "Took back the sprinkles on high do.")
+  }
+
+  if last == "Take back a takeover" {
+    tab.click("Apple")
+    wait(600ms)
+    for label in ["Skip to March", "Sprinkle high do", "Take it back"] { tab.click(label) }
+    expect tab.has_text(css(".toasts"), "Took back the sprinkles on high do. The rest is back.")
   }
 
   if last == "Save the march" {

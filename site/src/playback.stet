@@ -1,6 +1,6 @@
 // Plays a morning, and keeps its picture and its sound together. Times are in milliseconds.
 import ./rules/instant { Instant }
-import ./rules/kept { KeptMorning, Presses, loses_last_mark, mark_count, takes_over }
+import ./rules/kept { KeptMorning, Presses, takes_back, takes_over }
 import ./rules/mishaps { Mishap }
 import ./rules/morning { Morning, Step }
 import ./rules/plan { Plan, Seed }
@@ -78,7 +78,7 @@ spec fn keeps_its_silence(before: Playback, after: Playback) -> Bool {
 
 // Only a sprinkle, a mishap or taking one back changes what's kept of a morning.
 spec fn keeps_its_meddling(before: Playback, after: Playback) -> Bool {
-  after.kept.meddling == before.kept.meddling
+  after.kept.meddling == before.kept.meddling and after.kept.takeover == before.kept.takeover
 }
 
 pub fn Playback.new(take kept: KeptMorning) -> Playback {
@@ -92,6 +92,7 @@ pub fn Playback.instant(self) -> Instant {
 
 fn compose_through(edit kept: KeptMorning, step: Int) {
   claim carries_on(old kept.morning, kept.morning) and kept.meddling == old kept.meddling
+  claim kept.takeover == old kept.takeover
   claim kept.morning.steps.size >= min(step + 1, kept.morning.plan.length())
 
   while kept.morning.steps.size <= step and not kept.morning.is_complete() { kept.advance() }
@@ -181,7 +182,7 @@ fn Playback.start(edit self, take kept: KeptMorning, position: Size) -> Interrup
 pub fn Playback.start_morning(edit self, seed: Seed) -> Interruption {
   claim stays_together(old self, self, result) and keeps_its_silence(old self, self)
   claim result == :restarts and @kept.morning.plan.seed == seed and @position == 0
-  claim every presses in @kept.meddling { presses == Presses {} }
+  claim @kept.takeover is none and every presses in @kept.meddling { presses == Presses {} }
 
   @start(KeptMorning(seed), 0)
 }
@@ -190,6 +191,7 @@ pub fn Playback.wait_at_start(edit self, take kept: KeptMorning) -> Interruption
   claim stays_together(old self, self, result) and keeps_its_silence(old self, self)
   claim result == :stops and @phase == :ready and @position == 0
   claim carries_on(old kept.morning, @kept.morning) and @kept.meddling == old kept.meddling
+  claim @kept.takeover == old kept.takeover
 
   self = Playback { ..Playback(kept), is_muted: @is_muted, is_covered: @is_covered }
   :stops
@@ -281,8 +283,7 @@ pub fn Playback.provoke(edit self, mishap: Mishap) -> Interruption {
 // What has been shown can't be changed, so the morning goes back to a mark that it has passed.
 pub fn Playback.take_back(edit self) -> Interruption {
   claim stays_together(old self, self, result) and keeps_its_silence(old self, self)
-  claim loses_last_mark(old @kept.meddling, @kept.meddling)
-  claim mark_count(@kept.meddling) == max(0, mark_count(old @kept.meddling) - 1)
+  claim takes_back(old @kept, @kept)
   claim @phase == old @phase or (old @phase == :finished and @phase == :paused)
   claim if old @kept.last_mark() is some(mark) {
     @position == min(old @position, mark.step * @kept.morning.plan.step_ms)

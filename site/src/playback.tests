@@ -305,3 +305,16 @@ test "sprinkles that are taken back at once leave their tooth, and the earlier o
   expect theater.show.instant().sprinkle == 11
   expect shorthand.write(theater.show.kept.meddling) == "2l"
 }
+
+test "what comes back is heard at its old moments, however long the stray press was watched" {
+  var theater = Theater { show: Playback(morning_seven_with("2w98aC160lz")), latency: each(0, 300) }
+  theater.press(each(Press.tempt(3), Press.provoke(:sneeze)))
+  theater.watch(each(0, 2, 30, 1000), 100)
+  if each(false, true) { theater.press(:skip(0)) }
+  theater.press(:take_back)
+  if theater.show.phase == :paused { theater.press(:play_or_pause) }
+  theater.watch(1000, 100)
+  expect theater.heard.size >= 460
+  expect theater.heard.map(it => it.step)
+    == finished(morning_seven_with("2w98aC160lz")).steps[462 - theater.heard.size..]
+}

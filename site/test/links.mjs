@@ -82,6 +82,17 @@ test("Take it back adds no step to the history, and nor does the press that take
   await tab.close();
 });
 
+test("bringing back what a stray press dropped adds no step to the history", async () => {
+  const tab = await browser.open("/?morning=7&meddling=2w98aC160lz", () => {});
+  const steps = await tab.run(() => history.length);
+  await tab.click("Sprinkle do");
+  await tab.until(() => location.search === "?morning=7&meddling=2d");
+  await tab.click("Take it back");
+  await tab.until(() => location.search === "?morning=7&meddling=2w98aC160lz");
+  assert.equal(await tab.run(() => history.length), steps);
+  await tab.close();
+});
+
 test("the address keeps up as the marks of a busy morning are all taken back", async () => {
   const tab = await browser.open(`/?morning=7&meddling=2aZ${"1lZ".repeat(460)}`, () => {});
   const look = () =>

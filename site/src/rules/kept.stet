@@ -22,6 +22,10 @@ pub data Presses { sprinkles: Sprinkles? = none, mishap: Mishap? = none }
 pub data Mark { step: Size, kind: MarkKind }
 pub type MarkKind = sprinkles(Tooth) | mishap(Mishap)
 
+// A press that dropped some meddling: the step that it came before, and all that was kept until
+// then.
+pub data Takeover { step: Size, before: List<Presses> }
+
 pub type KeptMorning {
   pub readonly morning: Morning,
   // The presses before each step, and then those after the last.
@@ -29,9 +33,17 @@ pub type KeptMorning {
   // Whether the morning has had the presses before its next step. In a replay, they wait until
   // that step is composed, so that the viewer can take over until then.
   is_caught_up: Bool = false,
+  pub readonly takeover: Takeover? = none,  // The latest, until it's taken back.
 }
   claim @meddling.size == @morning.plan.length() + 1
   claim started(@morning.plan.seed)?.plan == @morning.plan
+  // A takeover is only remembered while it has a mark, and nothing before that has changed.
+  claim if @takeover is some(it) {
+    it.step < @meddling.size
+      and it.before.size == @meddling.size
+      and @meddling[it.step] != Presses {}
+      and every step in 0..it.step { it.before[step] == @meddling[step] }
+  }
   // However it got here, the morning is just what its seed and its kept meddling make.
   claim {
     so_far = replayed(@morning.plan.seed, @meddling, @morning.steps.size)
@@ -91,13 +103,29 @@ pub proof fn plays_as_it_first_did(first: KeptMorning, again: KeptMorning, step:
   earlier_steps_stay(first.morning.plan.seed, first.meddling, min(a, b), max(a, b), step)
 }
 
-// What has been composed keeps its meddling, and there's none after the press.
+// What has been composed keeps its meddling, and there's none after the press. It's only remembered
+// if it drops something.
 pub spec fn takes_over(before: KeptMorning, after: KeptMorning) -> Bool {
   moment = before.morning.steps.size
-  after.meddling.size == before.meddling.size and every step, presses in after.meddling {
-    (if step < moment { presses == before.meddling[step] })
-      and (if step > moment { presses == Presses {} })
+  has_dropped = any step, presses in before.meddling {
+    presses != Presses {} and (step > moment or (step == moment and not before.is_caught_up))
   }
+
+  (if has_dropped {
+    after.takeover is some(it) and it.step == moment and it.before == before.meddling
+  } else {
+    after.takeover == before.takeover
+  })
+    and after.meddling.size == before.meddling.size
+    and every step, presses in after.meddling {
+      (if step < moment { presses == before.meddling[step] })
+        and (if step > moment { presses == Presses {} })
+    }
+}
+
+// The presses before the next step that the morning has already had. Another press joins them.
+spec fn just_had(kept: KeptMorning) -> Presses {
+  if kept.is_caught_up { kept.meddling[kept.morning.steps.size] } else { Presses {} }
 }
 
 spec fn is_last_marked(meddling: [Presses], moment: Size) -> Bool {
@@ -107,16 +135,34 @@ spec fn is_last_marked(meddling: [Presses], moment: Size) -> Bool {
 }
 
 // The last marked moment loses its mishap, or else all its sprinkles. No other moment changes.
-pub spec fn loses_last_mark(before: [Presses], after: [Presses]) -> Bool {
+spec fn loses_last_mark(before: [Presses], after: [Presses]) -> Bool {
   after.size == before.size and every step, presses in before {
     left = if presses.mishap is none { none } else { presses.sprinkles }
     after[step] == if is_last_marked(before, step) { Presses { sprinkles: left } } else { presses }
   }
 }
 
-pub spec fn mark_count(meddling: [Presses]) -> Int {
+spec fn mark_count(meddling: [Presses]) -> Int {
   meddling.count(presses => presses.sprinkles is not none)
     + meddling.count(presses => presses.mishap is not none)
+}
+
+// Only one mark is left from the latest takeover's moment on.
+spec fn is_down_to_its_takeover(kept: KeptMorning) -> Bool {
+  kept.takeover is some(it)
+    and is_last_marked(kept.meddling, it.step)
+    and (kept.meddling[it.step].sprinkles is none) != (kept.meddling[it.step].mishap is none)
+}
+
+// One mark goes. If that's the last of a takeover, the meddling is again what it was before that.
+pub spec fn takes_back(before: KeptMorning, after: KeptMorning) -> Bool {
+  if is_down_to_its_takeover(before) {
+    return before.takeover is some(it) and after.meddling == it.before and after.takeover is none
+  }
+
+  loses_last_mark(before.meddling, after.meddling)
+    and mark_count(after.meddling) == max(0, mark_count(before.meddling) - 1)
+    and after.takeover == before.takeover
 }
 
 pub fn no_meddling(plan: Plan) -> List<Presses> { List.filled(plan.length() + 1, Presses {}) }
@@ -144,7 +190,7 @@ pub fn KeptMorning.of(seed: Seed, meddling: [Presses]) -> KeptMorning? {
 
 // The same morning and the same meddling, from the top.
 pub fn KeptMorning.rewound(self) -> KeptMorning {
-  KeptMorning { morning: Morning(@morning.plan.seed), meddling: @meddling }
+  KeptMorning { morning: Morning(@morning.plan.seed), meddling: @meddling, takeover: @takeover }
 }
 
 pub fn KeptMorning.is_left_alone(self) -> Bool { @meddling.all(presses => presses == Presses {}) }
@@ -167,52 +213,50 @@ fn KeptMorning.catch_up(edit self) {
   @is_caught_up = true
 }
 
-// Drops the meddling that the morning hasn't had yet.
-fn KeptMorning.take_over(edit self) {
-  first_to_come = @morning.steps.size + (if @is_caught_up { 1 } else { 0 })
+// Keeps a press, in place of the meddling that the morning hasn't had yet.
+fn KeptMorning.take_over(edit self, press: MarkKind) {
+  require press is :sprinkles(_) or @morning.has_room_for_mishap()
+
+  moment = @morning.steps.size
+  first_to_come = moment + (if @is_caught_up { 1 } else { 0 })
+  if @meddling[first_to_come..].any(presses => presses != Presses {}) {
+    @takeover = Takeover { step: moment, before: @meddling }
+  }
+
   for step in first_to_come..@meddling.size { @meddling[step] = Presses {} }
   @is_caught_up = true
-  proof later_meddling_changes_nothing(
-    @morning.plan.seed,
-    old @meddling,
-    @meddling,
-    @morning.steps.size,
-  )
+  edit presses = @meddling[moment]
+  match press {
+    :sprinkles(tooth) => {
+      count = min((presses.sprinkles?.count else 0) + 1, most_sprinkles_counted)
+      presses.sprinkles = Sprinkles { tooth, count }
+      @morning.tempt(tooth)
+    }
+    :mishap(mishap) => {
+      presses.mishap = mishap
+      @morning.provoke(mishap)
+    }
+  }
+
+  proof later_meddling_changes_nothing(@morning.plan.seed, old @meddling, @meddling, moment)
 }
 
 pub fn KeptMorning.tempt(edit self, tooth: Tooth) {
   claim takes_over(old self, self) and @meddling[@morning.steps.size].sprinkles?.tooth == tooth
+  claim @meddling[@morning.steps.size].mishap == just_had(old self).mishap
 
-  @take_over()
-  edit presses = @meddling[@morning.steps.size]
-  count = min((presses.sprinkles?.count else 0) + 1, most_sprinkles_counted)
-  presses.sprinkles = Sprinkles { tooth, count }
-  @morning.tempt(tooth)
-  proof later_meddling_changes_nothing(
-    @morning.plan.seed,
-    old @meddling,
-    @meddling,
-    @morning.steps.size,
-  )
+  @take_over(:sprinkles(tooth))
 }
 
 pub fn KeptMorning.provoke(edit self, mishap: Mishap) {
   claim if old @morning.has_room_for_mishap() {
-    takes_over(old self, self) and @meddling[@morning.steps.size].mishap == mishap
+    takes_over(old self, self)
+      and @meddling[@morning.steps.size] == Presses { ..just_had(old self), mishap }
   } else {
     identical(self, old self)
   }
 
-  if not @morning.has_room_for_mishap() { return }
-  @take_over()
-  @meddling[@morning.steps.size].mishap = mishap
-  @morning.provoke(mishap)
-  proof later_meddling_changes_nothing(
-    @morning.plan.seed,
-    old @meddling,
-    @meddling,
-    @morning.steps.size,
-  )
+  if @morning.has_room_for_mishap() { @take_over(:mishap(mishap)) }
 }
 
 // Of two marks at one moment, the mishap counts as the later.
@@ -232,10 +276,18 @@ pub fn KeptMorning.last_mark(self) -> Mark? {
   Mark { step, kind: :sprinkles((try presses.sprinkles).tooth) }
 }
 
+// Whether taking back the last mark would return what a takeover dropped.
+pub fn KeptMorning.would_bring_back_the_rest(self) -> Bool {
+  claim result == is_down_to_its_takeover(self)
+
+  mark = @last_mark() else return false
+  presses = @meddling[mark.step]
+  @takeover?.step == mark.step and (presses.sprinkles is none or presses.mishap is none)
+}
+
 // Removes the last mark. If the morning has had it, the steps from there on go too.
 pub fn KeptMorning.take_back(edit self) {
-  claim loses_last_mark(old @meddling, @meddling) and identical(@morning.plan, old @morning.plan)
-  claim mark_count(@meddling) == max(0, mark_count(old @meddling) - 1)
+  claim takes_back(old self, self) and identical(@morning.plan, old @morning.plan)
   claim if old @last_mark() is some(mark) {
     @morning.steps.size == max(1, min(mark.step, old @morning.steps.size))
   }
@@ -243,18 +295,22 @@ pub fn KeptMorning.take_back(edit self) {
   claim every i, step in @morning.steps { identical(step, old @morning.steps[i]) }
 
   mark = @last_mark() else return
-  var meddling = @meddling
+  is_rest_back = @would_bring_back_the_rest()
+  var meddling = @meddling, takeover = @takeover
   match mark.kind {
     :mishap(_) => meddling[mark.step].mishap = none
     :sprinkles(_) => meddling[mark.step].sprinkles = none
   }
 
+  if is_rest_back and takeover.take() is some(undone) { meddling = undone.before }
+
   // A step can't be undone, so those that stay are composed again.
-  var again = KeptMorning { morning: Morning(@morning.plan.seed), meddling }
+  var again = KeptMorning { morning: Morning(@morning.plan.seed), meddling, takeover }
   while again.morning.steps.size < min(mark.step, @morning.steps.size) { again.advance() }
 
   // Sprinkles that the morning has had stay on their tooth, and aren't there to be taken over.
-  if @is_caught_up or mark.step < @morning.steps.size { again.catch_up() }
+  // What has just come back is all still to come.
+  if not is_rest_back and (@is_caught_up or mark.step < @morning.steps.size) { again.catch_up() }
   spec seed = @morning.plan.seed
   spec staying = again.morning.steps.size
   proof later_meddling_changes_nothing(seed, @meddling, again.meddling, min(mark.step, staying))
@@ -265,13 +321,17 @@ pub fn KeptMorning.take_back(edit self) {
   self = again
 }
 
-// This is for the claim below.
-fn pressed_and_taken_back(take kept: KeptMorning, press: MarkKind) -> KeptMorning? {
+// These two are for the claim below.
+fn after_press(take kept: KeptMorning, press: MarkKind) -> KeptMorning? {
   match press {
     :sprinkles(tooth) => kept.tempt(tooth)
     :mishap(mishap) => kept.provoke(mishap)
   }
 
+  kept
+}
+
+fn after_taking_back(take kept: KeptMorning) -> KeptMorning? {
   kept.take_back()
   kept
 }
@@ -280,8 +340,18 @@ fn pressed_and_taken_back(take kept: KeptMorning, press: MarkKind) -> KeptMornin
 // that's refused, and one that joins others which the morning has just had.
 pub proof fn a_stray_press_loses_nothing(kept: KeptMorning, press: MarkKind) {
   require press is :sprinkles(_) or kept.morning.has_room_for_mishap()
-  require not kept.is_caught_up or kept.meddling[kept.morning.steps.size] == Presses {}
-  claim if pressed_and_taken_back(kept, press) is some(after) { after.meddling == kept.meddling }
+  require just_had(kept) == Presses {}
+  claim if after_press(kept, press) is some(meddled) and after_taking_back(meddled) is some(after) {
+    after.meddling == kept.meddling
+  }
+
+  moment = kept.morning.steps.size
+  meddled = after_press(kept, press) else return
+  prove takes_over(kept, meddled) and is_last_marked(meddled.meddling, moment)
+  prove (meddled.meddling[moment].sprinkles is none) != (meddled.meddling[moment].mishap is none)
+  after = after_taking_back(meddled) else return
+  prove takes_back(meddled, after)
+  prove every step, presses in kept.meddling { after.meddling[step] == presses }
 }
 
 // The morning as it would play out, with no further presses.

@@ -235,3 +235,17 @@ test "through any presses, replays and takings back, the marks are those of a pl
   opened = KeptMorning.of(seed, kept.meddling) else panic("no viewer could have done it")
   expect finished(kept).steps == finished(opened).steps
 }
+
+test "the rest comes back with the last of its takeover's presses, and can be taken over again" {
+  var kept = replay_of_seven()
+  compose_until(edit kept, 260)
+  for _ in 0..2 {
+    kept.tempt(11)
+    kept.provoke(:sneeze)
+    kept.tempt(4)
+    kept.take_back()
+    expect shorthand.write(kept.meddling) == "2w98a160eB"
+    kept.take_back()
+    expect shorthand.write(kept.meddling) == "2w98a160z"
+  }
+}

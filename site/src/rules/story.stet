@@ -24,10 +24,11 @@ pub fn tally(meddling: [Presses]) -> Text {
   "Meddling: {sprinkles.with_noun("sprinkle", "sprinkles")} and {mishaps.with_noun("mishap", "mishaps")}."
 }
 
-pub fn taken_back(mark: Mark) -> Text {
+pub fn taken_back(mark: Mark, is_rest_back: Bool) -> Text {
+  rest = if is_rest_back { " The rest is back." } else { "" }
   match mark.kind {
-    :sprinkles(tooth) => "Took back the sprinkles on {teeth.full_name(tooth)}."
-    :mishap(mishap) => "Took back the {mishap.label.lower_ascii()}."
+    :sprinkles(tooth) => "Took back the sprinkles on {teeth.full_name(tooth)}.{rest}"
+    :mishap(mishap) => "Took back the {mishap.label.lower_ascii()}.{rest}"
   }
 }
 

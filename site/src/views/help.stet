@@ -75,6 +75,11 @@ pub view Help() {
         "press. If that mark has already played, the morning goes back to its moment. There’s no redo."
       </p>
       <p>
+        "If you took over by accident, take back what you put at that moment, and all that was "
+        "dropped comes back. Only the latest takeover that dropped anything is remembered. It isn’t "
+        "in the address, so starting over, a new morning, Back, Forward or a reload forgets it."
+      </p>
+      <p>
         "The address holds it all, so “Copy link” lets a friend hear the same morning. “Leave it "
         "alone” starts over with no meddling, and the browser’s Back brings it back. To take the "
         "sound home, open the photograph and press “Save the march”."

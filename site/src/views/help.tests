@@ -32,7 +32,7 @@ test "the notes explain what's kept, and open at their top on a phone" {
   tab.click("How it works")
   for words in [
     "take over", "red cross", "“Copy link”", "“Leave it alone”", "“Save the march”",
-    "“Take it back”", "Take back the last mark",
+    "“Take it back”", "Take back the last mark", "all that was dropped comes back",
   ] {
     expect tab.has_text(role(:dialog), words)
   }
