@@ -348,7 +348,6 @@ pub proof fn a_stray_press_loses_nothing(kept: KeptMorning, press: MarkKind) {
   moment = kept.morning.steps.size
   meddled = after_press(kept, press) else return
   prove takes_over(kept, meddled) and is_last_marked(meddled.meddling, moment)
-  prove (meddled.meddling[moment].sprinkles is none) != (meddled.meddling[moment].mishap is none)
   after = after_taking_back(meddled) else return
   prove takes_back(meddled, after)
   prove every step, presses in kept.meddling { after.meddling[step] == presses }
