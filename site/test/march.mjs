@@ -2,37 +2,11 @@
 // Saves the march from the built page, and listens to the file.
 import assert from "node:assert/strict";
 import { test } from "node:test";
+import { catchDownloads, openPhotograph } from "./support/downloads.mjs";
 import { assertOnTime, browser, record } from "./support/listening.mjs";
 import { Recording } from "./support/recording.mjs";
 
 const stepMs = 192;
-
-// This runs in the page. It keeps each download there, and breaks the part that's named.
-function catchDownloads({ broken }) {
-  const blobs = new Map();
-  const makeUrl = URL.createObjectURL;
-  URL.createObjectURL = (blob) => {
-    const url = makeUrl(blob);
-    blobs.set(url, blob);
-    return url;
-  };
-  window.downloads = [];
-  HTMLAnchorElement.prototype.click = function () {
-    downloads.push({ name: this.download, blob: blobs.get(this.href) });
-  };
-
-  if (!broken) return;
-  const working = window[broken];
-  window.mend = () => (window[broken] = working);
-  window[broken] = function () { throw new DOMException("It's broken.", "NotSupportedError"); };
-}
-
-async function openPhotograph(tab) {
-  await tab.click("Skip to Triumph");
-  await tab.until(() => document.querySelector(".print") !== null);
-  await tab.run(() => document.querySelector(".print").click());
-  await tab.until(() => document.querySelector("dialog[open]") !== null);
-}
 
 async function savedMarch(tab) {
   await tab.until(() => downloads.length > 0);

@@ -112,5 +112,5 @@ export async function launch(site) {
     rmSync(profile, { recursive: true, force: true, maxRetries: 10 });
   }
 
-  return { open, close };
+  return { open, close, crashGraphics: () => send("Browser.crashGpuProcess") };
 }

@@ -1,0 +1,40 @@
+// Helpers for the scripts that save a file.
+
+// This runs in the page. It keeps each download there, and breaks the part that's named.
+export function catchDownloads({ broken }) {
+  const blobs = new Map();
+  const makeUrl = URL.createObjectURL;
+  URL.createObjectURL = (blob) => {
+    const url = makeUrl(blob);
+    blobs.set(url, blob);
+    return url;
+  };
+  window.downloads = [];
+  HTMLAnchorElement.prototype.click = function () {
+    downloads.push({ name: this.download, blob: blobs.get(this.href) });
+  };
+
+  if (!broken) return;
+  const working = window[broken];
+  window.mend = () => (window[broken] = working);
+  window[broken] = function () { throw new DOMException("It's broken.", "NotSupportedError"); };
+}
+
+export async function openPhotograph(tab) {
+  await tab.click("Skip to Triumph");
+  await tab.until(() => document.querySelector(".print") !== null);
+  await tab.run(() => document.querySelector(".print").click());
+  await tab.until(() => document.querySelector("dialog[open]") !== null);
+}
+
+// Each download's name and SHA-256, in the order that they came.
+export function downloaded(tab) {
+  return tab.run(() =>
+    Promise.all(
+      downloads.map(async ({ name, blob }) => {
+        const digest = await crypto.subtle.digest("SHA-256", await blob.arrayBuffer());
+        return { name, digest: btoa(String.fromCharCode(...new Uint8Array(digest))) };
+      }),
+    ),
+  );
+}
