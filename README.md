@@ -64,9 +64,9 @@ Turn the sound on, press **Start the march**, and watch. Or meddle:
   The work goes on if the photograph is closed, and its toast can stop it.
 - In a short window, scroll for the rest of the controls. They slide under the model.
 
-The ⓘ button lists the keys. The morning waits while its tab is hidden or a dialog is open, and for
-up to a second and a half while the speaker wakes. If your device asks for reduced motion, the
-camera holds still.
+The ⓘ button lists the keys. The morning waits while its tab is hidden, a dialog is open or the
+browser's graphics are restarting, and for up to a second and a half while the speaker wakes. If your
+device asks for reduced motion, the camera holds still.
 
 If a device can't keep up, the model is painted more coarsely. While the march plays, two frames in
 three that take over 120 ms halve its sharpness, at most twice, or once on a screen of under double
@@ -86,7 +86,7 @@ is checked at run time.
 | Rule | Proved | Only tested |
 |-|-|-|
 | Every melody note comes from a touch. | There's a note exactly when there's a touch, at that tooth's pitch in a major scale, and at least a step long. Each bar begins with one, from the end of the opening drums to the pop and from the march's return to its coda, unless the tongue is ducking a mishap. | The note is heard. The band never carries the tune. |
-| The touch is visible. | While the model counts as covered, the morning waits and nothing is sent to the speaker. | An open dialog or a hidden tab counts as covering it. The tongue is drawn on that tooth, on the canvas, as the note begins. At least a third of its tip and of the crown show past the mishaps, the leaning tooth and the rest of the model. The title, gauge, caption and print keep off the crowns in 23 windows, from 320 by 454 and 568 by 270 up. The print covers them as it lands, but that's over before the melody returns. Scrolling leaves the model in sight. |
+| The touch is visible. | While the model counts as covered, the morning waits and nothing is sent to the speaker. | An open dialog, a hidden tab or a restart of the graphics counts as covering it. The tongue is drawn on that tooth, on the canvas, as the note begins. At least a third of its tip and of the crown show past the mishaps, the leaning tooth and the rest of the model. The title, gauge, caption and print keep off the crowns in 23 windows, from 320 by 454 and 568 by 270 up. The print covers them as it lands, but that's over before the melody returns. Scrolling leaves the model in sight. |
 | A slow device loses nothing. | | Within the limit below, each note has a frame in its step and the sound has no gap, through every move of the camera. The notes and the photograph are a fast device's, and the fall is the same to scale. A device that keeps up stays sharp, even through a stall. |
 | The sourness matches the lean. | The sourness is worked out as three cents for each degree of lean, and the lean never jumps between steps. | The tooth and the gauge are drawn at that lean. The loose tooth sounds that far out of tune, even in a note that's still ringing. |
 | Every touch loosens it further. | Each touch of the loose tooth loosens it, and so does each mishap that strikes it. Nothing else changes its looseness. | It leans further as it loosens. |
@@ -103,6 +103,7 @@ is checked at run time.
 | **Take it back** takes one mark. | The latest marked moment loses its mishap, or else all its sprinkles, and no other moment changes, unless that undoes a takeover. With no mark, nothing changes. The morning's own mishaps stay booked. The picture keeps its place, or goes back to the mark if it has passed it, and every step before that place stays the same. It never starts the march or changes Mute. It only interrupts the sound if the mark's step was already composed. | The toast names what went. The marks, the count, the address and the saved file follow, with no step in the history. What's left reads back from its address. A print that came after the mark is put away, until it's taken again. |
 | The address holds it. | Only its length: the meddling takes at most 1,852 characters. | An address opens the morning that it was copied from. The busiest meddling takes under 1,400 characters. What can't be read, or no viewer could have done, is set aside. The address keeps up with the presses, and Back and Forward find each morning. |
 | The saved march is the one that plays. | The morning to be saved runs to its end, and matches the one on show as far as that has been composed. | The rest of it has the meddling that's still to come. The file has its notes, pop and shutter in tune and on time, and a second more for the echo. Its first four seconds match the speaker's samples. If it would clip, all of it is turned down. A failure is reported. |
+| The pictures outlast a restart of the graphics. | | Within a second of the browser's recovery, each canvas has the pixels that it had, and the morning has kept its place. A saved photograph is the right one, or else the page says that it couldn't be saved. |
 
 These rules of the layout are only tested:
 
@@ -126,7 +127,8 @@ These rules of the layout are only tested:
 The scripts in site/test record Chromium's own Web Audio on a clock that they move by hand, with a
 simulated latency. One more test uses a real AudioContext, and only asks for sound and silence.
 One charges that clock for each pixel that's painted, to stand in for a slow device.
-Others listen to the saved file, and try the browser's own history and a clipboard that refuses.
+Others listen to the saved file, crash the browser's graphics process, and try its own history and
+a clipboard that refuses.
 
 Where the checks stop:
 

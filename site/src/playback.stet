@@ -25,7 +25,7 @@ pub type Playback {
   pub readonly kept: KeptMorning,
   pub readonly phase: Phase = :ready,
   pub readonly is_muted: Bool = false,
-  pub readonly is_covered: Bool = false,  // By a dialog, or by another tab.
+  pub readonly is_covered: Bool = false,  // By a dialog or another tab, or for want of graphics.
   position: Size = 0,  // How far into the morning the picture is.
   origin: Int? = none,  // When step 0 falls on the screen's clock. A start's first frame sets it.
   next_to_sound: Size = 0,

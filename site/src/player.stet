@@ -11,6 +11,7 @@ import ./rules/teeth { Tooth }
 
 var show = Playback(morning_in_address())
 var is_link_set_aside = has_lost_meddling(@show.kept)
+var is_model_blank = false
 pub live kept_morning = @show.kept
 pub live morning = @show.kept.morning
 pub live phase = @show.phase
@@ -58,9 +59,13 @@ task watch_the_tab {
 }
 
 fn notice_cover() {
-  is_covered = not Window.is_visible() or document.query_selector("dialog[open]") is not none
+  is_covered = @is_model_blank
+    or not Window.is_visible()
+    or document.query_selector("dialog[open]") is not none
   if is_covered != @show.is_covered { tell_speaker(@show.set_covered(is_covered)) }
 }
+
+pub fn set_model_blank(is_blank: Bool) { @is_model_blank = is_blank }
 
 pub fn play_frame(frame: F64) {
   (clock, latency) = (window.performance.now(), Speaker.latency_ms())

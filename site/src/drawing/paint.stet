@@ -7,7 +7,9 @@ import ./space { Pixel }
 
 const font_size = 40.0
 
+// It leaves the pen as it was, so that the same marks always give the same pixels.
 pub fn paint(pen: CanvasRenderingContext2D, marks: [Mark]) {
+  pen.save()
   pen.clear_rect(0, 0, pen.canvas.width, pen.canvas.height)
   pen.line_cap = :round
   pen.line_join = :round
@@ -29,6 +31,8 @@ pub fn paint(pen: CanvasRenderingContext2D, marks: [Mark]) {
       }
     }
   }
+
+  pen.restore()
 }
 
 fn follow(pen: CanvasRenderingContext2D, path: [Pixel]) {

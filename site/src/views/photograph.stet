@@ -1,7 +1,9 @@
 // The print that lands on the desk after the shutter, and opens when the morning ends.
 import browser
 import icons { Icon }
+import tasks
 import widgets/dialog
+import widgets/toasts
 import ../drawing/paint { paint }
 import ../model/portrait
 import ../player
@@ -50,18 +52,42 @@ view Portrait() {
     height={portrait.height}
     role="img"
     aria-label="A school portrait, with a gap where “{teeth.name(player.now.plan.loose)}” was"
-    on.mount={develop(element)}
+    on.mount={await keep_developed(element)}
   ></canvas>
 }
 
-fn develop(canvas: HTMLCanvasElement) {
-  pen = canvas.get_context("2d") else return
+fn develop(pen: CanvasRenderingContext2D) {
   paint(pen, portrait.marks(Instant(player.morning, F64(player.morning.plan.shutter()))))
 }
 
+// The browser empties a canvas when its graphics restart.
+fn keep_developed(canvas: HTMLCanvasElement) {
+  pen = canvas.get_context("2d") else return
+  loop {
+    develop(pen)
+    _ = await canvas.next_contextrestored()
+  }
+}
+
 fn save() {
+  is_saved = await tasks.isolated(() => await download()) catch _ { false }
+  if not is_saved {
+    toasts.show("The photograph couldn’t be saved.", kind: :error, duration: 10s)
+  }
+}
+
+// It's developed afresh, since the one on show may have been emptied a moment ago.
+fn download() -> Bool {
   name = "picture-day-{player.morning.plan.seed}.png"
-  canvas = document.element("dialog canvas")
-  picture = await canvas.blob("image/png") else return
+  canvas = document.create_element("canvas")
+  canvas.width = portrait.width
+  canvas.height = portrait.height
+  pen = canvas.get_context("2d", will_read_frequently: true) else return false
+  develop(pen)
+
+  // A canvas that can't be painted says nothing, but its corner stays clear of the mount.
+  if pen.get_image_data(0, 0, 1, 1).data.list()[3] == 0 { return false }
+  picture = await canvas.blob("image/png") else return false
   Files.download(Files.from_bytes(name, "image/png", (await picture.array_buffer()).list()))
+  true
 }

@@ -14,6 +14,7 @@ import ../rules/teeth { Tooth }
 var orbit = Orbit {}
 var pointers = gestures.Pointers()
 var sharpness = Sharpness()
+var restorations = 0  // How often the browser has given a canvas back, which it does empty.
 var is_over_tooth = false
 pub var is_caption_in_the_way = false
 
@@ -57,12 +58,13 @@ fn fit_to_screen(canvas: HTMLCanvasElement) -> Camera {
 
 fn keep_backdrop_painted(canvas: HTMLCanvasElement) {
   pen = canvas.get_context("2d") else return
-  var painted: Camera? = none, last_frame: F64? = none
+  canvas.on_contextrestored(_ => @restorations += 1)
+  var painted: (Camera, Int)? = none, last_frame: F64? = none
   loop {
     camera = fit_to_screen(canvas)
-    has_camera_moved = painted != camera
-    if has_camera_moved { paint(pen, scene.backdrop(camera)) }
-    painted = camera
+    has_camera_moved = painted?.0 != camera
+    if painted != (camera, @restorations) { paint(pen, scene.backdrop(camera)) }
+    painted = (camera, @restorations)
     frame = await Window.next_frame()
 
     // A browser paints after the page's own work, so only the next frame tells what that cost.
@@ -76,14 +78,20 @@ fn keep_backdrop_painted(canvas: HTMLCanvasElement) {
 
 fn keep_foreground_painted(canvas: HTMLCanvasElement) {
   pen = canvas.get_context("2d") else return
-  var painted: (Instant, Camera)? = none
+  canvas.on_contextlost(_ => player.set_model_blank(true))
+  canvas.on_contextrestored(_ => {
+    @restorations += 1
+    player.set_model_blank(false)
+  })
+
+  var painted: (Instant, Camera, Int)? = none
   loop {
     camera = fit_to_screen(canvas)
-    if painted != (player.now, camera) {
+    if painted != (player.now, camera, @restorations) {
       paint(pen, scene.foreground(player.now, camera, overhangs: overhangs(painted_density())))
     }
 
-    painted = (player.now, camera)
+    painted = (player.now, camera, @restorations)
     caption = area_of(document.element("p.caption"), painted_density())
     @is_caption_in_the_way = finale.is_in_the_way(caption, player.now, camera)
     _ = await Window.next_frame()
