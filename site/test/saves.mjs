@@ -54,3 +54,74 @@ test("a save after Take it back gives a second file, and a press for the same ma
   const alone = [await savedAlone("morning=7&meddling=2w400a"), await savedAlone("morning=7&meddling=2w")];
   assert.deepEqual(files, alone.flat());
 });
+
+for (const isStopped of [false, true]) {
+  test(`two mornings' saves ${isStopped ? "are both stopped, and a later one works" : "both come, in order"}`, async () => {
+    const tab = await open("morning=7");
+    await tab.click("Save the march");
+    await tab.click("Next, please!");
+    await openPhotograph(tab);
+    await tab.click("Save the march");
+    const next = await tab.run(() => new URLSearchParams(location.search).get("morning"));
+    if (isStopped) {
+      await tab.until(() => held.length > 0);
+      await tab.run(() => document.querySelector(".toast button").click());
+      await tab.until(`() => !(${isSaving})()`);
+      await tab.run(() => held.shift().pass());
+      await tab.click("Save the march");
+    }
+
+    const names = (await finish(tab)).map((file) => file.name);
+    assert.deepEqual(names, (isStopped ? [next] : [7, next]).map((it) => `picture-day-${it}.wav`));
+  });
+}
+
+// Each press has to end in its own file, in words that it failed, or in Stop.
+test("through any presses, failures and stops, the files are those of a plain queue", async () => {
+  let random = 1;
+  const below = (count) => (random = (random * 48271) % 2147483647) % count;
+  const tab = await open("morning=7");
+  const [queue, files, tried] = [[], [], new Set()];
+
+  async function endFirst(how) {
+    await tab.until(() => held.length > 0);
+    await tab.run((how) => held.shift()[how](new DOMException("", "NotSupportedError")), how);
+    const morning = queue.shift();
+    if (how === "pass") files.push(`picture-day-${morning}.wav`);
+    if (how === "pass") return tab.until(`() => downloads.length >= ${files.length}`);
+    await tab.until(() => document.body.innerText.includes("The march couldn’t be saved."));
+    await tab.run(() => document.querySelector(".toast[data-kind=error] button").click());
+    await tab.until(() => document.querySelector(".toast[data-kind=error]") === null);
+  }
+
+  for (let turn = 0; turn < 24; turn++) {
+    const move = queue.length < 2 ? "press" : ["press", "pass", "fail", "stop"][below(4)];
+    tried.add(move);
+    if (move === "press") {
+      const morning = 7 + below(3);
+      await tab.run((morning) => {
+        history.replaceState(null, "", `?morning=${morning}`);
+        dispatchEvent(new PopStateEvent("popstate"));
+      }, morning);
+      await tab.until(() => document.querySelector("dialog") === null);
+      await openPhotograph(tab);
+      await tab.click("Save the march");
+      if (queue.includes(morning)) tried.add("press again");
+      else queue.push(morning);
+    } else if (move === "stop") {
+      await tab.run(() => {
+        document.querySelector(".toast button").click();
+        setTimeout(() => held.splice(0).forEach((save) => save.pass()));
+      });
+      queue.splice(0);
+    } else {
+      await endFirst(move);
+    }
+
+    await tab.until(`() => (${isSaving})() === ${queue.length > 0}`);
+  }
+
+  while (queue.length > 0) await endFirst("pass");
+  assert.deepEqual((await finish(tab)).map((file) => file.name), files);
+  assert.deepEqual(tried, new Set(["press", "press again", "pass", "fail", "stop"]));
+});
