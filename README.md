@@ -61,7 +61,11 @@ Turn the sound on, press **Start the march**, and watch. Or meddle:
   read, or no viewer could have done it, the morning opens left alone, and says so.
 - Open the photograph to save it, or to save the march as a 16-bit stereo WAV. That's the whole
   morning as it stood at the press, with the rest as it would play, whatever was muted or skipped.
-  The work goes on if the photograph is closed, and its toast can stop it.
+  The work goes on if the photograph is closed.
+- Each press of **Save the march** gives the file of its own morning, in the order pressed. A press
+  for a march that's already on its way, with the same number and meddling, adds nothing. The toast's
+  **Stop** ends them all, and one failure doesn't cancel the others. Only the newest toast shows, so
+  another can cover that one for some seconds.
 - In a short window, scroll for the rest of the controls. They slide under the model.
 
 The ⓘ button lists the keys. The morning waits while its tab is hidden, a dialog is open or the
@@ -102,7 +106,7 @@ is checked at run time.
 | A stray press loses nothing. | Taking back a press leaves exactly the meddling that was there before it, unless it joined other presses within one step. A press that drops anything is remembered in place of the last, and one that drops nothing isn't. Playing, skipping, pausing and muting don't change what's remembered, and starting a morning afresh forgets it. Taking back the last mark of its moment restores the meddling as it stood, once. | The toast says that the rest is back, just when it is. Back and a reload forget the takeover. What returns is heard at its old moments. |
 | **Take it back** takes one mark. | The latest marked moment loses its mishap, or else all its sprinkles, and no other moment changes, unless that undoes a takeover. With no mark, nothing changes. The morning's own mishaps stay booked. The picture keeps its place, or goes back to the mark if it has passed it, and every step before that place stays the same. It never starts the march or changes Mute. It only interrupts the sound if the mark's step was already composed. | The toast names what went. The marks, the count, the address and the saved file follow, with no step in the history. What's left reads back from its address. A print that came after the mark is put away, until it's taken again. |
 | The address holds it. | Only its length: the meddling takes at most 1,852 characters. | An address opens the morning that it was copied from. The busiest meddling takes under 1,400 characters. What can't be read, or no viewer could have done, is set aside. The address keeps up with the presses, and Back and Forward find each morning. |
-| The saved march is the one that plays. | The morning to be saved runs to its end, and matches the one on show as far as that has been composed. | The rest of it has the meddling that's still to come. The file has its notes, pop and shutter in tune and on time, and a second more for the echo. Its first four seconds match the speaker's samples. If it would clip, all of it is turned down. A failure is reported. |
+| The saved march is the one that plays. | The morning to be saved runs to its end, and matches the one on show as far as that has been composed. | The rest of it has the meddling that's still to come. The file has its notes, pop and shutter in tune and on time, and a second more for the echo. Its first four seconds match the speaker's samples. If it would clip, all of it is turned down. A failure is reported. Presses that overlap each give their own file, in order, until **Stop**. |
 | The pictures outlast a restart of the graphics. | | Within a second of the browser's recovery, each canvas has the pixels that it had, and the morning has kept its place. A saved photograph is the right one, or else the page says that it couldn't be saved. |
 
 These rules of the layout are only tested:

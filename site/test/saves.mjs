@@ -48,6 +48,7 @@ test("a save after Take it back gives a second file, and a press for the same ma
   for (const label of ["Save the march", "Save the march", "Close", "Take it back"]) await tab.click(label);
   await openPhotograph(tab);
   await tab.click("Save the march");
+  assert.match(await tab.run(() => document.querySelector(".toast").innerText), /Saving the march…/);
   const files = await finish(tab);
   assert.equal(files.length, 2);
   assert.notEqual(files[0].digest, files[1].digest);
