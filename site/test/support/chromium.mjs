@@ -101,7 +101,7 @@ export async function launch(site) {
     await tell("Page.addScriptToEvaluateOnNewDocument", { source: callOf(prepare, [options]) });
     await tell("Page.navigate", { url: `http://127.0.0.1:${server.address().port}${address}` });
     await until(() => document.querySelector(".play") !== null);
-    return { run, until, click, close: () => send("Target.closeTarget", { targetId }) };
+    return { tell, run, until, click, close: () => send("Target.closeTarget", { targetId }) };
   }
 
   async function close() {
