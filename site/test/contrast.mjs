@@ -86,3 +86,72 @@ for (const theme of ["dark", "light"]) {
     assert.deepEqual(faint, []);
   });
 }
+
+// This runs in the page. It finds one of each kind of word and shape that's in sight and can be used.
+function labelParts() {
+  const states = ["class", "aria-current", "aria-pressed"];
+  const kindOf = (it) =>
+    it.matches("main") ? "" : `${kindOf(it.parentNode)} ${it.localName}[${states.map((name) => it.getAttribute(name)).join("")}]`;
+  const parts = new Map();
+  for (const it of document.querySelectorAll(":is(.stage, .drawing-sheet) *")) {
+    const { x, width, height } = it.getBoundingClientRect();
+    const hasWords = [...it.childNodes].some((node) => node.nodeType === Node.TEXT_NODE && node.data.trim());
+    const isShape = it.childElementCount === 0 && !it.matches("canvas, .marks, [style*='width: 0%']");
+    const isLeftOut = it.closest("[aria-disabled=true], .sr-only") || x < 20 || width + height === 0;
+    if ((hasWords || isShape) && !isLeftOut) parts.set(kindOf(it), [it, hasWords]);
+  }
+
+  return [...parts].map(([kind, [element, hasWords]], i) => {
+    element.dataset.part = i;
+    return { kind, hasWords, selector: `[data-part="${i}"]` };
+  });
+}
+
+// The presses that lead to a moment, and what has to show by then.
+const moments = [
+  [[], ".stave p"],
+  [["Skip to Obsession", "Sprinkle high re", "Mute"], ".loose.touched"],
+  [["Skip to Triumph", "Sprinkle low sol"], ".whistle ~ .prim"],
+];
+
+// Each state that the ordinary look shows by a color, and what it's told from.
+const states = [
+  [".teeth .loose", "class", "plain touched"],
+  [".teeth .gone", "class", "plain loose"],
+  [".teeth .touched:not(.loose)", "class", "plain"],
+  [".teeth [aria-pressed=true]", "aria-pressed", "false"],
+  [".transport [aria-pressed=true]", "aria-pressed", "false"],
+  ["[aria-current=step]", "aria-current", "false"],
+];
+
+for (const theme of ["dark", "light"]) {
+  test(`in a ${theme} theme, every kind of word, shape and state is plain to see`, async () => {
+    const [faint, tried] = [new Set(), new Set()];
+    for (const [labels, sign] of moments) {
+      const tab = await openWithTheme(theme);
+      for (const label of labels) await tab.click(label);
+      await tab.run(async (sign) => {
+        do await studio.frame();
+        while (!document.querySelector(sign));
+      }, sign);
+
+      for (const { kind, hasWords, selector } of await tab.run(labelParts)) {
+        if (tried.has(kind)) continue;
+        tried.add(kind);
+        const [measure, least] = hasWords ? [legibility, 4.5] : [againstWhatsBehind, 3];
+        if ((await measure(tab, selector)) < least) faint.add(kind);
+      }
+
+      for (const [selector, attribute, otherwise] of states) {
+        if (!(await tab.run((selector) => document.querySelector(selector) !== null, selector))) continue;
+        tried.add(selector);
+        if ((await difference(tab, selector, attribute, otherwise)) < 3) faint.add(selector);
+      }
+
+      await tab.close();
+    }
+
+    assert.deepEqual([...faint], []);
+    assert.ok(tried.size > 40 && states.every(([selector]) => tried.has(selector)));
+  });
+}
