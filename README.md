@@ -70,7 +70,8 @@ Turn the sound on, press **Start the march**, and watch. Or meddle:
 
 The ⓘ button lists the keys. The morning waits while its tab is hidden, a dialog is open or the
 browser's graphics are restarting, and for up to a second and a half while the speaker wakes. If your
-device asks for reduced motion, the camera holds still.
+device asks for reduced motion, the camera holds still. Under a high-contrast theme, the sheet takes
+the theme's colors, the current chapter and the loose tooth are underlined, and sour notes are heavier.
 
 If a device can't keep up, the model is painted more coarsely. While the march plays, two frames in
 three that take over 120 ms halve its sharpness, at most twice, or once on a screen of under double
@@ -127,12 +128,15 @@ These rules of the layout are only tested:
 - **Copy link**, **Leave it alone** and **Take it back** share the stave's row, and so take no room
   from the model, the four buttons or the mishaps. Under 1,024 wide, **Take it back** is an icon
   alone. A toast lies on the gauge, clear of the crowns.
+- With forced colors, dark or light, each kind of shape on the sheet and the gauge has a contrast of
+  3 to 1 with what's behind it, and each kind of word 4.5 to 1, unless its button is disabled. Only
+  Chromium's own two themes are tried.
 
 The scripts in site/test record Chromium's own Web Audio on a clock that they move by hand, with a
 simulated latency. One more test uses a real AudioContext, and only asks for sound and silence.
 One charges that clock for each pixel that's painted, to stand in for a slow device.
-Others listen to the saved file, crash the browser's graphics process, and try its own history and
-a clipboard that refuses.
+Others listen to the saved file, crash the browser's graphics process, measure the pixels of a
+high-contrast theme, and try the browser's own history and a clipboard that refuses.
 
 Where the checks stop:
 
@@ -171,7 +175,7 @@ Where the checks stop:
 |-|-|
 | rules/ | The seed's plan, the tune, the tongue's temptations and the wobble. Start at morning.stet. kept.stet replays the meddling, and shorthand.stet spells it for the address. |
 | music/ | The band and the synthesizer, which turn a step into samples, the speaker and the recording. |
-| drawing/ | Perspective, card and shadows, as a list of marks for a canvas. |
+| drawing/ | Perspective, card and shadows, as a list of marks for a canvas, and how finely to paint them. |
 | model/ | Each part of the model, drawn from an instant of the morning. |
 | playback.stet | The clock, and what each press does to the picture and the sound. |
 | player.stet | Ties the playback to the browser's frames, the dialogs, the address and the speaker. |

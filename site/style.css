@@ -14,6 +14,16 @@
   --font-heading: Georgia, "Times New Roman", serif;
 }
 
+/* A high-contrast theme leaves drawings their own colors, so the pencils go by its paper and ink. */
+@media (forced-colors: active) {
+  :root {
+    --paper: Canvas;
+    --graphite: CanvasText;
+    --red-pencil: color-mix(in srgb, red 80%, CanvasText);
+    --blue-pencil: color-mix(in srgb, #1f7fff 75%, CanvasText);
+  }
+}
+
 main {
   --shortest-stage: min(22rem, 100dvh - 4.5rem);
   display: grid;

@@ -53,3 +53,13 @@
   .transport button:not(.icon) :global(svg) { display: none }
   .play { width: 7.8rem; min-width: 7.8rem }
 }
+
+/* The theme would box in each chapter, fill the current one, and wipe the marks and the bar. */
+@media (forced-colors: active) {
+  .chapters button { forced-color-adjust: auto; border: 0; background: none }
+  .chapters [aria-current="step"] { text-decoration: underline 2px; text-underline-offset: 2px }
+  .marks span, .bar span { forced-color-adjust: none }
+  .bar span { background: var(--graphite) }
+  .sprinkle { height: 13px } /* It stands above a cross at the same moment. */
+  .mishap { --stroke: transparent 39%, var(--red-pencil) 41% 59%, transparent 61% }
+}

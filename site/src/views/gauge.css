@@ -39,3 +39,9 @@ b {
   .gauge { width: 9.5em }
   svg { display: none }
 }
+
+@media (forced-colors: active) {
+  svg { stroke-width: 1.6 }
+  .upright, .gum { stroke: var(--graphite) }
+  .tooth { fill: var(--paper) }
+}

@@ -48,3 +48,23 @@ legend { margin: 0 0 0.2rem; padding: 0; font: italic 0.9rem/1.2 var(--font-head
   .teeth button { height: 2.5rem }
   .mishaps button { flex: 1 1 auto; padding-inline: 0.3rem; font-size: 0.85rem }
 }
+
+/* The theme would make all the teeth alike, so they take its colors for themselves. */
+@media (forced-colors: active) {
+  .teeth button, .teeth button:hover, .teeth button.loose {
+    forced-color-adjust: none;
+    border-color: ButtonText;
+    outline-color: Highlight;
+    color: ButtonText;
+    background: ButtonFace;
+  }
+
+  .teeth button.loose {
+    border: solid var(--red-pencil);
+    border-width: 3px 3px 4px;
+    text-decoration: underline 2px;
+  }
+
+  .teeth button.gone { border: 2px dashed var(--blue-pencil); text-decoration: none }
+  .teeth button.touched { color: HighlightText; background: Highlight }
+}

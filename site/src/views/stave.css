@@ -40,3 +40,10 @@ text { font: 700 21px "Times New Roman", serif; fill: var(--graphite) }
 @media (width < 26rem) {
   p { padding: 0 0.3rem; font-size: 0.8rem }
 }
+
+/* A sour note is heavier as well as red. */
+@media (forced-colors: active) {
+  .rule { stroke: var(--graphite) }
+  .note { stroke-width: 1.5 }
+  .sour { stroke-width: 2.6 }
+}
