@@ -104,7 +104,7 @@ is checked at run time.
 | The sound keeps with the picture. | As the morning plays, its steps are sent to the speaker in order, with none left out. Each is timed to be heard as it's shown, and is sent at least 70 ms ahead, plus the speaker's latency. If one would be late, the picture and the sound both wait for it. Nothing is sent while paused or muted, and only Mute unmutes. If a press makes what was sent wrong, the speaker is told to drop it. | The picture keeps to those times, and the speaker drops what it's told to. Web Audio plays each note in tune and within 50 ms of its touch, also after a slow skip, a stall, a pause or a new morning. Pause and Mute silence it within 80 ms, plus the latency. |
 | A kept morning plays as it first did. | Two mornings with the same number and the same kept meddling have the same steps. Playing, skipping, replaying, pausing and muting don't change what's kept. | The photograph is the same too. The marks and their count match what's kept. |
 | Meddling takes over. | A sprinkle or an accepted mishap is kept at the next step to be composed. Meddling at earlier steps stays, and meddling at later steps is dropped. A refused press changes nothing. | Which presses for a mishap are refused. A sprinkle and a mishap that are pressed within one step are both kept. In a replay, the old meddling at that same step is dropped. |
-| A stray press loses nothing. | Taking back a press leaves exactly the meddling that was there before it, unless it joined other presses within one step. A press that drops anything is remembered in place of the last, and one that drops nothing isn't. Playing, skipping, pausing and muting don't change what's remembered, and starting a morning afresh forgets it. Taking back the last mark of its moment restores the meddling as it stood, once. | The toast says that the rest is back, just when it is. Back and a reload forget the takeover. What returns is heard at its old moments. |
+| A stray press loses nothing. | Taking back an accepted press straight away leaves exactly the meddling that was there before it, unless it joined other presses within one step. A press that drops anything is remembered in place of the last, and one that drops nothing isn't. Playing, skipping, pausing and muting don't change what's remembered, and a new morning, or one that's left alone, starts with nothing remembered. Taking back the last mark of its moment restores the meddling as it stood, once. | The toast says that the rest is back, just when it is. Back and a reload forget the takeover. What returns is heard at its old moments. |
 | **Take it back** takes one mark. | The latest marked moment loses its mishap, or else all its sprinkles, and no other moment changes, unless that undoes a takeover. With no mark, nothing changes. The morning's own mishaps stay booked. The picture keeps its place, or goes back to the mark if it has passed it, and every step before that place stays the same. It never starts the march or changes Mute. It only interrupts the sound if the mark's step was already composed. | The toast names what went. The marks, the count, the address and the saved file follow, with no step in the history. What's left reads back from its address. A print that came after the mark is put away, until it's taken again. |
 | The address holds it. | Only its length: the meddling takes at most 1,852 characters. | An address opens the morning that it was copied from. The busiest meddling takes under 1,400 characters. What can't be read, or no viewer could have done, is set aside. The address keeps up with the presses, and Back and Forward find each morning. |
 | The saved march is the one that plays. | The morning to be saved runs to its end, and matches the one on show as far as that has been composed. | The rest of it has the meddling that's still to come. The file has its notes, pop and shutter in tune and on time, and a second more for the echo. Its first four seconds match the speaker's samples. If it would clip, all of it is turned down. A failure is reported. Presses that overlap each give their own file, in order, until **Stop**. |
@@ -154,8 +154,9 @@ Where the checks stop:
   Under about 17 frames a second, a short note's frame may show the tongue already leaving the tooth,
   which is still lit.
 - The page needs two slow frames for each halving, and those can cost a note or leave a gap. Played
-  from the start, they come at the first jolt, while the tongue is ducking. After a skip to Obsession,
-  they take about a second at four frames a second, and longer on a slower device.
+  from the start, they come in the opening drums or as a mishap jolts the camera, when the tongue
+  isn't playing. After a skip to Obsession, they take about a second at four frames a second, and
+  longer on a slower device.
 - A press reaches the morning at the first step that hasn't been composed, about half a second on.
   In a replay, sprinkles appear when that step is composed, so a little sooner or later than they
   first did. The steps themselves are the same.

@@ -103,24 +103,26 @@ pub proof fn plays_as_it_first_did(first: KeptMorning, again: KeptMorning, step:
   earlier_steps_stay(first.morning.plan.seed, first.meddling, min(a, b), max(a, b), step)
 }
 
-// What has been composed keeps its meddling, and there's none after the press. It's only remembered
-// if it drops something.
+// What has been composed keeps its meddling, and there's none after the press.
 pub spec fn takes_over(before: KeptMorning, after: KeptMorning) -> Bool {
   moment = before.morning.steps.size
-  has_dropped = any step, presses in before.meddling {
-    presses != Presses {} and (step > moment or (step == moment and not before.is_caught_up))
-  }
-
-  (if has_dropped {
-    after.takeover is some(it) and it.step == moment and it.before == before.meddling
-  } else {
-    after.takeover == before.takeover
-  })
+  remembers_what_it_dropped(before, after)
     and after.meddling.size == before.meddling.size
     and every step, presses in after.meddling {
       (if step < moment { presses == before.meddling[step] })
         and (if step > moment { presses == Presses {} })
     }
+}
+
+// A press only becomes the latest takeover if it drops something.
+spec fn remembers_what_it_dropped(before: KeptMorning, after: KeptMorning) -> Bool {
+  moment = before.morning.steps.size
+  has_dropped = any step, presses in before.meddling {
+    presses != Presses {} and (step > moment or (step == moment and not before.is_caught_up))
+  }
+
+  if not has_dropped { return after.takeover == before.takeover }
+  after.takeover is some(it) and it.step == moment and it.before == before.meddling
 }
 
 // The presses before the next step that the morning has already had. Another press joins them.
