@@ -1,5 +1,5 @@
 import test_tabs { css, open_tab, wait }
-import ./visits { FakeSpeaker, caption, open_morning_seven }
+import ./test_helpers/visits { FakeSpeaker, caption, open_morning_seven }
 
 with test_tabs
 with Speaker = FakeSpeaker {}

@@ -2,16 +2,16 @@
 import test_tabs { BoundingBox, BrowserTab, becomes_true, css, open_tab, role, wait }
 import ./drawing/sketch { Sketch }
 import ./drawing/space { pixel, spread }
-import ./layouts { Layout, box_around, corners_in, resized, windows }
 import ./model/finale
-import ./model/sketches { furthest_orbits, opacity_at }
 import ./model/viewpoint { Orbit }
 import ./music/speaker { Speaker }
 import ./rules/instant { Instant }
-import ./rules/mornings { played }
 import ./rules/plan { Plan, Seed }
 import ./rules/wobble { Side }
-import ./visits { FakeSpeaker, open_morning_seven }
+import ./test_helpers/layouts { Layout, box_around, corners_in, resized, windows }
+import ./test_helpers/mornings { played }
+import ./test_helpers/sketches { furthest_orbits, opacity_at }
+import ./test_helpers/visits { FakeSpeaker, open_morning_seven }
 
 with test_tabs
 with Speaker = FakeSpeaker {}

@@ -1,7 +1,7 @@
 // Asks what the address holds, and what it brings back.
 import test_tabs { BrowserTab, css, open_tab, wait }
 import ./music/speaker { Speaker }
-import ./visits { FakeSpeaker, caption, epitaph, open_morning_seven }
+import ./test_helpers/visits { FakeSpeaker, caption, epitaph, open_morning_seven }
 
 with test_tabs
 with Speaker = FakeSpeaker {}

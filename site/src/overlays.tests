@@ -3,18 +3,18 @@ import test_tabs { BoundingBox, BrowserTab, css, wait }
 import ./drawing/color { card }
 import ./drawing/sketch { Sketch }
 import ./drawing/space { Camera }
-import ./layouts { Layout, box_around, corners_in, windows }
 import ./model/colonnade
 import ./model/crowd
 import ./model/finale
 import ./model/scene
-import ./model/sketches { block_around, furthest_orbits }
 import ./model/viewpoint { Orbit }
 import ./music/speaker { Speaker }
 import ./rules/instant { Instant }
-import ./rules/mornings { played }
 import ./rules/teeth { Tooth }
-import ./visits { FakeSpeaker, open_morning_seven }
+import ./test_helpers/layouts { Layout, box_around, corners_in, windows }
+import ./test_helpers/mornings { played }
+import ./test_helpers/sketches { block_around, furthest_orbits }
+import ./test_helpers/visits { FakeSpeaker, open_morning_seven }
 
 with test_tabs
 with Speaker = FakeSpeaker {}

@@ -1,8 +1,8 @@
 import ./rules/kept { finished }
 import ./rules/melody
-import ./rules/mornings { played }
 import ./rules/shorthand
 import ./rules/story
+import ./test_helpers/mornings { played }
 
 data Heard { seed: Seed, step: Step, at: Int, is_from_before_a_stall: Bool = false }
 

@@ -1,7 +1,7 @@
 // This has the real speaker. A reload hides the tab, which hushes the speaker, and a page that's
 // unloading can't call a fake.
 import test_tabs { css, open_tab, wait }
-import ./visits { caption, open_morning_seven }
+import ./test_helpers/visits { caption, open_morning_seven }
 
 with test_tabs
 

@@ -1,7 +1,7 @@
 import test_tabs { BrowserTab, css, wait }
 import ./music/speaker { Speaker }
-import ./rules/mornings { played }
-import ./visits { FakeSpeaker, open_morning_seven }
+import ./test_helpers/mornings { played }
+import ./test_helpers/visits { FakeSpeaker, open_morning_seven }
 
 fn steps_sounded() -> List<Int> { Speaker.play.calls.map(call => call.args.step.number) }
 

@@ -2,7 +2,7 @@
 // listen to the file that's saved.
 import test_tabs { BrowserTab, css, open_tab, wait }
 import ./music/speaker { Speaker }
-import ./visits { FakeSpeaker, epitaph }
+import ./test_helpers/visits { FakeSpeaker, epitaph }
 
 with test_tabs
 with Speaker = FakeSpeaker {}

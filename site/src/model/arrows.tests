@@ -1,7 +1,7 @@
 import ../drawing/space { Camera, pixel }
 import ../rules/morning { Morning }
-import ../rules/mornings { played }
 import ../rules/plan { Seed, march_start, strain }
+import ../test_helpers/mornings { played }
 
 test "before each note, the arrows rank the teeth as the tongue does, and one points at the note" (
   seed: Seed,

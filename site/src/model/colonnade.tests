@@ -1,7 +1,7 @@
 import ../rules/melody
-import ../rules/mornings { played }
 import ../rules/plan { Seed }
 import ../rules/wobble
+import ../test_helpers/mornings { played }
 
 test "the loose tooth is drawn leaning a degree for every three cents that it's bent" (seed: Seed) {
   morning = played(seed)

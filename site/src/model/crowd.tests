@@ -1,6 +1,6 @@
 import ../rules/mishaps
-import ../rules/mornings { played }
 import ../rules/plan { Seed }
+import ../test_helpers/mornings { played }
 
 test "the sneeze blows everyone over, and they're up again when the march goes on" (seed: Seed) {
   morning = played(seed)

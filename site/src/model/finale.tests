@@ -1,7 +1,7 @@
-import ../layouts { corners_in }
-import ../rules/mornings { played }
 import ../rules/plan { Seed }
-import ./sketches { blank_sketch, words_on }
+import ../test_helpers/layouts { corners_in }
+import ../test_helpers/mornings { played }
+import ../test_helpers/sketches { blank_sketch, words_on }
 import ./viewpoint { Orbit }
 
 test "the tooth is on each stair as its clatter is heard, and in the air in between" (seed: Seed) {

@@ -1,7 +1,7 @@
 import ../rules/morning { Morning }
-import ../rules/mornings { Meddling, meddle_until, played }
 import ../rules/plan { Seed }
-import ./sketches { words_on }
+import ../test_helpers/mornings { Habit, meddle_until, played }
+import ../test_helpers/sketches { words_on }
 
 fn photograph(morning: Morning) -> List<Mark> {
   marks(Instant(morning, F64(morning.plan.shutter())))
@@ -22,8 +22,8 @@ test "sprinkles that are put on during the triumph aren't in the photograph" {
 
 test "once it's taken, the photograph stays the same, whatever the viewer goes on to do" (
   seed: Seed,
-  before: List<Meddling>,
-  after: List<Meddling>,
+  before: List<Habit>,
+  after: List<Habit>,
 ) {
   var morning = Morning(seed)
   meddle_until(edit morning, morning.plan.shutter() + 1, before)

@@ -1,7 +1,7 @@
 import ../rules/mishaps { strike_age }
-import ../rules/mornings { played }
 import ../rules/plan { Seed }
-import ./sketches { blank_sketch, words_on }
+import ../test_helpers/mornings { played }
+import ../test_helpers/sketches { blank_sketch, words_on }
 
 fn drawn(now: Instant) -> Sketch {
   var sketch = blank_sketch()

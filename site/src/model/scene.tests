@@ -1,6 +1,6 @@
 import ../drawing/color { Color }
 import ../drawing/space { Pixel, pixel }
-import ../rules/mornings { played }
+import ../test_helpers/mornings { played }
 import ./viewpoint { Orbit }
 
 fn are_finite(corners: [Pixel]) -> Bool { corners.all(corner => corner.is_finite()) }

@@ -4,13 +4,13 @@ import ../drawing/sketch { Mark, Sketch }
 import ../drawing/space { Frame, Pixel, ellipse, lying_at, pixel }
 import ../rules/instant { Instant }
 import ../rules/mishaps { Mishap, Underway }
-import ../rules/mornings { Meddling, meddled_with, played }
 import ../rules/plan { Plan, Seed }
 import ../rules/teeth { Tooth }
 import ../rules/wobble { Side }
+import ../test_helpers/mornings { Habit, meddled_with, played }
+import ../test_helpers/sketches { furthest_orbits, opacity_at }
 import ./colonnade
 import ./scene
-import ./sketches { furthest_orbits, opacity_at }
 import ./tongue
 import ./viewpoint { Orbit }
 
@@ -81,7 +81,7 @@ test "the loose tooth hides no touch, however far it leans" {
 
 test "every touch of a whole morning is in sight, whatever the viewer does" (
   seed: Seed,
-  habits: List<Meddling>,
+  habits: List<Habit>,
   right: i16,
   down: i16,
 ) {

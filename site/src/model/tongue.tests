@@ -1,13 +1,13 @@
 import ../rules/melody
-import ../rules/mornings { Meddling, meddled_with, played }
 import ../rules/plan { Seed }
 import ../rules/teeth
+import ../test_helpers/mornings { Habit, meddled_with, played }
 
 fn drawn_tip(now: Instant) -> Point { ribs(tip(now))[slices].middle }
 
 test "as each melody note begins, the tongue is on its tooth, and stays long enough to be seen" (
   seed: Seed,
-  habits: List<Meddling>,
+  habits: List<Habit>,
 ) {
   morning = meddled_with(seed, habits)
   for step in morning.steps {

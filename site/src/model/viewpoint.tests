@@ -1,8 +1,8 @@
 import ../drawing/color { card }
 import ../drawing/sketch { Mark, Sketch }
-import ../rules/mornings { played }
 import ../rules/plan { Seed }
-import ./sketches { furthest_orbits, opacity_at }
+import ../test_helpers/mornings { played }
+import ../test_helpers/sketches { furthest_orbits, opacity_at }
 import ./tongue
 
 test "every touch is on the screen, however the model is turned and whatever the window's shape" (

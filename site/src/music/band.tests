@@ -1,5 +1,5 @@
-import ../rules/mornings { played }
 import ../rules/plan { Seed }
+import ../test_helpers/mornings { played }
 import ./noises
 
 test "the band plays the same wherever the tongue goes, so it never carries the tune" (seed: Seed) {

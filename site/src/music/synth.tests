@@ -1,9 +1,9 @@
 // These measure the samples themselves, as a tuner would.
 import ../rules/morning { Morning }
-import ../rules/mornings { played }
 import ../rules/teeth { Tooth }
 import ../rules/tune { Slot }
 import ../rules/wobble { Lean }
+import ../test_helpers/mornings { played }
 
 const rate = 48000.0
 

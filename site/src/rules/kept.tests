@@ -1,4 +1,4 @@
-import ./mornings { Meddling, kept_with, meddle_until, played }
+import ../test_helpers/mornings { Habit, kept_with, meddle_until, played }
 import ./shorthand
 import ./story
 
@@ -28,7 +28,7 @@ test "a morning left alone plays as one that keeps nothing" (seed: Seed) {
 
 test "a replay has the same steps, and ends with the same sprinkles" (
   seed: Seed,
-  habits: List<Meddling>,
+  habits: List<Habit>,
 ) {
   kept = kept_with(seed, habits)
   again = finished(kept.rewound())
@@ -115,7 +115,7 @@ test "the marks go from the latest, a mishap before its sprinkles, and shared sp
 
 test "what's left after taking back has an address, and plays as that address does" (
   seed: Seed,
-  habits: List<Meddling>,
+  habits: List<Habit>,
   step_count: u8,
   presses: u8,
 ) {
@@ -190,7 +190,7 @@ fn Pencil.take_back(edit self) {
 
 test "through any presses, replays and takings back, the marks are those of a plain list" (
   seed: Seed,
-  habits: List<Meddling>,
+  habits: List<Habit>,
   moves: List<Move>,
 ) {
   // Only a few marks are left, so that taking back gets as far as the takeovers.

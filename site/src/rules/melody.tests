@@ -1,4 +1,4 @@
-import ./mornings { Meddling, meddled_with }
+import ../test_helpers/mornings { Habit, meddled_with }
 import ./tune { Slot }
 
 const in_f = Plan { ..Plan(1), loose: 5, keynote: 65 }
@@ -22,7 +22,7 @@ test "ten degrees to the left is thirty cents flat" {
 
 test "endless sprinkles can't keep the whistle out of the triumph" {
   for seed in 1..=200 {
-    morning = meddled_with(seed, List.filled(500, Meddling.tempt(0)))
+    morning = meddled_with(seed, List.filled(500, Habit.tempt(0)))
     expect morning.steps.count(step => note(morning.plan, step)?.timbre == :whistle) >= 5
   }
 }

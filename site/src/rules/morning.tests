@@ -1,4 +1,4 @@
-import ./mornings { Meddling, meddled_with, played }
+import ../test_helpers/mornings { Habit, meddled_with, played }
 import ./plan { march_start, strain }
 
 // How many in a hundred of a strain's notes are played on the loose tooth or its gap.
@@ -91,7 +91,7 @@ test "a sprinkle lures the tongue to the far end of the row, and is then gone" {
 
 test "no meddling keeps the tooth upright, or the tongue off it in the countdown" (
   seed: Seed,
-  habits: List<Meddling>,
+  habits: List<Habit>,
 ) {
   morning = meddled_with(seed, habits)
   countdown = morning.steps[morning.plan.countdown()..morning.plan.pop()]

@@ -1,5 +1,5 @@
+import ../test_helpers/mornings { Habit, kept_with }
 import ./kept { finished }
-import ./mornings { Meddling, kept_with }
 import ./teeth
 
 test "the links that have been sent keep their meaning" {
@@ -12,7 +12,7 @@ test "the links that have been sent keep their meaning" {
   expect ["2x", "2y"].map(text => read(7, text)?.meddling[2].mishap) == [:sneeze, :hiccup]
 }
 
-test "any meddling reads back, and plays the same morning" (seed: Seed, habits: List<Meddling>) {
+test "any meddling reads back, and plays the same morning" (seed: Seed, habits: List<Habit>) {
   first = kept_with(seed, habits)
   text = write(first.meddling)
   if text.is_empty() { return }

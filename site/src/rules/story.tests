@@ -1,4 +1,4 @@
-import ./mornings { played }
+import ../test_helpers/mornings { played }
 import ./plan { Seed }
 
 test "the count that's shown is the one that the photographer has just called" (seed: Seed) {

@@ -1,7 +1,7 @@
 import test_tabs { css, open_blank_tab, open_tab, role }
-import ../layouts { windows }
 import ../music/speaker { Speaker }
-import ../visits { FakeSpeaker, open_morning_seven }
+import ../test_helpers/layouts { windows }
+import ../test_helpers/visits { FakeSpeaker, open_morning_seven }
 
 with test_tabs
 with Speaker = FakeSpeaker {}

@@ -1,6 +1,6 @@
 import test_tabs { css, wait }
 import ../music/speaker { Speaker }
-import ../visits { FakeSpeaker, caption, open_morning_seven }
+import ../test_helpers/visits { FakeSpeaker, caption, open_morning_seven }
 
 with test_tabs
 with Speaker = FakeSpeaker {}

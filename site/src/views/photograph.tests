@@ -1,7 +1,7 @@
 import test_tabs { BoundingBox, css, open_blank_tab, role, wait }
-import ../layouts { windows }
 import ../music/speaker { Speaker }
-import ../visits { FakeSpeaker, caption, open_morning_seven }
+import ../test_helpers/layouts { windows }
+import ../test_helpers/visits { FakeSpeaker, caption, open_morning_seven }
 
 with test_tabs
 with Speaker = FakeSpeaker {}

@@ -1,8 +1,8 @@
 import test_tabs { BrowserTab, TestColor, css, wait }
 import ../model/colonnade
 import ../music/speaker { Speaker }
-import ../rules/mornings { played }
-import ../visits { FakeSpeaker, open_morning_seven }
+import ../test_helpers/mornings { played }
+import ../test_helpers/visits { FakeSpeaker, open_morning_seven }
 
 with test_tabs
 with Speaker = FakeSpeaker {}

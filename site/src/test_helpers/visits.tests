@@ -1,8 +1,8 @@
 // Helpers for the page tests.
 import test_tabs { BrowserTab, css, open_tab, wait }
-import ./music/speaker { Speaker }
-import ./rules/morning { Step }
-import ./rules/plan { Plan }
+import ../music/speaker { Speaker }
+import ../rules/morning { Step }
+import ../rules/plan { Plan }
 
 // The page waits for the real speaker to wake, which takes real time, so a test that watches the
 // clock uses this one. The scripts in site/test listen to the real one.

@@ -1,7 +1,7 @@
 // Helpers for reading a sketch back.
 import ../drawing/sketch { Mark, Sketch }
 import ../drawing/space { Camera, Frame, Pixel, pixel, rectangle, up }
-import ./viewpoint { Orbit }
+import ../model/viewpoint { Orbit }
 
 // The model as it's first seen, and dragged as far as it goes in each of eight directions.
 pub const furthest_orbits: List<Orbit> = [-999.0, 0.0, 999.0].flat_map(right => {

@@ -1,9 +1,9 @@
 // Helpers for measuring the stage, which is always at the window's top left corner.
 import test_tabs { BoundingBox, BrowserTab, css, wait }
-import ./drawing/sketch { Sketch }
-import ./drawing/space { Area, Camera, Pixel, pixel }
-import ./model/viewpoint { Orbit }
-import ./rules/instant { Instant }
+import ../drawing/sketch { Sketch }
+import ../drawing/space { Area, Camera, Pixel, pixel }
+import ../model/viewpoint { Orbit }
+import ../rules/instant { Instant }
 
 // Phones either way up, less their browsers' bars, and then windows on each side of a breakpoint.
 pub const windows = [

@@ -1,9 +1,9 @@
 // Whole mornings, for any test that needs one.
-import ./kept { KeptMorning }
-import ./mishaps { Mishap }
-import ./morning { Morning }
-import ./plan { Seed }
-import ./teeth { Tooth }
+import ../rules/kept { KeptMorning }
+import ../rules/mishaps { Mishap }
+import ../rules/morning { Morning }
+import ../rules/plan { Seed }
+import ../rules/teeth { Tooth }
 
 pub fn played(seed: Seed) -> Morning {
   var morning = Morning(seed)
@@ -11,16 +11,17 @@ pub fn played(seed: Seed) -> Morning {
   morning
 }
 
-pub type Meddling = watch | tempt(Tooth) | provoke(Mishap)
+// What a viewer does at one step.
+pub type Habit = watch | tempt(Tooth) | provoke(Mishap)
 
-pub fn meddled_with(seed: Seed, habits: [Meddling]) -> Morning {
+pub fn meddled_with(seed: Seed, habits: [Habit]) -> Morning {
   var morning = Morning(seed)
   meddle_until(edit morning, morning.plan.length(), habits)
   morning
 }
 
 // The viewer does one of these at each step, round and round, until there are this many steps.
-pub fn meddle_until(edit morning: Morning, step_count: Int, habits: [Meddling]) {
+pub fn meddle_until(edit morning: Morning, step_count: Int, habits: [Habit]) {
   while morning.steps.size < step_count {
     match habits.get(morning.steps.size % (habits.size + 1)) {
       some(:tempt(tooth)) => morning.tempt(tooth)
@@ -33,7 +34,7 @@ pub fn meddle_until(edit morning: Morning, step_count: Int, habits: [Meddling]) 
 }
 
 // The same, in a morning that keeps what's done to it. As on the page, that begins with step 2.
-pub fn kept_with(seed: Seed, habits: [Meddling]) -> KeptMorning {
+pub fn kept_with(seed: Seed, habits: [Habit]) -> KeptMorning {
   var kept = KeptMorning(seed)
   kept.advance()
   while not kept.morning.is_complete() {
