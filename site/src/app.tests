@@ -1,10 +1,9 @@
 import test_tabs { css, open_tab, wait }
-import ./test_helpers/visits { FakeSpeaker, caption, open_morning_seven }
+import ./test_helpers/visits { FakeSpeaker, caption, lining_up, open_morning_seven }
 
 with test_tabs
 with Speaker = FakeSpeaker {}
 
-const lining_up = "Picture day. Line up by height, and leave that tooth alone."
 const marching = "A prim little march. Only “mi” is a tiny bit loose."
 
 test "the morning only moves on while it's playing" {

@@ -1,5 +1,5 @@
 // Asks whether the tooth can be seen as it falls, and where it lies.
-import test_tabs { BoundingBox, BrowserTab, becomes_true, css, open_tab, role, wait }
+import test_tabs { BoundingBox, BrowserTab, becomes_true, css, role, wait }
 import ./drawing/sketch { Sketch }
 import ./drawing/space { pixel, spread }
 import ./model/finale
@@ -11,7 +11,7 @@ import ./rules/wobble { Side }
 import ./test_helpers/layouts { Layout, box_around, corners_in, resized, windows }
 import ./test_helpers/mornings { played }
 import ./test_helpers/sketches { furthest_orbits, opacity_at }
-import ./test_helpers/visits { FakeSpeaker, open_morning_seven }
+import ./test_helpers/visits { FakeSpeaker, open_morning_seven, open_page }
 
 with test_tabs
 with Speaker = FakeSpeaker {}
@@ -34,8 +34,7 @@ fn seed_for(loose: Int, side: Side) -> Seed {
 }
 
 fn paused_in_the_fall(seed: Seed) -> BrowserTab {
-  tab = open_tab("/?morning={seed}")
-  tab.set_frame_rate(5)
+  tab = open_page("/?morning={seed}")
   tab.click("Skip to Countdown")
   wait(4s)
   tab.click("Pause")

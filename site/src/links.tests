@@ -1,7 +1,9 @@
 // Asks what the address holds, and what it brings back.
-import test_tabs { BrowserTab, css, open_tab, wait }
+import test_tabs { css, wait }
 import ./music/speaker { Speaker }
-import ./test_helpers/visits { FakeSpeaker, caption, epitaph, open_morning_seven }
+import ./test_helpers/visits {
+  FakeSpeaker, caption, epitaph, open_morning_seven, open_page, open_photograph, phone,
+}
 
 with test_tabs
 with Speaker = FakeSpeaker {}
@@ -11,17 +13,9 @@ const left_alone = "It took 89 prods of the tongue and 3 mishaps to shift “mi�
 const with_apple = "It took 101 prods of the tongue and 4 mishaps to shift “mi”."
 const set_aside = "That link’s meddling couldn’t be used, so the morning is left alone."
 
-fn open_link(address: Str) -> BrowserTab {
-  tab = open_tab(address, browser: "a friend's")
-  tab.resize(400, 700)
-  tab.set_frame_rate(5)
-  tab
-}
-
 test "an early apple is there after playing it again, going back, or opening the address" {
   set_time_limit(3m)
-  tab = open_morning_seven()
-  tab.resize(400, 700)
+  tab = open_morning_seven(window: phone)
   tab.click("Apple")
   expect tab.address() == early_apple
   tab.click("Skip to Triumph")
@@ -35,7 +29,7 @@ test "an early apple is there after playing it again, going back, or opening the
   tab.click("Pause")
 
   sounded = Speaker.play.calls.size
-  friend = open_link(early_apple)
+  friend = open_page(early_apple, window: phone, browser: "a friend's")
   wait(2s)
   expect friend.is_visible("Start the march") and Speaker.play.calls.size == sounded
   expect caption(friend).starts_with("Picture day.") and epitaph(friend) == with_apple
@@ -43,8 +37,7 @@ test "an early apple is there after playing it again, going back, or opening the
 
 test "a refused press in a replay drops nothing, and a sprinkle drops the plane that was to come" {
   set_time_limit(3m)
-  tab = open_morning_seven()
-  tab.resize(400, 700)
+  tab = open_morning_seven(window: phone)
   tab.click("Apple")
   tab.click("Skip to Obsession")
   wait(1s)
@@ -65,20 +58,20 @@ test "a refused press in a replay drops nothing, and a sprinkle drops the plane 
 
 test "meddling that can't be used is all set aside, with a sentence" {
   set_time_limit(3m)
-  tab = open_link("/?morning=7&meddling={each("!!!", "2w303x", "", "%E0%A4%A")}")
+  tab = open_page("/?morning=7&meddling={each("!!!", "2w303x", "", "%E0%A4%A")}", window: phone)
   expect caption(tab) == set_aside and tab.address() == "/?morning=7"
   tab.click("Start the march")
   expect caption(tab).starts_with("Picture day.") and epitaph(tab) == left_alone
 }
 
 test "meddling with no such morning is set aside too" {
-  tab = open_link("/?morning=0&meddling=2w")
+  tab = open_page("/?morning=0&meddling=2w", window: phone)
   expect caption(tab) == set_aside and not tab.address().contains("meddling")
 }
 
 test "Back and Forward go through the mornings, each with its meddling and waiting in silence" {
   set_time_limit(3m)
-  tab = open_link("/?morning=7")
+  tab = open_morning_seven(window: phone)
   tab.click("Apple")
   tab.click("Skip to Obsession")
   tab.click("Leave it alone")
@@ -112,7 +105,7 @@ test "Back and Forward go through the mornings, each with its meddling and waiti
 }
 
 test "Back finds a morning that was never started, and no other press is a step on the way" {
-  tab = open_link("/")
+  tab = open_page("/", window: phone)
   first = tab.texts(css("h1 + p"))
   tab.click("New morning")
   tab.press_in("Leave it alone", "enter")
@@ -125,10 +118,8 @@ test "Back finds a morning that was never started, and no other press is a step 
 }
 
 test "Back from the next child's morning brings the last one, from its start" {
-  tab = open_link(early_apple)
-  tab.click("Skip to Triumph")
-  wait(1s)
-  tab.press_in("Look at the photograph", "enter")
+  tab = open_page(early_apple, window: phone)
+  open_photograph(tab)
   tab.click("Next, please!")
   tab.back()
   expect tab.address() == early_apple and tab.count(css("dialog, .print")) == 0
@@ -138,7 +129,7 @@ test "Back from the next child's morning brings the last one, from its start" {
 }
 
 test "Back starts over even if the address is the same" {
-  tab = open_link(early_apple)
+  tab = open_page(early_apple, window: phone)
   tab.click("Leave it alone")
   tab.click("Apple")
   expect tab.address() == early_apple

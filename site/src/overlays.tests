@@ -14,7 +14,7 @@ import ./rules/teeth { Tooth }
 import ./test_helpers/layouts { Layout, box_around, corners_in, windows }
 import ./test_helpers/mornings { played }
 import ./test_helpers/sketches { block_around, furthest_orbits }
-import ./test_helpers/visits { FakeSpeaker, open_morning_seven }
+import ./test_helpers/visits { FakeSpeaker, open_morning_seven, open_photograph }
 
 with test_tabs
 with Speaker = FakeSpeaker {}
@@ -82,9 +82,7 @@ test "a toast hides no tooth and no control, in each window" {
   }
 
   if last == "Save the march" {
-    tab.click("Skip to Triumph")
-    wait(1s)
-    tab.press_in("Look at the photograph", "enter")
+    open_photograph(tab)
     tab.click("Save the march")
     expect tab.has_text(css(".toasts"), "Saving the march…")
   }

@@ -1,11 +1,9 @@
 // This has the real speaker. A reload hides the tab, which hushes the speaker, and a page that's
 // unloading can't call a fake.
-import test_tabs { css, open_tab, wait }
-import ./test_helpers/visits { caption, open_morning_seven }
+import test_tabs { css, wait }
+import ./test_helpers/visits { caption, lining_up, open_morning_seven, phone }
 
 with test_tabs
-
-const lining_up = "Picture day. Line up by height, and leave that tooth alone."
 
 test "a new morning starts from the top, and its address brings it back" {
   tab = open_morning_seven()
@@ -28,9 +26,7 @@ test "a reload waits at the start, and keeps the meddling" {
 
 test "a reload forgets what a takeover dropped" {
   set_time_limit(3m)
-  tab = open_tab("/?morning=7&meddling=2w98aC160lz")
-  tab.resize(400, 700)
-  tab.set_frame_rate(5)
+  tab = open_morning_seven("2w98aC160lz", window: phone)
   tab.click("Start the march")
   wait(10s)
   tab.click("Sprinkle low ti")

@@ -1,9 +1,7 @@
 import test_tabs { BrowserTab, css, wait }
 import ./music/speaker { Speaker }
 import ./test_helpers/mornings { played }
-import ./test_helpers/visits { FakeSpeaker, open_morning_seven }
-
-fn steps_sounded() -> List<Int> { Speaker.play.calls.map(call => call.args.step.number) }
+import ./test_helpers/visits { FakeSpeaker, open_morning_seven, phone, steps_sounded }
 
 test "each step is sounded once, in order, and in good time"
     with test_tabs, Speaker = FakeSpeaker { lag: 300 } {
@@ -91,8 +89,7 @@ test "whatever stops the picture, the sound waits, and goes on from the first to
   set_time_limit(2m)
   distractions = Distraction.all.filter(_ => each(true, false))
   if distractions.is_empty() { return }
-  tab = open_morning_seven()
-  tab.resize(400, 700)
+  tab = open_morning_seven(window: phone)
   tab.set_reduced_motion(true)
   tab.click("Skip to Obsession")
   wait(600ms)

@@ -1,28 +1,22 @@
 // Asks what Take it back does to the page. The scripts in site/test count the history's steps, and
 // listen to the file that's saved.
-import test_tabs { BrowserTab, css, open_tab, wait }
+import test_tabs { BrowserTab, css, wait }
 import ./music/speaker { Speaker }
-import ./test_helpers/visits { FakeSpeaker, epitaph }
+import ./test_helpers/visits {
+  FakeSpeaker, epitaph, open_morning_seven, open_photograph, phone, steps_sounded,
+}
 
 with test_tabs
 with Speaker = FakeSpeaker {}
-
-fn open_with(meddling: Str) -> BrowserTab {
-  tab = open_tab("/?morning=7&meddling={meddling}")
-  tab.resize(400, 700)
-  tab.set_frame_rate(5)
-  tab
-}
 
 // The newest toast, which is the one that shows.
 fn says(tab: BrowserTab, words: Str) -> Bool { tab.has_text(css(".toast:first-of-type"), words) }
 
 fn place(tab: BrowserTab) -> Text? { tab.attribute(css(".stave svg"), "width") }
-fn steps_sounded() -> List<Int> { Speaker.play.calls.map(call => call.args.step.number) }
 
 test "before the start, a link's last mark goes, and the morning still waits in silence" {
   set_time_limit(3m)
-  tab = open_with("2w257z")
+  tab = open_morning_seven("2w257z", window: phone)
   if each(false, true) {
     expect epitaph(tab).contains("93 prods of the tongue and 5 mishaps")
     return
@@ -37,7 +31,7 @@ test "before the start, a link's last mark goes, and the morning still waits in 
 
 test "each press of U takes one mark, until there are none and it does nothing" {
   set_time_limit(3m)
-  tab = open_with("2w98aC160lz")
+  tab = open_morning_seven("2w98aC160lz", window: phone)
   for (what, query, marks, tally) in [
     ("paper plane", "&meddling=2w98aC160l", 3, "4 sprinkles and 1 mishap"),
     ("sprinkles on high re", "&meddling=2w98aC", 2, "3 sprinkles and 1 mishap"),
@@ -63,7 +57,7 @@ test "each press of U takes one mark, until there are none and it does nothing" 
 test "ten seconds in, the march plays on, or else stays muted and paused at its place" {
   set_time_limit(3m)
   is_stopped = each(false, true)
-  tab = open_with("2w98aC160lz")
+  tab = open_morning_seven("2w98aC160lz", window: phone)
   tab.click("Start the march")
   wait(10s)
   if is_stopped {
@@ -84,7 +78,7 @@ test "ten seconds in, the march plays on, or else stays muted and paused at its 
 
 test "another press can take the place of what went, and Back finds that one" {
   set_time_limit(3m)
-  tab = open_with("2w257z")
+  tab = open_morning_seven("2w257z", window: phone)
   tab.click("Take it back")
   tab.click("Take it back")
   expect tab.is_focused("Take it back")
@@ -97,7 +91,7 @@ test "another press can take the place of what went, and Back finds that one" {
 }
 
 test "Copy link gives what's left" {
-  tab = open_with("2l258z")
+  tab = open_morning_seven("2l258z", window: phone)
   tab.click("Take it back")
   tab.click("Copy link")
   expect tab.copied() == "https://page.test/?morning=7&meddling=2l"
@@ -105,7 +99,7 @@ test "Copy link gives what's left" {
 
 test "taking back what led up to the photograph puts the print away, until it's taken again" {
   set_time_limit(3m)
-  tab = open_with("2w257z")
+  tab = open_morning_seven("2w257z", window: phone)
   expect epitaph(tab).contains("93 prods") and tab.is_focused("Look at the photograph")
 
   // Like the other keys, it does nothing behind a dialog.
@@ -130,7 +124,7 @@ const rest_is_back = "The rest is back."
 
 test "taking back a stray press brings back the four marks that it dropped" {
   set_time_limit(3m)
-  tab = open_with("2w98aC160lz")
+  tab = open_morning_seven("2w98aC160lz", window: phone)
   tab.click("Sprinkle do")
   expect tab.address() == "/?morning=7&meddling=2d"
   wait(each(0s, 2s))
@@ -145,7 +139,7 @@ test "taking back a stray press brings back the four marks that it dropped" {
 
 test "the rest only comes back with the press that dropped it, and not after a later one" {
   set_time_limit(3m)
-  tab = open_with("2w98aC160lz")
+  tab = open_morning_seven("2w98aC160lz", window: phone)
   tab.click("Start the march")
   wait(10s)
   tab.click("Sprinkle low ti")
@@ -161,7 +155,7 @@ test "the rest only comes back with the press that dropped it, and not after a l
 
 test "only the latest takeover is remembered" {
   set_time_limit(3m)
-  tab = open_with("2w257z")
+  tab = open_morning_seven("2w257z", window: phone)
   tab.click("Start the march")
   wait(10s)
   tab.click("Sprinkle low ti")
@@ -179,13 +173,9 @@ test "only the latest takeover is remembered" {
 test "a takeover is forgotten on leaving its morning, even if Back returns to it" {
   set_time_limit(3m)
   way_out = each("New morning", "Leave it alone", "Next, please!")
-  tab = open_with("2w98aC160lz")
+  tab = open_morning_seven("2w98aC160lz", window: phone)
   tab.click("Sprinkle do")
-  if way_out == "Next, please!" {
-    tab.click("Skip to Triumph")
-    wait(1s)
-    tab.press_in("Look at the photograph", "enter")
-  }
+  if way_out == "Next, please!" { open_photograph(tab) }
 
   tab.click(way_out)
   tab.click("Sprinkle do")

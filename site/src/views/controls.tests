@@ -1,6 +1,6 @@
-import test_tabs { BrowserTab, css, open_blank_tab, open_tab, wait }
+import test_tabs { BrowserTab, css, wait }
 import ../music/speaker { Speaker }
-import ../test_helpers/visits { FakeSpeaker, open_morning_seven }
+import ../test_helpers/visits { FakeSpeaker, open_morning_seven, open_page }
 
 with test_tabs
 with Speaker = FakeSpeaker {}
@@ -35,10 +35,7 @@ fn expect_one_row(tab: BrowserTab, first: Str, least_side: F64) {
 test "from 360 wide, the four buttons share a row at their full height, whatever the first says" {
   set_time_limit(3m)
   (has_touch_screen, least_side) = each((true, 44.0), (false, 32.0))
-  tab = open_blank_tab()
-  if has_touch_screen { tab.add_touch_screen() }
-  tab.visit("/?morning=7")
-  tab.set_frame_rate(5)
+  tab = open_page("/?morning=7", has_touch_screen: has_touch_screen)
   expect_one_row(tab, "Start the march", least_side)
   tab.click("Start the march")
   expect_one_row(tab, "Pause", least_side)
@@ -66,8 +63,7 @@ test "an early apple gets a mishap's mark near the bar's left end, until it's le
 
 test "each mark is in its own chapter, from before the start until it's dropped" {
   // A plane and two sprinkles halfway through the obsession, and a sprinkle after the last step.
-  tab = open_tab("/?morning=7&meddling=2w274aBz186a")
-  tab.set_frame_rate(5)
+  tab = open_morning_seven("2w274aBz186a")
   expect tally(tab) == ["Meddling: 3 sprinkles and 2 mishaps."]
   (obsession, triumph) =
     (tab.bounding_box("Skip to Obsession"), tab.bounding_box("Skip to Triumph"))

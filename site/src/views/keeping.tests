@@ -1,7 +1,7 @@
-import test_tabs { css, open_blank_tab, open_tab, role }
+import test_tabs { css, open_tab, role }
 import ../music/speaker { Speaker }
 import ../test_helpers/layouts { windows }
-import ../test_helpers/visits { FakeSpeaker, open_morning_seven }
+import ../test_helpers/visits { FakeSpeaker, open_morning_seven, open_page }
 
 with test_tabs
 with Speaker = FakeSpeaker {}
@@ -38,9 +38,7 @@ test "both can be used from the keyboard, and Leave it alone keeps the focus" {
 
 test "in each window, all three fit beside the stave, whose row is no higher for them" {
   set_time_limit(3m)
-  tab = open_blank_tab()
-  if each(true, false) { tab.add_touch_screen() }
-  tab.visit("/?morning=7")
+  tab = open_page("/?morning=7", has_touch_screen: each(true, false))
   for (width, height) in windows {
     tab.resize(width, height)
     row = tab.bounding_box(css(".score"))

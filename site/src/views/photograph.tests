@@ -1,7 +1,9 @@
-import test_tabs { BoundingBox, css, open_blank_tab, role, wait }
+import test_tabs { BoundingBox, css, role, wait }
 import ../music/speaker { Speaker }
 import ../test_helpers/layouts { windows }
-import ../test_helpers/visits { FakeSpeaker, caption, open_morning_seven }
+import ../test_helpers/visits {
+  FakeSpeaker, caption, open_morning_seven, open_page, open_photograph, phone,
+}
 
 with test_tabs
 with Speaker = FakeSpeaker {}
@@ -10,9 +12,7 @@ test "there's a photograph after the shutter, which counts the prods and can be 
   tab = open_morning_seven()
   tab.click("Skip to Countdown")
   expect tab.count(css(".print")) == 0
-  tab.click("Skip to Triumph")
-  wait(1s)
-  tab.press_in("Look at the photograph", "enter")
+  open_photograph(tab)
   prods = tab.count(css(".note.sour"))
   expect tab.texts(css("dialog p"))
     == ["It took {prods} prods of the tongue and 3 mishaps to shift “mi”."]
@@ -29,8 +29,7 @@ test "there's a photograph after the shutter, which counts the prods and can be 
 
 test "the morning ends on the photograph, and can then be played again" {
   set_time_limit(3m)
-  tab = open_morning_seven()
-  tab.resize(400, 700)
+  tab = open_morning_seven(window: phone)
   tab.click("Skip to Triumph")
   wait(24s)
   expect tab.count(role(:dialog)) == 0
@@ -53,11 +52,11 @@ fn is_within(inner: BoundingBox, outer: BoundingBox) -> Bool {
 
 test "in each window, the whole print and all its buttons show without scrolling" {
   set_time_limit(3m)
-  tab = open_blank_tab()
-  if each(true, false) { tab.add_touch_screen() }
-  tab.visit("/?morning=7&meddling=2w")
-  tab.set_frame_rate(5)
-  tab.resize(568, 270)
+  tab = open_page(
+    "/?morning=7&meddling=2w",
+    window: (568, 270),
+    has_touch_screen: each(true, false),
+  )
   tab.click("Skip to Triumph")
   wait(26s)
   var found = List<Text>()
@@ -82,9 +81,7 @@ test "in each window, the whole print and all its buttons show without scrolling
 test "a save shows that it's working, also once the photograph is closed, and can be stopped" {
   set_time_limit(2m)
   tab = open_morning_seven()
-  tab.click("Skip to Triumph")
-  wait(1s)
-  tab.press_in("Look at the photograph", "enter")
+  open_photograph(tab)
   tab.click("Save the march")
   expect tab.attribute("Save the march", "aria-busy") == "true"
   tab.click("Close")
