@@ -8,7 +8,7 @@ import ./music/speaker { Speaker }
 import ./rules/instant { Instant }
 import ./rules/plan { Plan, Seed }
 import ./rules/wobble { Side }
-import ./test_helpers/layouts { Layout, box_around, corners_in, resized, windows }
+import ./test_helpers/layouts { Layout, box_around, corners_in, expect_no_faults, settled, windows }
 import ./test_helpers/mornings { played }
 import ./test_helpers/sketches { furthest_orbits, opacity_at }
 import ./test_helpers/visits { FakeSpeaker, open_morning_seven, open_page }
@@ -83,7 +83,8 @@ fn hindrance(layout: Layout, fall: [Instant], orbit: Orbit, is_still: Bool = fal
 
 test "on a sideways phone nothing covers the fall, and a screen reader is told of it" {
   tab = paused_in_the_fall(7)
-  expect hindrance(resized(tab, 667, 320), instants_of_the_fall(7), Orbit {}) == none
+  tab.resize(667, 320)
+  expect hindrance(settled(tab), instants_of_the_fall(7), Orbit {}) == none
   expect tab.texts(role(:status)) == [pop]
 }
 
@@ -91,21 +92,22 @@ test "on the smallest sideways phone, nothing covers a leftward fall at any turn
   set_time_limit(3m)
   tab = paused_in_the_fall(4)
   orbit = turn_model(tab, each(drags))
-  expect hindrance(resized(tab, 568, 270), instants_of_the_fall(4), orbit) == none
+  tab.resize(568, 270)
+  expect hindrance(settled(tab), instants_of_the_fall(4), orbit) == none
 }
 
 test "on a desktop or an upright phone, the caption has room to stay through the fall" {
   (width, height) = each((1280, 800), (390, 664))
   tab = paused_in_the_fall(7)
-  expect resized(tab, width, height).holds(tab.bounding_box(css(".caption", text: pop)))
+  tab.resize(width, height)
+  expect settled(tab).holds(tab.bounding_box(css(".caption", text: pop)))
 }
 
 test "a caption that was left out is back for the shutter" {
   tab = paused_in_the_fall(7)
   _ = turn_model(tab, (0.0, 200.0))
   tab.resize(667, 320, pixel_ratio: each(1.0, 3.0))
-  wait(200ms)
-  expect Layout(tab).parts.size == 2
+  expect settled(tab).parts.size == 2
   tab.click("Carry on")
   expect becomes_true(3s, () => tab.texts(role(:status)) != [pop])
   expect Layout(tab).holds(tab.bounding_box(css(".caption")))
@@ -133,18 +135,13 @@ test "the whole fall is on the canvas and clear of the title and the gauge, in e
   is_still = each(false, true)
   falls = seeds.map(seed => instants_of_the_fall(seed))
   tab = paused_in_the_fall(7)
-  var found = List<Text>()
-  for (width, height) in windows {
-    var layout = resized(tab, width, height)
+  expect_no_faults(tab, windows, _ => {
+    var layout = settled(tab)
     layout.parts = tab.bounding_boxes(css(".stage > :not(canvas, .caption)"))
-    hindrances = falls.flat_map(fall => {
+    falls.flat_map(fall => {
       furthest_orbits.filter_map(orbit => hindrance(layout, fall, orbit, is_still: is_still))
     })
-
-    if hindrances.first() is some(it) { found.push("{width}x{height}: {it}") }
-  }
-
-  expect found.join("\n") == ""
+  })
 }
 
 // Each turn gets a different morning, and every other one has the camera held still.
@@ -156,16 +153,11 @@ test "nothing on the page covers the fall, in each window and at each turn" {
   tab = paused_in_the_fall(seed)
   tab.set_reduced_motion(is_still)
   orbit = turn_model(tab, drags[turn])
-  var found = List<Text>()
-  for (width, height) in windows {
-    if hindrance(resized(tab, width, height), fall, orbit, is_still: is_still) is some(it) {
-      found.push("{width}x{height}: {it}")
-    }
-
+  expect_no_faults(tab, windows, _ => {
+    layout = settled(tab)
     expect tab.texts(role(:status)) == [pop]
-  }
-
-  expect found.join("\n") == ""
+    if hindrance(layout, fall, orbit, is_still: is_still) is some(it) { [it] } else { [] }
+  })
 }
 
 // How much of the tooth is on the canvas with nothing over it, from 0 to 1.
@@ -200,18 +192,13 @@ test "once there's a print, half of any fallen tooth shows past either caption, 
   tab.click("Skip to Triumph")
   wait(time)
   tab.click("Pause")
-  var found = List<Text>()
-  for (width, height) in windows {
-    layout = resized(tab, width, height)
+  expect_no_faults(tab, windows, _ => {
+    layout = settled(tab)
     expect tab.count(css(".print")) == 1 and layout.holds(tab.bounding_box(css(".caption")))
     shares =
       lying.flat_map(now => [false, true].map(is_still => share_showing(layout, now, is_still)))
-    if shares.min() is some(least) and least < 0.5 {
-      found.push("{width}x{height}: {least.to_fixed(2)} shows")
-    }
-  }
-
-  expect found.join("\n") == ""
+    shares.filter(share => share < 0.5).map(share => "{share.to_fixed(2)} shows")
+  })
 }
 
 // The first thing to hide any of the slip that says "Pop!", which is drawn just before its word.
@@ -242,17 +229,12 @@ test "“Pop!” is whole, for each loose tooth, in each window and at each turn
   set_time_limit(5m)
   falls = seeds.map(seed => instants_of_the_fall(seed))
   tab = paused_in_the_fall(7)
-  var found = List<Text>()
-  for (width, height) in windows {
-    layout = resized(tab, width, height)
-    hindrances = [false, true].flat_map(is_still => falls.flat_map(fall => {
+  expect_no_faults(tab, windows, _ => {
+    layout = settled(tab)
+    [false, true].flat_map(is_still => falls.flat_map(fall => {
       furthest_orbits.filter_map(orbit => hindrance_to_pop(layout, fall, orbit, is_still))
     }))
-
-    if hindrances.first() is some(it) { found.push("{width}x{height}: {it}") }
-  }
-
-  expect found.join("\n") == ""
+  })
 }
 
 test "on an upright phone, “Pop!” is painted under the title, and not behind it" {

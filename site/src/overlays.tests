@@ -11,7 +11,7 @@ import ./model/viewpoint { Orbit }
 import ./music/speaker { Speaker }
 import ./rules/instant { Instant }
 import ./rules/teeth { Tooth }
-import ./test_helpers/layouts { Layout, box_around, corners_in, windows }
+import ./test_helpers/layouts { Layout, box_around, corners_in, expect_no_faults, windows }
 import ./test_helpers/mornings { played }
 import ./test_helpers/sketches { block_around, furthest_orbits }
 import ./test_helpers/visits { FakeSpeaker, open_morning_seven, open_photograph }
@@ -52,50 +52,54 @@ test "the title, the gauge, the print and the caption keep clear of the teeth, i
   wait(3s)
   tab.click("Pause")
   expect tab.count(css(".stage > :not(canvas)")) == parts
-  var found = List<Text>()
-  for (width, height) in windows {
-    tab.resize(width, height)
-    hidden = obstructions(Layout(tab), Instant(played(7), time))
-    found.extend(hidden.map(it => "{width}x{height}: {it}"))
-  }
-
-  expect found.join("\n") == ""
+  expect_no_faults(tab, windows, _ => obstructions(Layout(tab), Instant(played(7), time)))
 }
 
-test "a toast hides no tooth and no control, in each window" {
-  set_time_limit(3m)
-  now = Instant(played(7), 290.0)
-  last = each("Copy link", "Save the march", "Take it back", "Take back a takeover")
+// Toasts pile up, and only the newest should show.
+fn open_with_toasts() -> BrowserTab {
   tab = open_morning_seven()
   for _ in 0..3 { tab.click("Copy link") }
-  if last == "Take it back" {
-    tab.click("Sprinkle high do")
-    tab.click("Take it back")
-    expect tab.has_text(css(".toasts"), "Took back the sprinkles on high do.")
-  }
+  tab
+}
 
-  if last == "Take back a takeover" {
-    tab.click("Apple")
-    wait(600ms)
-    for label in ["Skip to March", "Sprinkle high do", "Take it back"] { tab.click(label) }
-    expect tab.has_text(css(".toasts"), "Took back the sprinkles on high do. The rest is back.")
-  }
-
-  if last == "Save the march" {
-    open_photograph(tab)
-    tab.click("Save the march")
-    expect tab.has_text(css(".toasts"), "Saving the march…")
-  }
-
-  var found = List<Text>()
-  for (width, height) in windows {
-    tab.resize(width, height)
+fn expect_toast_to_hide_nothing(tab: BrowserTab, words: Str) {
+  expect tab.has_text(css(".toasts"), words)
+  now = Instant(played(7), 290.0)
+  expect_no_faults(tab, windows, _ => {
     layout = Layout { ..Layout(tab), parts: [tab.bounding_box(css(".toast"))] }
     expect layout.holds(layout.parts[0]) and not tab.overflows_horizontally(css(".toast"))
-    found.extend(obstructions(layout, now).map(it => "{width}x{height}: {it}"))
-  }
+    obstructions(layout, now)
+  })
+}
 
-  expect found.join("\n") == ""
+test "the toast of a copied link hides no tooth and no control, in each window" {
+  set_time_limit(3m)
+  expect_toast_to_hide_nothing(open_with_toasts(), "Link copied.")
+}
+
+test "the toast of a mark taken back hides no tooth and no control, in each window" {
+  set_time_limit(3m)
+  tab = open_with_toasts()
+  tab.click("Sprinkle high do")
+  tab.click("Take it back")
+  expect_toast_to_hide_nothing(tab, "Took back the sprinkles on high do.")
+}
+
+test "the toast of a takeover taken back hides no tooth and no control, in each window" {
+  set_time_limit(3m)
+  tab = open_with_toasts()
+  tab.click("Apple")
+  wait(600ms)
+  for label in ["Skip to March", "Sprinkle high do", "Take it back"] { tab.click(label) }
+  expect_toast_to_hide_nothing(tab, "Took back the sprinkles on high do. The rest is back.")
+}
+
+test "the toast of a march being saved hides no tooth and no control, in each window" {
+  set_time_limit(3m)
+  tab = open_with_toasts()
+  open_photograph(tab)
+  tab.click("Save the march")
+  expect_toast_to_hide_nothing(tab, "Saving the march…")
 }
 
 // The page's words that the print lies over.
@@ -139,17 +143,12 @@ test "the print lies over no words, on the page or on the model, in each window"
   tab.click("Skip to Triumph")
   wait(3s)
   tab.click("Pause")
-  var found = List<Text>()
 
   // The print grows with a laptop's window, and only clears the title from some height up.
-  for (width, height) in windows + List.filled_by(8, i => (1366, 570 + 15 * i)) {
-    tab.resize(width, height)
-    print = tab.bounding_box(css(".print"))
-    hidden = words_under_print(tab) + lettering_under(print, Layout(tab), now)
-    found.extend(hidden.map(it => "{width}x{height}: {it}"))
-  }
-
-  expect found.join("\n") == ""
+  laptops = List.filled_by(8, i => (1366, 570 + 15 * i))
+  expect_no_faults(tab, windows + laptops, _ => {
+    words_under_print(tab) + lettering_under(tab.bounding_box(css(".print")), Layout(tab), now)
+  })
 }
 
 fn is_wholly_in_sight(sketch: Sketch, layout: Layout) -> Bool {
@@ -186,14 +185,10 @@ test "an upright phone opens on most of the band, and on all the teeth at their 
 test "each window opens on more than half of the band" {
   set_time_limit(3m)
   tab = open_morning_seven()
-  var found = List<Text>()
-  for (width, height) in windows {
-    tab.resize(width, height)
+  expect_no_faults(tab, windows, _ => {
     players = players_in_sight(Layout(tab), Instant(played(7), 0.0))
-    if players < 4 { found.push("{width}x{height}: {players} in sight") }
-  }
-
-  expect found.join("\n") == ""
+    if players < 4 { ["{players} in sight"] } else { [] }
+  })
 }
 
 test "in each window, the countdown's card is whole, and more than half of the band shows past it" {
@@ -203,30 +198,23 @@ test "in each window, the countdown's card is whole, and more than half of the b
   tab.click("Skip to Countdown")
   wait(2s)
   tab.click("Pause")
-  var found = List<Text>()
-  for (width, height) in windows {
-    tab.resize(width, height)
-    layout = Layout(tab)
 
-    // The card is at its largest just after it springs up.
-    for now in [300.6, 306.6, 310.4, 312.6].map(time => Instant(morning, time)) {
+  // The card is at its largest just after it springs up.
+  instants = [300.6, 306.6, 310.4, 312.6].map(time => Instant(morning, time))
+  expect_no_faults(tab, windows, _ => {
+    layout = Layout(tab)
+    instants.filter_map(now => {
       var slip = Sketch { camera: layout.camera(now, Orbit {}) }
       finale.draw(edit slip, now)
       expect is_wholly_in_sight(slip, layout)
-      players = players_in_sight(
-        Layout { ..layout, parts: layout.parts + [box_around(corners_in(slip))] },
-        now,
-      )
-      if players < 4 {
-        found.push("{width}x{height}: {players} in sight at {now.time}")
-      }
-    }
-  }
-
-  expect found.join("\n") == ""
+      parts = layout.parts + [box_around(corners_in(slip))]
+      players = players_in_sight(Layout { ..layout, parts }, now)
+      if players < 4 { some("{players} in sight at {now.time}") } else { none }
+    })
+  })
 }
 
-test "on a phone, the teeth are painted and clicked just where the test above takes them to be" {
+test "on a phone, the teeth are painted and clicked just where these tests take them to be" {
   tab = open_morning_seven()
   tab.resize(450, 500, pixel_ratio: each(1.0, 3.0))
   drag = each(-200.0, 200.0)

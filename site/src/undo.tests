@@ -14,14 +14,15 @@ fn says(tab: BrowserTab, words: Str) -> Bool { tab.has_text(css(".toast:first-of
 
 fn place(tab: BrowserTab) -> Text? { tab.attribute(css(".stave svg"), "width") }
 
+test "a link's apple and paper plane both count, while neither is taken back" {
+  set_time_limit(3m)
+  tab = open_morning_seven("2w257z", window: phone)
+  expect epitaph(tab).contains("93 prods of the tongue and 5 mishaps")
+}
+
 test "before the start, a link's last mark goes, and the morning still waits in silence" {
   set_time_limit(3m)
   tab = open_morning_seven("2w257z", window: phone)
-  if each(false, true) {
-    expect epitaph(tab).contains("93 prods of the tongue and 5 mishaps")
-    return
-  }
-
   tab.click("Take it back")
   expect says(tab, "Took back the paper plane.") and tab.address() == "/?morning=7&meddling=2w"
   wait(1s)
@@ -176,7 +177,6 @@ test "a takeover is forgotten on leaving its morning, even if Back returns to it
   tab = open_morning_seven("2w98aC160lz", window: phone)
   tab.click("Sprinkle do")
   if way_out == "Next, please!" { open_photograph(tab) }
-
   tab.click(way_out)
   tab.click("Sprinkle do")
   tab.press("u")

@@ -12,6 +12,18 @@ pub const windows = [
   (895, 576), (896, 576), (896, 800), (896, 1000), (1024, 700), (1280, 800), (1920, 1000),
 ]
 
+// Resizes the tab to each window in turn, and looks for faults. A failure gives the first in each.
+pub fn expect_no_faults(tab: BrowserTab, sizes: [(Int, Int)], faults: fn(Pixel) -> List<Text>) {
+  var found = List<Text>()
+  for (width, height) in sizes {
+    tab.resize(width, height)
+    first = faults(pixel(F64(width), F64(height))).first() else continue
+    found.push("{width}x{height}: {first}")
+  }
+
+  expect found.join("\n") == ""
+}
+
 // `parts` are all that's laid over the model, and `overhangs` are the title and the gauge.
 pub data Layout { size: Pixel, parts: List<BoundingBox>, overhangs: List<Area> }
 
@@ -23,9 +35,8 @@ pub fn Layout.new(tab: BrowserTab) -> Layout {
   Layout { size: pixel(canvas.width, canvas.height), parts, overhangs }
 }
 
-// The page gets a frame in which to notice its new size.
-pub fn resized(tab: BrowserTab, width: Int, height: Int) -> Layout {
-  tab.resize(width, height)
+// The page first gets a frame in which to notice that it has been resized.
+pub fn settled(tab: BrowserTab) -> Layout {
   wait(200ms)
   Layout(tab)
 }

@@ -24,7 +24,7 @@ test "before the start, the link is to the morning that's waiting" {
   expect tab.is_visible("Start the march")
 }
 
-test "both can be used from the keyboard, and Leave it alone keeps the focus" {
+test "Copy link and Leave it alone have keys, and Leave it alone keeps the focus when pressed" {
   tab = open_tab("/?morning=7&meddling=2w")
   tab.press("c")
   expect tab.copied() == "https://page.test/?morning=7&meddling=2w"
@@ -36,7 +36,7 @@ test "both can be used from the keyboard, and Leave it alone keeps the focus" {
   expect tab.address() == "/?morning=7" and tab.is_focused("Leave it alone")
 }
 
-test "in each window, all three fit beside the stave, whose row is no higher for them" {
+test "in each window, the three buttons fit beside the stave, whose row is no higher for them" {
   set_time_limit(3m)
   tab = open_page("/?morning=7", has_touch_screen: each(true, false))
   for (width, height) in windows {

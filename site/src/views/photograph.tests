@@ -1,6 +1,6 @@
 import test_tabs { BoundingBox, css, role, wait }
 import ../music/speaker { Speaker }
-import ../test_helpers/layouts { windows }
+import ../test_helpers/layouts { expect_no_faults, windows }
 import ../test_helpers/visits {
   FakeSpeaker, caption, open_morning_seven, open_page, open_photograph, phone,
 }
@@ -59,22 +59,15 @@ test "in each window, the whole print and all its buttons show without scrolling
   )
   tab.click("Skip to Triumph")
   wait(26s)
-  var found = List<Text>()
-  for (width, height) in windows {
-    tab.resize(width, height)
+  expect_no_faults(tab, windows, size => {
     (album, print) = (tab.bounding_box(role(:dialog)), tab.bounding_box(css("dialog canvas")))
     rest = tab.bounding_boxes(css("dialog :is(p, button)"))
     expect rest.size == 5 and not tab.overflows_horizontally(css("dialog, dialog button"))
-    expect is_within(album, BoundingBox { x: 0.0, y: 0.0, width: F64(width), height: F64(height) })
-    if not (rest + [print]).all(it => is_within(it, album)) {
-      found.push("{width}x{height}: cut off")
-    }
-
-    if rest.any(it => it.overlaps(print)) { found.push("{width}x{height}: overlapped") }
-    if print.height < 0.4 * F64(height) { found.push("{width}x{height}: a small print") }
-  }
-
-  expect found.join("\n") == ""
+    expect is_within(album, BoundingBox { x: 0.0, y: 0.0, width: size.x, height: size.y })
+    if not (rest + [print]).all(it => is_within(it, album)) { return ["cut off"] }
+    if rest.any(it => it.overlaps(print)) { return ["overlapped"] }
+    if print.height < 0.4 * size.y { ["a small print"] } else { [] }
+  })
 }
 
 // The scripts in site/test listen to the file.
