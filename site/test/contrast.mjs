@@ -2,12 +2,14 @@
 // Looks at the built page's pixels under a high-contrast theme.
 import assert from "node:assert/strict";
 import { test } from "node:test";
-import { browser } from "./support/listening.mjs";
-import { buildStudio } from "./support/studio.mjs";
+import { launchForScript } from "./support/chromium.mjs";
+import { openInStudio } from "./support/studio.mjs";
+
+const browser = await launchForScript();
 
 // The studio's clock holds the morning still while it's looked at.
 async function openWithTheme(theme) {
-  const tab = await browser.open("/?morning=7&meddling=2w98aC160lz", buildStudio, {}, [1280, 640, 1]);
+  const tab = await openInStudio(browser, "/?morning=7&meddling=2w98aC160lz", {}, [1280, 640, 1]);
   const features = [
     { name: "forced-colors", value: "active" },
     { name: "prefers-color-scheme", value: theme },

@@ -6,12 +6,13 @@ import { test } from "node:test";
 import { setTimeout as sleep } from "node:timers/promises";
 import { launch } from "./support/chromium.mjs";
 import { catchDownloads, downloaded, openPhotograph } from "./support/downloads.mjs";
+import { addStaveClock } from "./support/stave.mjs";
 
 // Each test has a browser of its own, since Chromium gives up on graphics that keep crashing.
 async function openMorning(context) {
-  const browser = await launch(process.env.SITE);
+  const browser = await launch();
   context.after(() => browser.close());
-  const tab = await browser.open("/?morning=7", catchDownloads);
+  const tab = await browser.open("/?morning=7", [catchDownloads, addStaveClock]);
   await settle(tab);
 
   async function loseGraphics() {
@@ -86,10 +87,9 @@ test("in mid-march, no note is played on a blank model, and the march then goes 
   await tab.click("Start the march");
   await tab.until(() => document.querySelector(".note") !== null);
   await tab.run(() => {
-    window.place = () => +document.querySelector(".stave svg").getAttribute("width");
     window.places = [];
     for (const event of ["contextlost", "contextrestored"]) {
-      document.querySelector("#model").addEventListener(event, () => places.push(place()));
+      document.querySelector("#model").addEventListener(event, () => places.push(placeInMorning()));
     }
   });
 
@@ -97,7 +97,7 @@ test("in mid-march, no note is played on a blank model, and the march then goes 
   await recover();
   const [lost, restored] = await tab.run(() => places);
   assert.equal(restored, lost);
-  await tab.until(() => place() > places[1]);
+  await tab.until(() => placeInMorning() > places[1]);
   const isPainted = await tab.run(() =>
     [...document.querySelectorAll("canvas")].map((it) => {
       const middle = it.getContext("2d").getImageData(0, it.height / 2, it.width, 1);

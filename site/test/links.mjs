@@ -3,7 +3,9 @@
 import assert from "node:assert/strict";
 import { test } from "node:test";
 import { setTimeout as sleep } from "node:timers/promises";
-import { browser } from "./support/listening.mjs";
+import { launchForScript } from "./support/chromium.mjs";
+
+const browser = await launchForScript();
 
 test("if the browser won't copy, the link is shown, and nothing says that it was copied", async () => {
   const refusals = [
@@ -12,7 +14,7 @@ test("if the browser won't copy, the link is shown, and nothing says that it was
   ];
 
   for (const refuse of refusals) {
-    const tab = await browser.open("/?morning=7", refuse);
+    const tab = await browser.open("/?morning=7", [refuse]);
     await tab.run(() => (document.execCommand = () => false));
     await tab.click("Copy link");
     await tab.until(() => document.querySelector("dialog textarea:focus") !== null);
@@ -32,7 +34,7 @@ test("if the browser won't copy, the link is shown, and nothing says that it was
 
 // Chromium ignores any more than 200 changes of address in ten seconds.
 test("the address keeps up with a flurry of presses, and Back finds the last of them", async () => {
-  const tab = await browser.open("/?morning=7", () => {});
+  const tab = await browser.open("/?morning=7");
   const look = () => tab.run(() => ({ search: location.search, steps: history.length }));
   const flurry = () =>
     tab.run(async () => {
@@ -63,7 +65,7 @@ test("the address keeps up with a flurry of presses, and Back finds the last of 
 });
 
 test("Take it back adds no step to the history, and nor does the press that takes its place", async () => {
-  const tab = await browser.open("/?morning=7&meddling=2w257z", () => {});
+  const tab = await browser.open("/?morning=7&meddling=2w257z");
   const look = () => tab.run(() => ({ search: location.search, steps: history.length }));
   const { steps } = await look();
   for (const [label, search] of [
@@ -83,7 +85,7 @@ test("Take it back adds no step to the history, and nor does the press that take
 });
 
 test("bringing back what a stray press dropped adds no step to the history", async () => {
-  const tab = await browser.open("/?morning=7&meddling=2w98aC160lz", () => {});
+  const tab = await browser.open("/?morning=7&meddling=2w98aC160lz");
   const steps = await tab.run(() => history.length);
   await tab.click("Sprinkle do");
   await tab.until(() => location.search === "?morning=7&meddling=2d");
@@ -94,7 +96,7 @@ test("bringing back what a stray press dropped adds no step to the history", asy
 });
 
 test("the address keeps up as the marks of a busy morning are all taken back", async () => {
-  const tab = await browser.open(`/?morning=7&meddling=2aZ${"1lZ".repeat(460)}`, () => {});
+  const tab = await browser.open(`/?morning=7&meddling=2aZ${"1lZ".repeat(460)}`);
   const look = () =>
     tab.run(() => ({
       search: location.search,

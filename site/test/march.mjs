@@ -2,10 +2,13 @@
 // Saves the march from the built page, and listens to the file.
 import assert from "node:assert/strict";
 import { test } from "node:test";
+import { launchForScript } from "./support/chromium.mjs";
 import { catchDownloads, openPhotograph } from "./support/downloads.mjs";
-import { assertOnTime, browser, record } from "./support/listening.mjs";
+import { assertOnTime, record } from "./support/listening.mjs";
 import { Recording } from "./support/recording.mjs";
+import { addStaveClock } from "./support/stave.mjs";
 
+const browser = await launchForScript();
 const stepMs = 192;
 
 async function savedMarch(tab) {
@@ -41,14 +44,13 @@ function assertNote(sound, step, tooth, timbre, cents = 0) {
 }
 
 test("the file has the whole meddled morning, though it was muted and skipped", async () => {
-  const tab = await browser.open("/?morning=7", catchDownloads);
+  const tab = await browser.open("/?morning=7", [catchDownloads, addStaveClock]);
   await tab.click("Sprinkle high re");
   await tab.click("Mute");
   await openPhotograph(tab);
-  const progress = () => document.querySelector(".stave svg").getAttribute("width");
   await tab.click("Save the march");
   await tab.until(() => document.body.innerText.includes("Saving the march…"));
-  const place = await tab.run(progress);
+  const place = await tab.run(() => placeInMorning());
   const { name, seconds, sound } = await savedMarch(tab);
 
   assert.equal(name, "picture-day-7.wav");
@@ -61,7 +63,7 @@ test("the file has the whole meddled morning, though it was muted and skipped", 
   assert.ok(sound.peak(89604, 89704) < 0.001, "the echo is cut off");
 
   // The triumph has waited, and can still be meddled with.
-  assert.equal(await tab.run(progress), place);
+  assert.equal(await tab.run(() => placeInMorning()), place);
   await tab.until(() => !document.body.innerText.includes("Saving the march…"));
   await tab.click("Close");
   await tab.click("Sprinkle low sol");
@@ -70,7 +72,7 @@ test("the file has the whole meddled morning, though it was muted and skipped", 
 });
 
 test("the file is of the morning at the press, and has the samples that the speaker plays", async () => {
-  const tab = await browser.open("/?morning=7", catchDownloads);
+  const tab = await browser.open("/?morning=7", [catchDownloads]);
   await openPhotograph(tab);
   await tab.click("Save the march");
   await tab.click("Next, please!");
@@ -80,7 +82,7 @@ test("the file is of the morning at the press, and has the samples that the spea
   assert.equal(name, "picture-day-7.wav");
   assertNote(sound, 12, 3, "prim");
 
-  const [live] = await record({}, "Start the march", 4300);
+  const [live] = await record(browser, {}, "Start the march", 4300);
   const start = live.firstHeard(0) - sound.firstHeard(0);
   const [played, saved] = [live.between(start, start + 4000), sound.between(0, 4000)];
   assert.ok(saved.every((sample, i) => Math.abs(sample - played[i]) < 0.001));
@@ -88,7 +90,7 @@ test("the file is of the morning at the press, and has the samples that the spea
 
 test("after Take it back, the file has the sound of the link that's left", async () => {
   async function save(meddling, labels) {
-    const tab = await browser.open(`/?morning=7&meddling=${meddling}`, catchDownloads);
+    const tab = await browser.open(`/?morning=7&meddling=${meddling}`, [catchDownloads]);
     for (const label of labels) await tab.click(label);
     await openPhotograph(tab);
     await tab.click("Save the march");
@@ -102,9 +104,16 @@ test("after Take it back, the file has the sound of the link that's left", async
   assert.ok(undone.every((sample, i) => sample === fresh[i]));
 });
 
+// This runs in the page. It breaks one of the browser's classes, until `mend()` is called.
+function breakPart(name) {
+  const working = window[name];
+  window.mend = () => (window[name] = working);
+  window[name] = function () { throw new DOMException("It's broken.", "NotSupportedError"); };
+}
+
 for (const broken of ["Worker", "OfflineAudioContext"]) {
   test(`with no ${broken} the page says that it failed, and can try again`, async () => {
-    const tab = await browser.open("/?morning=7", catchDownloads, { broken });
+    const tab = await browser.open("/?morning=7", [catchDownloads, [breakPart, broken]]);
     await openPhotograph(tab);
     await tab.click("Save the march");
     await tab.until(() => document.body.innerText.includes("The march couldn’t be saved."));

@@ -2,13 +2,14 @@
 // The print covers the teeth as it lands. The page tests skip CSS animations, so this times it.
 import assert from "node:assert/strict";
 import { test } from "node:test";
-import { browser } from "./support/listening.mjs";
-import { buildStudio } from "./support/studio.mjs";
+import { launchForScript } from "./support/chromium.mjs";
+import { openInStudio } from "./support/studio.mjs";
 
+const browser = await launchForScript();
 const fastestMorning = 22;
 
 test("the print has been put down by the time that the melody returns", async () => {
-  const tab = await browser.open(`/?morning=${fastestMorning}`, buildStudio);
+  const tab = await openInStudio(browser, `/?morning=${fastestMorning}`);
   await tab.click("Skip to Triumph");
   const { landing, rest } = await tab.run(async () => {
     async function timeOf(selector) {

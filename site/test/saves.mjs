@@ -2,8 +2,10 @@
 // Presses Save the march while it's already working, and sees which files come.
 import assert from "node:assert/strict";
 import { test } from "node:test";
+import { launchForScript } from "./support/chromium.mjs";
 import { catchDownloads, downloaded, openPhotograph } from "./support/downloads.mjs";
-import { browser } from "./support/listening.mjs";
+
+const browser = await launchForScript();
 
 const isSaving = () => document.body.innerText.includes("Saving the march…");
 
@@ -19,7 +21,7 @@ function holdSaves() {
 }
 
 async function open(query) {
-  const tab = await browser.open(`/?${query}`, catchDownloads);
+  const tab = await browser.open(`/?${query}`, [catchDownloads]);
   await tab.run(holdSaves);
   await openPhotograph(tab);
   return tab;

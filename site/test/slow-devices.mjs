@@ -2,9 +2,10 @@
 // Plays the built page on devices that are slow to paint, and looks for each note's touch.
 import assert from "node:assert/strict";
 import { test } from "node:test";
-import { browser } from "./support/listening.mjs";
-import { buildStudio } from "./support/studio.mjs";
+import { launchForScript } from "./support/chromium.mjs";
+import { openInStudio } from "./support/studio.mjs";
 
+const browser = await launchForScript();
 const laptop = [1440, 900, 2];
 
 // Presses a button, and watches until something matches `ending`.
@@ -33,7 +34,7 @@ function gaps(sounds, from) {
 }
 
 test("with no graphics card, each note of the obsession is seen, and the sound has no gap", async () => {
-  const tab = await browser.open("/?morning=7", buildStudio, { slowness: 1 }, laptop);
+  const tab = await openInStudio(browser, "/?morning=7", { slowness: 1 }, laptop);
   const { start, frames, sounds } = await watch(tab, "Skip to Obsession", ".teeth .gone");
   await tab.close();
   const from = start + 1000;
@@ -42,7 +43,7 @@ test("with no graphics card, each note of the obsession is seen, and the sound h
 
 // Plays the fastest morning from one of its chapters until the march has returned.
 async function playFrom(chapter, slowness, screen) {
-  const tab = await browser.open("/?morning=22", buildStudio, { slowness, seconds: 45 }, screen);
+  const tab = await openInStudio(browser, "/?morning=22", { slowness, seconds: 45 }, screen);
   const label = await tab.run((i) => document.querySelectorAll(".chapters button")[i].ariaLabel, chapter);
   const seen = await watch(tab, label, ".note.whistle ~ .note.whistle");
   const outcome = await tab.run(() => ({

@@ -5,6 +5,7 @@ import { existsSync, mkdtempSync, readFileSync, rmSync } from "node:fs";
 import { createServer } from "node:http";
 import { tmpdir } from "node:os";
 import { delimiter, extname, join } from "node:path";
+import { after } from "node:test";
 
 const types = { ".html": "text/html", ".js": "text/javascript", ".css": "text/css" };
 const phone = [400, 700, 1];
@@ -29,8 +30,8 @@ function findChromium() {
   return found;
 }
 
-export async function launch(site) {
-  const server = await serve(site);
+export async function launch() {
+  const server = await serve(process.env.SITE);
   const profile = mkdtempSync(join(tmpdir(), "smile-"));
   const flags = [
     "--headless",
@@ -62,8 +63,9 @@ export async function launch(site) {
     return result;
   }
 
-  // `prepare(options)` runs in the page, before the page's own scripts.
-  async function open(address, prepare, options = {}, [width, height, density] = phone) {
+  // Each of `preparations` is a function, or a list of one and its arguments. They run in the page,
+  // before the page's own scripts.
+  async function open(address, preparations = [], [width, height, density] = phone) {
     const { targetId } = await send("Target.createTarget", { url: "about:blank" });
     const { sessionId } = await send("Target.attachToTarget", { targetId, flatten: true });
     const tell = (method, params) => send(method, params, sessionId);
@@ -98,7 +100,10 @@ export async function launch(site) {
     const screen = { width, height, deviceScaleFactor: density, mobile: false };
     await tell("Emulation.setDeviceMetricsOverride", screen);
     await tell("Page.enable");
-    await tell("Page.addScriptToEvaluateOnNewDocument", { source: callOf(prepare, [options]) });
+    for (const [code, ...args] of preparations.map((it) => [it].flat())) {
+      await tell("Page.addScriptToEvaluateOnNewDocument", { source: callOf(code, args) });
+    }
+
     await tell("Page.navigate", { url: `http://127.0.0.1:${server.address().port}${address}` });
     await until(() => document.querySelector(".play") !== null);
     return { tell, run, until, click, close: () => send("Target.closeTarget", { targetId }) };
@@ -113,4 +118,11 @@ export async function launch(site) {
   }
 
   return { open, close, crashGraphics: () => send("Browser.crashGpuProcess") };
+}
+
+// One browser for all of a script's tests, which closes after the last.
+export async function launchForScript() {
+  const browser = await launch();
+  after(() => browser.close());
+  return browser;
 }

@@ -1,7 +1,7 @@
 // Helpers for the scripts that save a file.
 
-// This runs in the page. It keeps each download there, and breaks the part that's named.
-export function catchDownloads({ broken }) {
+// This runs in the page. It keeps each download there.
+export function catchDownloads() {
   const blobs = new Map();
   const makeUrl = URL.createObjectURL;
   URL.createObjectURL = (blob) => {
@@ -13,11 +13,6 @@ export function catchDownloads({ broken }) {
   HTMLAnchorElement.prototype.click = function () {
     downloads.push({ name: this.download, blob: blobs.get(this.href) });
   };
-
-  if (!broken) return;
-  const working = window[broken];
-  window.mend = () => (window[broken] = working);
-  window[broken] = function () { throw new DOMException("It's broken.", "NotSupportedError"); };
 }
 
 export async function openPhotograph(tab) {

@@ -1,12 +1,7 @@
 // Records the built page, and checks what was heard.
 import assert from "node:assert/strict";
-import { after } from "node:test";
-import { launch } from "./chromium.mjs";
 import { Recording } from "./recording.mjs";
-import { buildStudio } from "./studio.mjs";
-
-export const browser = await launch(process.env.SITE);
-after(() => browser.close());
+import { openInStudio } from "./studio.mjs";
 
 const gMajor = 67; // The key of morning 7.
 const silence = 0.001;
@@ -15,8 +10,8 @@ export const devices = [["speakers", {}], ["wireless headphones", wireless]];
 
 // Each of `steps` is a button's label, a time to watch for, a `{ stall }` or code to run in the
 // page. Returns the recording, followed by the time of each click and of the end.
-export async function record(device, ...steps) {
-  const tab = await browser.open("/?morning=7", buildStudio, device);
+export async function record(browser, device, ...steps) {
+  const tab = await openInStudio(browser, "/?morning=7", device);
   const watch = (time) => tab.run((time) => studio.watch(time), time);
   const times = [];
   await watch(64);

@@ -30,7 +30,7 @@ export class Recording {
       .filter((it) => from < it.time && it.time <= to)
       .map((first) => {
         const later = this.frames.filter((it) => it.time > first.time);
-        const moved = later.find((it) => it.progress !== first.progress);
+        const moved = later.find((it) => it.place !== first.place);
         return moved === later[0] ? first : moved;
       });
   }

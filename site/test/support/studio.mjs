@@ -1,7 +1,14 @@
+// Plays the page on a clock that the test moves.
+import { addStaveClock } from "./stave.mjs";
+
+export function openInStudio(browser, address, device = {}, screen = undefined) {
+  return browser.open(address, [addStaveClock, [buildStudio, device]], screen);
+}
+
 // This runs in the page. It gives the page an OfflineAudioContext, so that Chromium's own Web Audio
 // renders every sample, and it moves that clock and the screen's together, by hand. A recording is
 // then the same however busy the machine is. Times are in milliseconds.
-export function buildStudio({ latency = 0, wakingTime = 0, rate = 48000, seconds = 20, slowness = 0 }) {
+function buildStudio({ latency = 0, wakingTime = 0, rate = 48000, seconds = 20, slowness = 0 }) {
   const frameTime = 32;
   const context = new OfflineAudioContext(2, seconds * rate, rate);
   let now = 0, awakeAt = Infinity, rendering = null, callbacks = [], paintingTime = 0;
@@ -81,7 +88,7 @@ export function buildStudio({ latency = 0, wakingTime = 0, rate = 48000, seconds
     const [, cents = 0, way] = text(".gauge").match(/(\d+) cents (flat|sharp)/) ?? [];
     const corner = document.querySelector("#model").getContext("2d").getImageData(0, 0, 1, 1);
     return {
-      progress: document.querySelector(".stave svg").getAttribute("width"),
+      place: placeInMorning(),
       tooth: teeth.findIndex((button) => button.matches(".touched")),
       noteCount: notes.length,
       timbre: ["prim", "sour", "whistle"].find((name) => notes.at(-1)?.classList.contains(name)),
