@@ -7,6 +7,15 @@ import { launchForScript } from "./support/chromium.mjs";
 
 const browser = await launchForScript();
 
+// The address, the steps in the history, and the marks on the chapters' bar.
+function look(tab) {
+  return tab.run(() => ({
+    search: location.search,
+    steps: history.length,
+    marks: document.querySelectorAll(".marks *").length,
+  }));
+}
+
 test("if the browser won't copy, the link is shown, and nothing says that it was copied", async () => {
   const refusals = [
     () => (navigator.clipboard.writeText = () => Promise.reject(new DOMException("", "NotAllowedError"))),
@@ -35,7 +44,6 @@ test("if the browser won't copy, the link is shown, and nothing says that it was
 // Chromium ignores any more than 200 changes of address in ten seconds.
 test("the address keeps up with a flurry of presses, and Back finds the last of them", async () => {
   const tab = await browser.open("/?morning=7");
-  const look = () => tab.run(() => ({ search: location.search, steps: history.length }));
   const flurry = () =>
     tab.run(async () => {
       const teeth = document.querySelectorAll(".teeth button");
@@ -46,10 +54,10 @@ test("the address keeps up with a flurry of presses, and Back finds the last of 
       teeth[11].click();
     });
 
-  const before = await look();
+  const before = await look(tab);
   await flurry();
   await sleep(1000);
-  const after = await look();
+  const after = await look(tab);
   assert.match(after.search, /^\?morning=7&meddling=2.*l[B-Z]?$/);
   assert.equal(after.steps, before.steps);
 
@@ -57,52 +65,45 @@ test("the address keeps up with a flurry of presses, and Back finds the last of 
   await flurry();
   await tab.click("New morning");
   await tab.until(() => !location.search.includes("meddling"));
-  assert.equal((await look()).steps, before.steps + 2);
+  assert.equal((await look(tab)).steps, before.steps + 2);
   await tab.run(() => history.back());
   await tab.until(() => document.querySelector(".play").textContent === "Start the march");
-  assert.match((await look()).search, /^\?morning=7&meddling=2.*l[B-Z]?$/);
+  assert.match((await look(tab)).search, /^\?morning=7&meddling=2.*l[B-Z]?$/);
   await tab.close();
 });
 
 test("Take it back adds no step to the history, and nor does the press that takes its place", async () => {
   const tab = await browser.open("/?morning=7&meddling=2w257z");
-  const look = () => tab.run(() => ({ search: location.search, steps: history.length }));
-  const { steps } = await look();
-  for (const [label, search] of [
-    ["Take it back", "?morning=7&meddling=2w"],
-    ["Take it back", "?morning=7"],
-    ["Sneeze", "?morning=7&meddling=2x"],
+  const { steps } = await look(tab);
+  for (const [label, search, marks] of [
+    ["Take it back", "?morning=7&meddling=2w", 1],
+    ["Take it back", "?morning=7", 0],
+    ["Sneeze", "?morning=7&meddling=2x", 1],
   ]) {
     await tab.click(label);
     await sleep(1000);
-    assert.deepEqual(await look(), { search, steps });
+    assert.deepEqual(await look(tab), { search, steps, marks });
   }
 
   await tab.click("New morning");
   await tab.until(() => !location.search.includes("meddling"));
-  assert.equal((await look()).steps, steps + 1);
+  assert.equal((await look(tab)).steps, steps + 1);
   await tab.close();
 });
 
 test("bringing back what a stray press dropped adds no step to the history", async () => {
   const tab = await browser.open("/?morning=7&meddling=2w98aC160lz");
-  const steps = await tab.run(() => history.length);
+  const { steps } = await look(tab);
   await tab.click("Sprinkle do");
   await tab.until(() => location.search === "?morning=7&meddling=2d");
   await tab.click("Take it back");
   await tab.until(() => location.search === "?morning=7&meddling=2w98aC160lz");
-  assert.equal(await tab.run(() => history.length), steps);
+  assert.equal((await look(tab)).steps, steps);
   await tab.close();
 });
 
 test("the address keeps up as the marks of a busy morning are all taken back", async () => {
   const tab = await browser.open(`/?morning=7&meddling=2aZ${"1lZ".repeat(460)}`);
-  const look = () =>
-    tab.run(() => ({
-      search: location.search,
-      steps: history.length,
-      marks: document.querySelectorAll(".marks *").length,
-    }));
   const press = (times) =>
     tab.run(async (times) => {
       for (let i = 0; i < times; i++) {
@@ -111,13 +112,13 @@ test("the address keeps up as the marks of a busy morning are all taken back", a
       }
     }, times);
 
-  const { steps, marks } = await look();
+  const { steps, marks } = await look(tab);
   assert.equal(marks, 461);
   await press(458);
   await sleep(1000);
-  assert.deepEqual(await look(), { search: "?morning=7&meddling=2aZ1lZ1lZ", steps, marks: 3 });
+  assert.deepEqual(await look(tab), { search: "?morning=7&meddling=2aZ1lZ1lZ", steps, marks: 3 });
   await press(3);
   await sleep(1000);
-  assert.deepEqual(await look(), { search: "?morning=7", steps, marks: 0 });
+  assert.deepEqual(await look(tab), { search: "?morning=7", steps, marks: 0 });
   await tab.close();
 });

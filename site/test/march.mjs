@@ -3,15 +3,15 @@
 import assert from "node:assert/strict";
 import { test } from "node:test";
 import { launchForScript } from "./support/chromium.mjs";
-import { catchDownloads, openPhotograph } from "./support/downloads.mjs";
-import { assertOnTime, record } from "./support/listening.mjs";
-import { Recording } from "./support/recording.mjs";
+import { catchDownloads, isSaving, openPhotograph, saveMarchAlone } from "./support/downloads.mjs";
+import { assertOnTime, gMajor, record } from "./support/listening.mjs";
+import { Sound } from "./support/sound.mjs";
 import { addStaveClock } from "./support/stave.mjs";
 
 const browser = await launchForScript();
 const stepMs = 192;
 
-async function savedMarch(tab) {
+async function readDownload(tab) {
   await tab.until(() => downloads.length > 0);
   const { name, size } = await tab.run(() => ({ name: downloads[0].name, size: downloads[0].blob.size }));
   const pieces = [];
@@ -31,14 +31,12 @@ async function savedMarch(tab) {
   const levels = new Int16Array(new Uint8Array(file.subarray(44)).buffer);
   assert.ok(levels.every((level) => Math.abs(level) < 32767), "it clips");
   const mono = new Float32Array(levels.length / 2).map((_, i) => (levels[2 * i] + levels[2 * i + 1]) / 65534);
-  const samples = Buffer.from(mono.buffer).toString("base64");
-  return { name, seconds: mono.length / rate, sound: new Recording({ frames: [], latency: 0, rate, samples }) };
+  return { name, seconds: mono.length / rate, sound: new Sound(mono, rate) };
 }
 
 // Finds the note of one of morning 7's touches. `cents` is what it should be bent by.
 function assertNote(sound, step, tooth, timbre, cents = 0) {
-  sound.frames = [{ time: Infinity, cents }];
-  const heard = sound.listenFor({ time: step * stepMs, tooth, timbre }, 67);
+  const heard = sound.listenFor({ time: step * stepMs, tooth, timbre, cents }, gMajor);
   assert.ok(heard.level > 0.06 && Math.abs(heard.cents) <= 10, `step ${step}: ${JSON.stringify(heard)}`);
   assertOnTime(heard.lag, `step ${step}`);
 }
@@ -49,9 +47,9 @@ test("the file has the whole meddled morning, though it was muted and skipped", 
   await tab.click("Mute");
   await openPhotograph(tab);
   await tab.click("Save the march");
-  await tab.until(() => document.body.innerText.includes("Saving the march…"));
+  await tab.until(isSaving);
   const place = await tab.run(() => placeInMorning());
-  const { name, seconds, sound } = await savedMarch(tab);
+  const { name, seconds, sound } = await readDownload(tab);
 
   assert.equal(name, "picture-day-7.wav");
   assert.equal(seconds, 89.704);
@@ -64,7 +62,7 @@ test("the file has the whole meddled morning, though it was muted and skipped", 
 
   // The triumph has waited, and can still be meddled with.
   assert.equal(await tab.run(() => placeInMorning()), place);
-  await tab.until(() => !document.body.innerText.includes("Saving the march…"));
+  await tab.until(`() => !(${isSaving})()`);
   await tab.click("Close");
   await tab.click("Sprinkle low sol");
   await tab.until(() => document.querySelector(".teeth .touched")?.ariaLabel === "Sprinkle low sol");
@@ -77,7 +75,7 @@ test("the file is of the morning at the press, and has the samples that the spea
   await tab.click("Save the march");
   await tab.click("Next, please!");
   await tab.click("Apple");
-  const { name, sound } = await savedMarch(tab);
+  const { name, sound } = await readDownload(tab);
   await tab.close();
   assert.equal(name, "picture-day-7.wav");
   assertNote(sound, 12, 3, "prim");
@@ -89,19 +87,8 @@ test("the file is of the morning at the press, and has the samples that the spea
 });
 
 test("after Take it back, the file has the sound of the link that's left", async () => {
-  async function save(meddling, labels) {
-    const tab = await browser.open(`/?morning=7&meddling=${meddling}`, [catchDownloads]);
-    for (const label of labels) await tab.click(label);
-    await openPhotograph(tab);
-    await tab.click("Save the march");
-    const { sound } = await savedMarch(tab);
-    await tab.close();
-    return sound.samples;
-  }
-
-  const [undone, fresh] = [await save("2l258z", ["Take it back"]), await save("2l", [])];
-  assert.equal(undone.length, fresh.length);
-  assert.ok(undone.every((sample, i) => sample === fresh[i]));
+  const undone = await saveMarchAlone(browser, "/?morning=7&meddling=2l258z", "Take it back");
+  assert.deepEqual(undone, await saveMarchAlone(browser, "/?morning=7&meddling=2l"));
 });
 
 // This runs in the page. It breaks one of the browser's classes, until `mend()` is called.

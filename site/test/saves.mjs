@@ -3,11 +3,9 @@
 import assert from "node:assert/strict";
 import { test } from "node:test";
 import { launchForScript } from "./support/chromium.mjs";
-import { catchDownloads, downloaded, openPhotograph } from "./support/downloads.mjs";
+import { catchDownloads, downloaded, isSaving, openPhotograph, saveMarchAlone } from "./support/downloads.mjs";
 
 const browser = await launchForScript();
-
-const isSaving = () => document.body.innerText.includes("Saving the march…");
 
 // This runs in the page. Each save waits at its echo until it's let through or made to fail, so that
 // the presses overlap it however fast the machine is.
@@ -20,9 +18,8 @@ function holdSaves() {
   };
 }
 
-async function open(query) {
-  const tab = await browser.open(`/?${query}`, [catchDownloads]);
-  await tab.run(holdSaves);
+async function open(address) {
+  const tab = await browser.open(address, [catchDownloads, holdSaves]);
   await openPhotograph(tab);
   return tab;
 }
@@ -38,15 +35,8 @@ async function finish(tab) {
   return files;
 }
 
-async function savedAlone(query) {
-  const tab = await open(query);
-  await tab.click("Save the march");
-  await tab.until(isSaving);
-  return finish(tab);
-}
-
 test("a save after Take it back gives a second file, and a press for the same march adds none", async () => {
-  const tab = await open("morning=7&meddling=2w400a");
+  const tab = await open("/?morning=7&meddling=2w400a");
   for (const label of ["Save the march", "Save the march", "Close", "Take it back"]) await tab.click(label);
   await openPhotograph(tab);
   await tab.click("Save the march");
@@ -54,13 +44,13 @@ test("a save after Take it back gives a second file, and a press for the same ma
   const files = await finish(tab);
   assert.equal(files.length, 2);
   assert.notEqual(files[0].digest, files[1].digest);
-  const alone = [await savedAlone("morning=7&meddling=2w400a"), await savedAlone("morning=7&meddling=2w")];
-  assert.deepEqual(files, alone.flat());
+  assert.deepEqual(files[0], await saveMarchAlone(browser, "/?morning=7&meddling=2w400a"));
+  assert.deepEqual(files[1], await saveMarchAlone(browser, "/?morning=7&meddling=2w"));
 });
 
 for (const isStopped of [false, true]) {
   test(`two mornings' saves ${isStopped ? "are both stopped, and a later one works" : "both come, in order"}`, async () => {
-    const tab = await open("morning=7");
+    const tab = await open("/?morning=7");
     await tab.click("Save the march");
     await tab.click("Next, please!");
     await openPhotograph(tab);
@@ -83,7 +73,7 @@ for (const isStopped of [false, true]) {
 test("through any presses, failures and stops, the files are those of a plain queue", async () => {
   let random = 1;
   const below = (count) => (random = (random * 48271) % 2147483647) % count;
-  const tab = await open("morning=7");
+  const tab = await open("/?morning=7");
   const [queue, files, tried] = [[], [], new Set()];
 
   async function endFirst(how) {

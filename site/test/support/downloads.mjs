@@ -1,4 +1,5 @@
 // Helpers for the scripts that save a file.
+import assert from "node:assert/strict";
 
 // This runs in the page. It keeps each download there.
 export function catchDownloads() {
@@ -32,4 +33,21 @@ export function downloaded(tab) {
       }),
     ),
   );
+}
+
+export const isSaving = () => document.body.innerText.includes("Saving the march…");
+
+// Opens a tab, presses these buttons and saves the march, with nothing else under way. Two marches
+// are the same if this gives the same for both.
+export async function saveMarchAlone(browser, address, ...labels) {
+  const tab = await browser.open(address, [catchDownloads]);
+  for (const label of labels) await tab.click(label);
+  await openPhotograph(tab);
+  await tab.click("Save the march");
+  await tab.until(isSaving);
+  await tab.until(`() => !(${isSaving})()`);
+  const files = await downloaded(tab);
+  await tab.close();
+  assert.equal(files.length, 1);
+  return files[0];
 }

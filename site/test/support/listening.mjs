@@ -3,7 +3,7 @@ import assert from "node:assert/strict";
 import { Recording } from "./recording.mjs";
 import { openInStudio } from "./studio.mjs";
 
-const gMajor = 67; // The key of morning 7.
+export const gMajor = 67; // The key of morning 7.
 const silence = 0.001;
 export const wireless = { latency: 300, rate: 44100 };
 export const devices = [["speakers", {}], ["wireless headphones", wireless]];
@@ -40,7 +40,7 @@ export function assertOnTime(lag, what) {
 export function assertPlays(recording, from, to, count, keynote = gMajor) {
   const touches = recording.touches(from, to - 128);
   for (const touch of touches) {
-    const { level, cents, lag } = recording.listenFor(touch, keynote);
+    const { level, cents, lag } = recording.listenFor(recording.noteOf(touch), keynote);
     const what = `the ${touch.timbre} note on tooth ${touch.tooth} at ${touch.time} ms`;
     assert.ok(level > (touch.timbre === "prim" ? 0.06 : 0.12), `${what} has a level of ${level}`);
     assert.ok(Math.abs(cents) <= 10, `${what} is ${cents} cents from what the picture shows`);
