@@ -154,6 +154,22 @@ test "the rest only comes back with the press that dropped it, and not after a l
   expect tab.address() == "/?morning=7&meddling=2w98aC160lz" and says(tab, rest_is_back)
 }
 
+test "a takeover is remembered through a copied link, a mute, a pause, a skip and a replay" {
+  set_time_limit(3m)
+  tab = open_morning_seven("2w98aC160lz", window: phone)
+  for label in ["Sprinkle do", "Copy link", "Mute", "Pause", "Skip to Triumph"] { tab.click(label) }
+  wait(26s)
+  tab.click("Close")
+  tab.click("Play it again")
+  wait(1.6s)
+  tab.press("u")
+  expect says(tab, "Took back the sprinkles on do. {rest_is_back}")
+  expect tab.address() == "/?morning=7&meddling=2w98aC160lz" and tab.is_visible("Pause")
+  before = place(tab)
+  wait(1s)
+  expect place(tab) != before
+}
+
 test "only the latest takeover is remembered" {
   set_time_limit(3m)
   tab = open_morning_seven("2w257z", window: phone)

@@ -41,6 +41,24 @@ test("if the browser won't copy, the link is shown, and nothing says that it was
   }
 });
 
+for (const query of ["?morning=7&fbclid=abc&meddling=2w", "?meddling=2w&morning=7#top"]) {
+  test(`${query} stays as it came until the start, and is then tidied in place`, async () => {
+    const tab = await browser.open(`/${query}`);
+    const address = () => tab.run(() => location.search + location.hash);
+    await sleep(1000);
+    const { steps, marks } = await look(tab);
+    assert.deepEqual([await address(), marks], [query, 1]);
+    const words = await tab.run(() => document.body.innerText);
+    assert.match(words, /March no\. 7,/);
+    assert.match(words, /Picture day\. Line up by height, and leave that tooth alone\./);
+
+    await tab.click("Start the march");
+    await sleep(1000);
+    assert.deepEqual([await address(), (await look(tab)).steps], ["?morning=7&meddling=2w", steps]);
+    await tab.close();
+  });
+}
+
 // Chromium ignores any more than 200 changes of address in ten seconds.
 test("the address keeps up with a flurry of presses, and Back finds the last of them", async () => {
   const tab = await browser.open("/?morning=7");

@@ -48,6 +48,44 @@ test("a save after Take it back gives a second file, and a press for the same ma
   assert.deepEqual(files[1], await saveMarchAlone(browser, "/?morning=7&meddling=2w"));
 });
 
+test("the button is only busy for the march on show, and a press puts its toast back on top", async () => {
+  const tab = await open("/?morning=7&meddling=2w400a");
+  await tab.run(() => {
+    window.look = () => ({
+      isBusy: document.querySelector(".choices :nth-child(2)").ariaBusy === "true",
+      toast: document.querySelector(".toast")?.innerText.split("\n")[0],
+    });
+  });
+
+  await tab.click("Save the march");
+  assert.deepEqual(await tab.run(() => look()), { isBusy: true, toast: "Saving the march…" });
+  await tab.click("Close");
+
+  // This is all one call, since the toast only lasts three seconds.
+  const reopened = await tab.run(async () => {
+    const print = document.querySelector(".print");
+    print.dispatchEvent(new KeyboardEvent("keydown", { key: "u", bubbles: true }));
+    print.click();
+    await new Promise((done) => setTimeout(done));
+    return look();
+  });
+
+  assert.deepEqual(reopened, { isBusy: false, toast: "Took back the sprinkles on low sol." });
+  await tab.click("Save the march");
+  assert.deepEqual(await tab.run(() => look()), { isBusy: true, toast: "Saving the march…" });
+  await tab.until(() => held.length > 0);
+  await tab.run(() => document.querySelector(".toast button").click());
+  await tab.until(() => !look().isBusy);
+
+  // A file from before Stop would have come by the time that a later morning's does.
+  await tab.run(() => held.shift().pass());
+  await tab.click("Next, please!");
+  await openPhotograph(tab);
+  await tab.click("Save the march");
+  const files = await finish(tab);
+  assert.ok(files.length === 1 && files[0].name !== "picture-day-7.wav");
+});
+
 for (const isStopped of [false, true]) {
   test(`two mornings' saves ${isStopped ? "are both stopped, and a later one works" : "both come, in order"}`, async () => {
     const tab = await open("/?morning=7");

@@ -3,6 +3,7 @@
 import assert from "node:assert/strict";
 import { test } from "node:test";
 import { launchForScript } from "./support/chromium.mjs";
+import { openPhotograph } from "./support/downloads.mjs";
 import { assertPlays, assertSilent, devices, record, wireless } from "./support/listening.mjs";
 
 const browser = await launchForScript();
@@ -30,6 +31,26 @@ test("if the speaker never wakes, the morning soon goes on in silence", async ()
   const [recording, skip, end] = await record(browser, { wakingTime: 1e9 }, "Skip to Obsession", 2800);
   assertSilent(recording, 0, end);
   assert.equal(recording.touches(skip, end).length, 5);
+});
+
+// This runs in the page. It takes Web Audio away, and keeps any error in `errors`.
+function removeAudio() {
+  delete window.AudioContext;
+  window.errors = [];
+  console.error = (error) => errors.push(`${error}`);
+  for (const kind of ["error", "unhandledrejection"]) addEventListener(kind, () => errors.push(kind));
+}
+
+test("in a browser with no AudioContext, the same morning plays in silence", async () => {
+  const tab = await browser.open("/?morning=7", [removeAudio]);
+  await tab.click("Start the march");
+  await tab.until(() => document.querySelectorAll(".note").length >= 3);
+  await openPhotograph(tab);
+  const { words, errors } = await tab.run(() => ({ words: document.body.innerText, errors }));
+  assert.match(words, /It took 89 prods of the tongue and 3 mishaps/);
+  assert.doesNotMatch(words, /Something went wrong/);
+  assert.deepEqual(errors, []);
+  await tab.close();
 });
 
 // This runs in the page. `peak()` gives the loudest of the latest samples to reach the speaker.

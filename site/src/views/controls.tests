@@ -1,6 +1,6 @@
 import test_tabs { BrowserTab, css, wait }
 import ../music/speaker { Speaker }
-import ../test_helpers/visits { FakeSpeaker, open_morning_seven, open_page }
+import ../test_helpers/visits { FakeSpeaker, open_morning_seven, open_page, phone }
 
 with test_tabs
 with Speaker = FakeSpeaker {}
@@ -45,6 +45,26 @@ test "from 360 wide, the four buttons share a row at their full height, whatever
   wait(26s)
   tab.click("Close")
   expect_one_row(tab, "Play it again", least_side)
+}
+
+// How much of each chapter's part of the bar is filled, in percent.
+fn fillings(tab: BrowserTab) -> List<Int> {
+  List.filled_by(tab.count(css(".bar")), i => {
+    style = tab.attribute(css(".chapters button:nth-of-type({i + 1}) .bar span"), "style") else ""
+    style.replace("width: ", "").replace("%;", "").to_int() else panic("its style is “{style}”")
+  })
+}
+
+test "the chapters' bar begins empty, is full up to the chapter on show, and ends full" {
+  set_time_limit(3m)
+  tab = open_morning_seven(window: phone)
+  expect fillings(tab) == [0, 0, 0, 0, 0, 0, 0]
+  tab.click("Skip to Obsession")
+  expect fillings(tab) == [100, 100, 100, 100, 0, 0, 0]
+  tab.click("Skip to Triumph")
+  wait(26s)
+  tab.click("Close")
+  expect tab.is_visible("Play it again") and fillings(tab) == [100, 100, 100, 100, 100, 100, 100]
 }
 
 fn tally(tab: BrowserTab) -> List<Text> { tab.texts(css(".chapters p")) }

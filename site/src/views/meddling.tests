@@ -1,6 +1,6 @@
 import test_tabs { css, wait }
 import ../music/speaker { Speaker }
-import ../test_helpers/visits { FakeSpeaker, caption, open_morning_seven }
+import ../test_helpers/visits { FakeSpeaker, caption, epitaph, open_morning_seven, phone }
 
 with test_tabs
 with Speaker = FakeSpeaker {}
@@ -26,6 +26,33 @@ test "a mishap comes when it's asked for, and another has to wait until it's ove
   tab.press("a")
   wait(1.2s)
   expect caption(tab) == "Somebody has packed an apple."
+}
+
+test "a mishap's key brings it on, with its own captions and prods, and U takes it back by name" {
+  set_time_limit(3m)
+  (key, meddling, winding_up, struck, prods, name) = each(
+    ("h", "2y", "That milk went down rather fast.", "Hic! Pardon.", 94, "hiccup"),
+    (
+      "t",
+      "2z",
+      "Somebody in the queue is getting bored.",
+      "Tock. A direct hit.",
+      96,
+      "paper plane",
+    ),
+    ("s", "2x", "Chalk dust. Ah… ah…", "Choo! Bless you.", 99, "sneeze"),
+  )
+
+  tab = open_morning_seven(window: phone)
+  tab.press(key)
+  expect tab.address() == "/?morning=7&meddling={meddling}"
+  wait(1s)
+  expect caption(tab) == winding_up
+  wait(2.6s)
+  expect caption(tab) == struck
+  expect epitaph(tab) == "It took {prods} prods of the tongue and 4 mishaps to shift “mi”."
+  tab.press("u")
+  expect tab.is_visible("Took back the {name}.")
 }
 
 test "nothing can interrupt the photographer" {

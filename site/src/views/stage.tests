@@ -110,3 +110,20 @@ test "slow frames coarsen the model only while the march plays, and quick ones b
   wait(600ms)
   expect canvas_widths(tab) == ["800", "800"]
 }
+
+test "a coarse model's teeth are pointed at and clicked where they're seen" {
+  set_time_limit(2m)
+  tab = open_morning_seven()
+  tab.resize(1280, 800, pixel_ratio: 2.0)
+  tab.click("Start the march")
+  wait(1.2s)
+  tab.click("Pause")
+  expect canvas_widths(tab) == ["640", "640"] and tab.count(css(".over-tooth")) == 0
+
+  // This is the crown of "fa".
+  tab.point_at(css(model), 672.0, 310.0)
+  expect tab.count(css("{model}.over-tooth")) == 1
+  tab.pointer_down()
+  tab.pointer_up()
+  expect tab.texts(css(".teeth [aria-pressed=true]")) == ["fa"] and tab.is_visible("Pause")
+}
