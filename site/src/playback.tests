@@ -11,7 +11,7 @@ data Theater { show: Playback, latency: Size = 0, clock: Int = 0, heard: List<He
 
 type Chapter = Int where 0 <= it < 7
 
-type Press =
+type Control =
   | play_or_pause
   | mute
   | dialog
@@ -25,9 +25,9 @@ type Press =
 const obsession = 4
 const countdown = 5
 
-fn Theater.press(edit self, press: Press) {
+fn Theater.press(edit self, control: Control) {
   (was_muted, was_covered) = (@show.is_muted, @show.is_covered)
-  interruption = match press {
+  interruption = match control {
     :play_or_pause => @show.play_or_pause()
     :mute => @show.toggle_sound()
     :dialog => @show.set_covered(not @show.is_covered)
@@ -39,8 +39,8 @@ fn Theater.press(edit self, press: Press) {
     :take_back => @show.take_back()
   }
 
-  expect (@show.is_muted != was_muted) == (press == :mute)
-  expect (@show.is_covered != was_covered) == (press == :dialog)
+  expect (@show.is_muted != was_muted) == (control == :mute)
+  expect (@show.is_covered != was_covered) == (control == :dialog)
   if interruption != :goes_on { @heard.clear() }
 }
 
@@ -79,11 +79,11 @@ fn Theater.watch(edit self, frames: Int, gap: Int) {
 test "whatever is pressed, the picture and the sound are on the same step of the same morning" (
   seed: Seed,
   latency: u8,
-  presses: List<(Press, u8, u8)>,
+  presses: List<(Control, u8, u8)>,
 ) {
   var theater = Theater { show: Playback(KeptMorning(seed)), latency: 2 * Int(latency) }
-  for (press, frames, gap) in presses {
-    theater.press(press)
+  for (control, frames, gap) in presses {
+    theater.press(control)
     theater.watch(frames, 16 + 2 * Int(gap))
   }
 }
@@ -127,11 +127,11 @@ test "skipping forward keeps the viewer's meddling, and going back replays it" {
 test "whatever was pressed, playing it again sounds the same steps, on any device" (
   seed: Seed,
   latencies: (u8, u8),
-  presses: List<(Press, u8)>,
+  presses: List<(Control, u8)>,
 ) {
   var theater = Theater { show: Playback(KeptMorning(seed)), latency: 2 * Int(latencies.0) }
-  for (press, frames) in presses {
-    theater.press(press)
+  for (control, frames) in presses {
+    theater.press(control)
     theater.watch(frames / 8, 100)
   }
 
@@ -308,7 +308,7 @@ test "sprinkles that are taken back at once leave their tooth, and the earlier o
 
 test "what comes back is heard at its old moments, however long the stray press was watched" {
   var theater = Theater { show: Playback(morning_seven_with("2w98aC160lz")), latency: each(0, 300) }
-  theater.press(each(Press.tempt(3), Press.provoke(:sneeze)))
+  theater.press(each(Control.tempt(3), Control.provoke(:sneeze)))
   theater.watch(each(0, 2, 30, 1000), 100)
   if each(false, true) { theater.press(:skip(0)) }
   theater.press(:take_back)

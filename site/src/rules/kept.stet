@@ -1,8 +1,11 @@
-// A morning that keeps its meddling, so that it can be played again.
+// A morning that keeps its meddling, so that it can be played again. The words that its claims use
+// are defined in kept/specs.stet, and what follows from them is proved in kept/proofs.stet.
 import ./mishaps { Mishap }
 import ./morning { Morning }
 import ./plan { Plan, Seed }
 import ./teeth { Tooth }
+
+part kept/specs, kept/proofs
 
 // An address has one letter for this count, so any more sprinkles in one step go uncounted.
 const most_sprinkles_counted = 26
@@ -15,12 +18,14 @@ pub type SprinkleCount = Int where 1 <= it <= most_sprinkles_counted
 // Each sprinkle takes the place of the one before, so the tongue only finds a step's last one.
 pub data Sprinkles { tooth: Tooth, count: SprinkleCount = 1 }
 
-// What the viewer did just before a step was composed.
+// What one press of a tooth or of a mishap's button asks for.
+pub type Press = sprinkles(Tooth) | mishap(Mishap)
+
+// All that the viewer did just before a step was composed.
 pub data Presses { sprinkles: Sprinkles? = none, mishap: Mishap? = none }
 
 // One mark on the chapters' bar, and the step that it came before.
-pub data Mark { step: Size, kind: MarkKind }
-pub type MarkKind = sprinkles(Tooth) | mishap(Mishap)
+pub data ChapterMark { step: Size, press: Press }
 
 // A press that dropped some meddling: the step that it came before, and all that was kept until
 // then.
@@ -51,121 +56,6 @@ pub type KeptMorning {
     so_far is some(plain)
       and identical(some(@morning), if @is_caught_up { pressed(plain, presses) } else { so_far })
   }
-
-// These three are for the claims, which take a call that panics to give none.
-fn started(seed: Seed) -> Morning? { Morning(seed) }
-
-fn pressed(take morning: Morning, presses: Presses) -> Morning? {
-  if presses.sprinkles is some(sprinkles) { morning.tempt(sprinkles.tooth) }
-  if presses.mishap is some(mishap) { morning.provoke(mishap) }
-  morning
-}
-
-fn advanced(take morning: Morning) -> Morning? {
-  morning.advance()
-  morning
-}
-
-// The first so many steps, played straight through from the top.
-spec fn replayed(seed: Seed, meddling: [Presses], step_count: Int) -> Morning? {
-  if step_count <= 1 or step_count > meddling.size { return started(seed) }
-  advanced(try pressed(try replayed(seed, meddling, step_count - 1), meddling[step_count - 1]))
-}
-
-proof fn later_meddling_changes_nothing(seed: Seed, a: [Presses], b: [Presses], step_count: Int) {
-  require step_count <= a.size and step_count <= b.size
-  require every step in 0..step_count { a[step] == b[step] }
-  claim identical(replayed(seed, a, step_count), replayed(seed, b, step_count))
-
-  if step_count > 1 { later_meddling_changes_nothing(seed, a, b, step_count - 1) }
-}
-
-proof fn earlier_steps_stay(seed: Seed, meddling: [Presses], fewer: Int, more: Int, step: Size) {
-  require 1 <= fewer <= more <= meddling.size
-  claim if replayed(seed, meddling, more) is some(later) {
-    replayed(seed, meddling, fewer) is some(earlier)
-      and if step < earlier.steps.size {
-        step < later.steps.size and identical(later.steps[step], earlier.steps[step])
-      }
-  }
-
-  if fewer < more { earlier_steps_stay(seed, meddling, fewer, more - 1, step) }
-}
-
-// A replay never differs from the morning as it was first played, whenever either was meddled with,
-// skipped or rewound. The same seed and the same kept meddling are enough.
-pub proof fn plays_as_it_first_did(first: KeptMorning, again: KeptMorning, step: Size) {
-  require first.morning.plan.seed == again.morning.plan.seed and first.meddling == again.meddling
-  require step < first.morning.steps.size and step < again.morning.steps.size
-  claim identical(again.morning.steps[step], first.morning.steps[step])
-
-  (a, b) = (first.morning.steps.size, again.morning.steps.size)
-  earlier_steps_stay(first.morning.plan.seed, first.meddling, min(a, b), max(a, b), step)
-}
-
-// What has been composed keeps its meddling, and there's none after the press.
-pub spec fn takes_over(before: KeptMorning, after: KeptMorning) -> Bool {
-  moment = before.morning.steps.size
-  remembers_what_it_dropped(before, after)
-    and after.meddling.size == before.meddling.size
-    and every step, presses in after.meddling {
-      (if step < moment { presses == before.meddling[step] })
-        and (if step > moment { presses == Presses {} })
-    }
-}
-
-// A press only becomes the latest takeover if it drops something.
-spec fn remembers_what_it_dropped(before: KeptMorning, after: KeptMorning) -> Bool {
-  moment = before.morning.steps.size
-  has_dropped = any step, presses in before.meddling {
-    presses != Presses {} and (step > moment or (step == moment and not before.is_caught_up))
-  }
-
-  if not has_dropped { return after.takeover == before.takeover }
-  after.takeover is some(it) and it.step == moment and it.before == before.meddling
-}
-
-// The presses before the next step that the morning has already had. Another press joins them.
-spec fn just_had(kept: KeptMorning) -> Presses {
-  if kept.is_caught_up { kept.meddling[kept.morning.steps.size] } else { Presses {} }
-}
-
-spec fn is_last_marked(meddling: [Presses], moment: Size) -> Bool {
-  every step, presses in meddling {
-    (if step == moment { presses != Presses {} }) and (if step > moment { presses == Presses {} })
-  }
-}
-
-// The last marked moment loses its mishap, or else all its sprinkles. No other moment changes.
-spec fn loses_last_mark(before: [Presses], after: [Presses]) -> Bool {
-  after.size == before.size and every step, presses in before {
-    left = if presses.mishap is none { none } else { presses.sprinkles }
-    after[step] == if is_last_marked(before, step) { Presses { sprinkles: left } } else { presses }
-  }
-}
-
-spec fn mark_count(meddling: [Presses]) -> Int {
-  meddling.count(presses => presses.sprinkles is not none)
-    + meddling.count(presses => presses.mishap is not none)
-}
-
-// Only one mark is left from the latest takeover's moment on.
-spec fn is_down_to_its_takeover(kept: KeptMorning) -> Bool {
-  kept.takeover is some(it)
-    and is_last_marked(kept.meddling, it.step)
-    and (kept.meddling[it.step].sprinkles is none) != (kept.meddling[it.step].mishap is none)
-}
-
-// One mark goes. If that's the last of a takeover, the meddling is again what it was before that.
-pub spec fn takes_back(before: KeptMorning, after: KeptMorning) -> Bool {
-  if is_down_to_its_takeover(before) {
-    return before.takeover is some(it) and after.meddling == it.before and after.takeover is none
-  }
-
-  loses_last_mark(before.meddling, after.meddling)
-    and mark_count(after.meddling) == max(0, mark_count(before.meddling) - 1)
-    and after.takeover == before.takeover
-}
 
 pub fn no_meddling(plan: Plan) -> List<Presses> { List.filled(plan.length() + 1, Presses {}) }
 
@@ -216,7 +106,7 @@ fn KeptMorning.catch_up(edit self) {
 }
 
 // Keeps a press, in place of the meddling that the morning hasn't had yet.
-fn KeptMorning.take_over(edit self, press: MarkKind) {
+fn KeptMorning.take_over(edit self, press: Press) {
   require press is :sprinkles(_) or @morning.has_room_for_mishap()
 
   moment = @morning.steps.size
@@ -262,10 +152,10 @@ pub fn KeptMorning.provoke(edit self, mishap: Mishap) {
 }
 
 // Of two marks at one moment, the mishap counts as the later.
-pub fn KeptMorning.last_mark(self) -> Mark? {
+pub fn KeptMorning.last_mark(self) -> ChapterMark? {
   claim (result is none) == (every presses in @meddling { presses == Presses {} })
   claim if result is some(mark) {
-    mark.step < @meddling.size and is_last_marked(@meddling, mark.step) and match mark.kind {
+    mark.step < @meddling.size and is_last_marked(@meddling, mark.step) and match mark.press {
       :mishap(mishap) => @meddling[mark.step].mishap == mishap
       :sprinkles(tooth) =>
         @meddling[mark.step].mishap is none and @meddling[mark.step].sprinkles?.tooth == tooth
@@ -274,8 +164,8 @@ pub fn KeptMorning.last_mark(self) -> Mark? {
 
   step = try @meddling.find_last_where(presses => presses != Presses {})
   presses = @meddling[step]
-  if presses.mishap is some(mishap) { return Mark { step, kind: :mishap(mishap) } }
-  Mark { step, kind: :sprinkles((try presses.sprinkles).tooth) }
+  if presses.mishap is some(mishap) { return ChapterMark { step, press: :mishap(mishap) } }
+  ChapterMark { step, press: :sprinkles((try presses.sprinkles).tooth) }
 }
 
 // Whether taking back the last mark would return what a takeover dropped.
@@ -299,7 +189,7 @@ pub fn KeptMorning.take_back(edit self) {
   mark = @last_mark() else return
   is_rest_back = @would_bring_back_the_rest()
   var meddling = @meddling, takeover = @takeover
-  match mark.kind {
+  match mark.press {
     :mishap(_) => meddling[mark.step].mishap = none
     :sprinkles(_) => meddling[mark.step].sprinkles = none
   }
@@ -321,38 +211,6 @@ pub fn KeptMorning.take_back(edit self) {
   }
 
   self = again
-}
-
-// These two are for the claim below.
-fn after_press(take kept: KeptMorning, press: MarkKind) -> KeptMorning? {
-  match press {
-    :sprinkles(tooth) => kept.tempt(tooth)
-    :mishap(mishap) => kept.provoke(mishap)
-  }
-
-  kept
-}
-
-fn after_taking_back(take kept: KeptMorning) -> KeptMorning? {
-  kept.take_back()
-  kept
-}
-
-// Taking back a press leaves exactly the meddling that was there before it. That leaves out a press
-// that's refused, and one that joins others which the morning has just had.
-pub proof fn a_stray_press_loses_nothing(kept: KeptMorning, press: MarkKind) {
-  require press is :sprinkles(_) or kept.morning.has_room_for_mishap()
-  require just_had(kept) == Presses {}
-  claim if after_press(kept, press) is some(meddled) and after_taking_back(meddled) is some(after) {
-    after.meddling == kept.meddling
-  }
-
-  moment = kept.morning.steps.size
-  meddled = after_press(kept, press) else return
-  prove takes_over(kept, meddled) and is_last_marked(meddled.meddling, moment)
-  after = after_taking_back(meddled) else return
-  prove takes_back(meddled, after)
-  prove every step, presses in kept.meddling { after.meddling[step] == presses }
 }
 
 // The morning as it would play out, with no further presses.

@@ -96,14 +96,14 @@ test "a sprinkle after the last step is kept" {
 test "the marks go from the latest, a mishap before its sprinkles, and shared sprinkles together" {
   var kept = shorthand.read(7, "2w98aC160lz202f") else panic("it's a good one")
   compose_until(edit kept, each(2, 100, 101, 260, 261, 462))
-  for (step, kind, left) in [
-    (462, MarkKind.sprinkles(5), "2w98aC160lz"),
-    (260, MarkKind.mishap(:paper_plane), "2w98aC160l"),
-    (260, MarkKind.sprinkles(11), "2w98aC"),
-    (100, MarkKind.sprinkles(0), "2w"),
-    (2, MarkKind.mishap(:apple), ""),
+  for (step, press, left) in [
+    (462, Press.sprinkles(5), "2w98aC160lz"),
+    (260, Press.mishap(:paper_plane), "2w98aC160l"),
+    (260, Press.sprinkles(11), "2w98aC"),
+    (100, Press.sprinkles(0), "2w"),
+    (2, Press.mishap(:apple), ""),
   ] {
-    expect kept.last_mark() == Mark { step, kind }
+    expect kept.last_mark() == ChapterMark { step, press }
     kept.take_back()
     expect shorthand.write(kept.meddling) == left
   }
@@ -152,32 +152,35 @@ test "taking back in a replay leaves what's still to come open to being taken ov
   expect kept.meddling[100].sprinkles == Sprinkles { tooth: 11 }
 }
 
-type Move = wait(u8) | replay_until(u8) | press(MarkKind) | take_back
+type Move = wait(u8) | replay_until(u8) | press(Press) | take_back
 
 // A slow model of the marks, in order. `dropped` has the latest takeover's moment, and what it
 // lost.
-data Pencil { marks: List<Mark>, dropped: (Size, List<Mark>)? = none }
+data Pencil { marks: List<ChapterMark>, dropped: (Size, List<ChapterMark>)? = none }
 
-fn marks_in(meddling: [Presses]) -> List<Mark> {
-  var marks = List<Mark>()
+fn marks_in(meddling: [Presses]) -> List<ChapterMark> {
+  var marks = List<ChapterMark>()
   for step, presses in meddling {
-    if presses.sprinkles is some(it) { marks.push(Mark { step, kind: :sprinkles(it.tooth) }) }
-    if presses.mishap is some(it) { marks.push(Mark { step, kind: :mishap(it) }) }
+    if presses.sprinkles is some(it) {
+      marks.push(ChapterMark { step, press: :sprinkles(it.tooth) })
+    }
+
+    if presses.mishap is some(it) { marks.push(ChapterMark { step, press: :mishap(it) }) }
   }
 
   marks
 }
 
-fn Pencil.press(edit self, mark: Mark, first_to_come: Int) {
+fn Pencil.press(edit self, mark: ChapterMark, first_to_come: Int) {
   lost = @marks.filter(it => it.step >= first_to_come)
   if not lost.is_empty() { @dropped = (mark.step, lost) }
   @marks.retain(it => it.step < first_to_come)
-  if mark.kind is :sprinkles(_) {
-    @marks.retain(it => it.step != mark.step or it.kind is :mishap(_))
+  if mark.press is :sprinkles(_) {
+    @marks.retain(it => it.step != mark.step or it.press is :mishap(_))
   }
 
   @marks.push(mark)
-  @marks.sort_by(it => (it.step, it.kind is :mishap(_)))
+  @marks.sort_by(it => (it.step, it.press is :mishap(_)))
 }
 
 fn Pencil.take_back(edit self) {
@@ -210,15 +213,15 @@ test "through any presses, replays and takings back, the marks are those of a pl
         kept = kept.rewound()
         compose_until(edit kept, step_count)
       }
-      :press(kind) => {
-        if kind is :sprinkles(_) or kept.morning.has_room_for_mishap() {
+      :press(press) => {
+        if press is :sprinkles(_) or kept.morning.has_room_for_mishap() {
           pencil.press(
-            Mark { step: moment, kind },
+            ChapterMark { step: moment, press },
             moment + (if kept.is_caught_up { 1 } else { 0 }),
           )
         }
 
-        match kind {
+        match press {
           :sprinkles(tooth) => kept.tempt(tooth)
           :mishap(mishap) => kept.provoke(mishap)
         }
