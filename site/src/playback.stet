@@ -1,6 +1,6 @@
 // Plays a morning, and keeps its picture and its sound together. Times are in milliseconds.
 import ./rules/instant { Instant }
-import ./rules/kept { KeptMorning, Presses, takes_back, takes_over }
+import ./rules/kept { KeptMorning, Presses, TakenBack, takes_back, takes_over, tells_what_went }
 import ./rules/mishaps { Mishap }
 import ./rules/morning { Morning, Step }
 import ./rules/plan { Plan, Seed }
@@ -14,6 +14,9 @@ pub data Cue { plan: Plan, step: Step, delay: Int, joins_on: Bool }
 
 // What a press does to the sound. To stop or to restart, the speaker drops the cues that it has.
 pub type Interruption = goes_on | stops | restarts
+
+// What Take it back does to the sound, and what it took. That's none if there was no mark.
+pub data Undoing { sound: Interruption, taken: TakenBack? }
 
 // The speaker gets at least this long to synthesize a step, on top of its latency.
 const notice = 70
@@ -281,15 +284,15 @@ pub fn Playback.provoke(edit self, mishap: Mishap) -> Interruption {
 }
 
 // What has been shown can't be changed, so the morning goes back to a mark that it has passed.
-pub fn Playback.take_back(edit self) -> Interruption {
-  claim stays_together(old self, self, result) and keeps_its_silence(old self, self)
-  claim takes_back(old @kept, @kept)
+pub fn Playback.take_back(edit self) -> Undoing {
+  claim stays_together(old self, self, result.sound) and keeps_its_silence(old self, self)
+  claim takes_back(old @kept, @kept) and tells_what_went(old @kept, result.taken)
   claim @phase == old @phase or (old @phase == :finished and @phase == :paused)
   claim if old @kept.last_mark() is some(mark) {
     @position == min(old @position, mark.step * @kept.morning.plan.step_ms)
-      and (result == :goes_on) == (mark.step >= old @kept.morning.steps.size)
+      and (result.sound == :goes_on) == (mark.step >= old @kept.morning.steps.size)
   } else {
-    identical(self, old self) and result == :goes_on
+    identical(self, old self) and result.sound == :goes_on
   }
 
   // The morning's own mishaps are booked in its plan, and nothing behind the picture is rewritten.
@@ -298,17 +301,16 @@ pub fn Playback.take_back(edit self) -> Interruption {
     if i * @kept.morning.plan.step_ms < @position { identical(@kept.morning.steps[i], step) }
   }
 
-  mark = @kept.last_mark() else return :goes_on
   var kept = @kept
-  kept.take_back()
-  if mark.step >= @kept.morning.steps.size {
+  taken = kept.take_back() else return Undoing { sound: :goes_on, taken: none }
+  if taken.mark.step >= @kept.morning.steps.size {
     @kept = kept
-    return :goes_on
+    return Undoing { sound: :goes_on, taken }
   }
 
   phase = @phase
-  sound = @start(kept, min(@position, mark.step * kept.morning.plan.step_ms))
-  if phase == :playing { return sound }
+  sound = @start(kept, min(@position, taken.mark.step * kept.morning.plan.step_ms))
+  if phase == :playing { return Undoing { sound, taken } }
   @phase = if phase == :finished { :paused } else { phase }
-  :stops
+  Undoing { sound: :stops, taken }
 }

@@ -36,7 +36,7 @@ fn Theater.press(edit self, control: Control) {
     :back(seed) => @show.wait_at_start(KeptMorning(seed))
     :tempt(tooth) => @show.tempt(tooth)
     :provoke(mishap) => @show.provoke(mishap)
-    :take_back => @show.take_back()
+    :take_back => @show.take_back().sound
   }
 
   expect (@show.is_muted != was_muted) == (control == :mute)

@@ -3,7 +3,7 @@ import browser
 import router
 import ./music/speaker { Speaker }
 import ./playback { Interruption, Playback }
-import ./rules/kept { KeptMorning }
+import ./rules/kept { KeptMorning, TakenBack }
 import ./rules/mishaps { Mishap }
 import ./rules/plan { Seed }
 import ./rules/shorthand
@@ -116,9 +116,11 @@ pub fn start_another_morning() {
 }
 
 // `keep_address` doesn't run for a morning that hasn't been started.
-pub fn take_back() {
-  tell_speaker(@show.take_back())
-  router.replace(address())
+pub fn take_back() -> TakenBack? {
+  undoing = @show.take_back()
+  tell_speaker(undoing.sound)
+  if undoing.taken is not none { router.replace(address()) }
+  undoing.taken
 }
 
 pub fn leave_alone() {

@@ -31,6 +31,9 @@ pub data ChapterMark { step: Size, press: Press }
 // then.
 pub data Takeover { step: Size, before: List<Presses> }
 
+// The mark that went, and whether all that a takeover had dropped came back in its place.
+pub data TakenBack { mark: ChapterMark, is_rest_back: Bool }
+
 pub type KeptMorning {
   pub readonly morning: Morning,
   // The presses before each step, and then those after the last.
@@ -97,6 +100,15 @@ pub fn KeptMorning.advance(edit self) {
   if @morning.is_complete() { @catch_up() }
 }
 
+fn KeptMorning.compose_until(edit self, step_count: Int) {
+  while @morning.steps.size < step_count { @advance() }
+}
+
+// The first step whose presses the morning hasn't had yet.
+fn KeptMorning.first_to_come(self) -> Int {
+  @morning.steps.size + (if @is_caught_up { 1 } else { 0 })
+}
+
 fn KeptMorning.catch_up(edit self) {
   if @is_caught_up { return }
   presses = @meddling[@morning.steps.size]
@@ -110,7 +122,7 @@ fn KeptMorning.take_over(edit self, press: Press) {
   require press is :sprinkles(_) or @morning.has_room_for_mishap()
 
   moment = @morning.steps.size
-  first_to_come = moment + (if @is_caught_up { 1 } else { 0 })
+  first_to_come = @first_to_come()
   if @meddling[first_to_come..].any(presses => presses != Presses {}) {
     @takeover = Takeover { step: moment, before: @meddling }
   }
@@ -169,7 +181,7 @@ pub fn KeptMorning.last_mark(self) -> ChapterMark? {
 }
 
 // Whether taking back the last mark would return what a takeover dropped.
-pub fn KeptMorning.would_bring_back_the_rest(self) -> Bool {
+fn KeptMorning.would_bring_back_the_rest(self) -> Bool {
   claim result == is_down_to_its_takeover(self)
 
   mark = @last_mark() else return false
@@ -178,39 +190,54 @@ pub fn KeptMorning.would_bring_back_the_rest(self) -> Bool {
 }
 
 // Removes the last mark. If the morning has had it, the steps from there on go too.
-pub fn KeptMorning.take_back(edit self) {
+pub fn KeptMorning.take_back(edit self) -> TakenBack? {
   claim takes_back(old self, self) and identical(@morning.plan, old @morning.plan)
+  claim tells_what_went(old self, result)
   claim if old @last_mark() is some(mark) {
     @morning.steps.size == max(1, min(mark.step, old @morning.steps.size))
   }
 
   claim every i, step in @morning.steps { identical(step, old @morning.steps[i]) }
 
-  mark = @last_mark() else return
+  mark = try @last_mark()
   is_rest_back = @would_bring_back_the_rest()
-  var meddling = @meddling, takeover = @takeover
+
+  // A step can't be undone, so those that stay are composed again from the top.
+  staying = min(mark.step, @morning.steps.size)
+  var again = if is_rest_back and @takeover is some(undone) {
+    @rewound_before(undone)
+  } else {
+    @rewound_without(mark)
+  }
+
+  again.compose_until(staying)
+
+  // Sprinkles that the morning has had stay on their tooth, and aren't there to be taken over.
+  // What has just come back is all still to come.
+  if not is_rest_back and staying < @first_to_come() { again.catch_up() }
+  proof steps_before_a_change_stay(self, again, staying)
+  self = again
+  TakenBack { mark, is_rest_back }
+}
+
+// The same morning from the top, less its last mark.
+fn KeptMorning.rewound_without(self, mark: ChapterMark) -> KeptMorning {
+  proved require @last_mark() == mark and not is_down_to_its_takeover(self)
+
+  var meddling = @meddling
   match mark.press {
     :mishap(_) => meddling[mark.step].mishap = none
     :sprinkles(_) => meddling[mark.step].sprinkles = none
   }
 
-  if is_rest_back and takeover.take() is some(undone) { meddling = undone.before }
+  KeptMorning { morning: Morning(@morning.plan.seed), meddling, takeover: @takeover }
+}
 
-  // A step can't be undone, so those that stay are composed again.
-  var again = KeptMorning { morning: Morning(@morning.plan.seed), meddling, takeover }
-  while again.morning.steps.size < min(mark.step, @morning.steps.size) { again.advance() }
+// The same morning from the top, with the meddling that it had until a takeover.
+fn KeptMorning.rewound_before(self, takeover: Takeover) -> KeptMorning {
+  proved require takeover.before.size == @meddling.size
 
-  // Sprinkles that the morning has had stay on their tooth, and aren't there to be taken over.
-  // What has just come back is all still to come.
-  if not is_rest_back and (@is_caught_up or mark.step < @morning.steps.size) { again.catch_up() }
-  spec seed = @morning.plan.seed
-  spec staying = again.morning.steps.size
-  proof later_meddling_changes_nothing(seed, @meddling, again.meddling, min(mark.step, staying))
-  prove every i in 0..staying { identical(again.morning.steps[i], @morning.steps[i]) } by {
-    earlier_steps_stay(seed, @meddling, staying, @morning.steps.size, i)
-  }
-
-  self = again
+  KeptMorning { morning: Morning(@morning.plan.seed), meddling: takeover.before }
 }
 
 // The morning as it would play out, with no further presses.

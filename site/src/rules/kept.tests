@@ -2,10 +2,6 @@ import ../test_helpers/mornings { Habit, kept_with, meddle_until, played }
 import ./shorthand
 import ./story
 
-fn compose_until(edit kept: KeptMorning, step_count: Int) {
-  while kept.morning.steps.size < step_count { kept.advance() }
-}
-
 fn steps_meddled_at(kept: KeptMorning) -> List<Int> {
   List.filled_by(kept.meddling.size, i => i).filter(i => kept.meddling[i] != Presses {})
 }
@@ -13,11 +9,11 @@ fn steps_meddled_at(kept: KeptMorning) -> List<Int> {
 // An apple before step 2, sprinkles before step 100, and a paper plane before step 260.
 fn replay_of_seven() -> KeptMorning {
   var kept = KeptMorning(7)
-  compose_until(edit kept, 2)
+  kept.compose_until(2)
   kept.provoke(:apple)
-  compose_until(edit kept, 100)
+  kept.compose_until(100)
   kept.tempt(0)
-  compose_until(edit kept, 260)
+  kept.compose_until(260)
   kept.provoke(:paper_plane)
   kept.rewound()
 }
@@ -54,7 +50,7 @@ test "meddling in a replay drops what hasn't been composed yet, and nothing else
   (step_count, left): (Int, List<Int>) =
     each((2, [2]), (99, [2, 99]), (100, [2, 100]), (101, [2, 100, 101]))
   var kept = replay_of_seven()
-  compose_until(edit kept, step_count)
+  kept.compose_until(step_count)
   kept.tempt(11)
   expect steps_meddled_at(kept) == left
   expect kept.meddling[step_count] == Presses { sprinkles: Sprinkles { tooth: 11 } }
@@ -63,10 +59,10 @@ test "meddling in a replay drops what hasn't been composed yet, and nothing else
 
 test "a mishap takes over too, but one that's refused leaves no trace and drops nothing" {
   var kept = replay_of_seven()
-  compose_until(edit kept, 10)
+  kept.compose_until(10)
   kept.provoke(:hiccup)
   expect steps_meddled_at(kept) == [2, 100, 260]
-  compose_until(edit kept, 50)
+  kept.compose_until(50)
   kept.provoke(:hiccup)
   expect steps_meddled_at(kept) == [2, 50]
 }
@@ -88,14 +84,14 @@ test "presses within one step are all kept, and the last sprinkle is the one tha
 
 test "a sprinkle after the last step is kept" {
   var kept = KeptMorning(7)
-  compose_until(edit kept, 462)
+  kept.compose_until(462)
   kept.tempt(3)
   expect finished(kept.rewound()).sprinkle == 3
 }
 
 test "the marks go from the latest, a mishap before its sprinkles, and shared sprinkles together" {
   var kept = shorthand.read(7, "2w98aC160lz202f") else panic("it's a good one")
-  compose_until(edit kept, each(2, 100, 101, 260, 261, 462))
+  kept.compose_until(each(2, 100, 101, 260, 261, 462))
   for (step, press, left) in [
     (462, Press.sprinkles(5), "2w98aC160lz"),
     (260, Press.mishap(:paper_plane), "2w98aC160l"),
@@ -104,12 +100,12 @@ test "the marks go from the latest, a mishap before its sprinkles, and shared sp
     (2, Press.mishap(:apple), ""),
   ] {
     expect kept.last_mark() == ChapterMark { step, press }
-    kept.take_back()
+    expect kept.take_back() == TakenBack { mark: ChapterMark { step, press }, is_rest_back: false }
     expect shorthand.write(kept.meddling) == left
   }
 
   expect kept.last_mark() is none
-  kept.take_back()
+  expect kept.take_back() is none
   expect finished(kept).steps == played(7).steps
 }
 
@@ -120,8 +116,8 @@ test "what's left after taking back has an address, and plays as that address do
   presses: u8,
 ) {
   var kept = kept_with(seed, habits).rewound()
-  compose_until(edit kept, min(2 * Int(step_count), kept.morning.plan.length()))
-  for _ in 0..=presses % 8 { kept.take_back() }
+  kept.compose_until(min(2 * Int(step_count), kept.morning.plan.length()))
+  for _ in 0..=presses % 8 { _ = kept.take_back() }
   opened = if kept.is_left_alone() {
     KeptMorning(seed)
   } else {
@@ -136,8 +132,8 @@ test "sprinkles stay on their tooth when their moment's mishap goes, and the nex
   kept.advance()
   kept.tempt(11)
   kept.provoke(:apple)
-  compose_until(edit kept, each(2, 3, 40))
-  kept.take_back()
+  kept.compose_until(each(2, 3, 40))
+  _ = kept.take_back()
   expect kept.morning.sprinkle == 11 and kept.morning.has_room_for_mishap()
   kept.provoke(:sneeze)
   expect shorthand.write(kept.meddling) == "2lx"
@@ -145,8 +141,8 @@ test "sprinkles stay on their tooth when their moment's mishap goes, and the nex
 
 test "taking back in a replay leaves what's still to come open to being taken over" {
   var kept = replay_of_seven()
-  compose_until(edit kept, 100)
-  kept.take_back()
+  kept.compose_until(100)
+  _ = kept.take_back()
   expect steps_meddled_at(kept) == [2, 100] and kept.morning.sprinkle is none
   kept.tempt(11)
   expect kept.meddling[100].sprinkles == Sprinkles { tooth: 11 }
@@ -205,13 +201,13 @@ test "through any presses, replays and takings back, the marks are those of a pl
   var kept = KeptMorning.of(seed, meddling) else KeptMorning(seed)
   var pencil = Pencil { marks: marks_in(kept.meddling) }
   for move in moves + List.filled(4, Move.take_back) {
-    compose_until(edit kept, 2)
+    kept.compose_until(2)
     (moment, length) = (kept.morning.steps.size, kept.morning.plan.length())
     match move {
-      :wait(steps) => compose_until(edit kept, min(moment + Int(steps), length))
+      :wait(steps) => kept.compose_until(min(moment + Int(steps), length))
       :replay_until(step_count) => {
         kept = kept.rewound()
-        compose_until(edit kept, step_count)
+        kept.compose_until(step_count)
       }
       :press(press) => {
         if press is :sprinkles(_) or kept.morning.has_room_for_mishap() {
@@ -228,7 +224,7 @@ test "through any presses, replays and takings back, the marks are those of a pl
       }
       :take_back => {
         pencil.take_back()
-        kept.take_back()
+        _ = kept.take_back()
       }
     }
 
@@ -241,14 +237,14 @@ test "through any presses, replays and takings back, the marks are those of a pl
 
 test "the rest comes back with the last of its takeover's presses, and can be taken over again" {
   var kept = replay_of_seven()
-  compose_until(edit kept, 260)
+  kept.compose_until(260)
   for _ in 0..2 {
     kept.tempt(11)
     kept.provoke(:sneeze)
     kept.tempt(4)
-    kept.take_back()
+    expect kept.take_back()?.is_rest_back == false
     expect shorthand.write(kept.meddling) == "2w98a160eB"
-    kept.take_back()
+    expect kept.take_back()?.is_rest_back == true
     expect shorthand.write(kept.meddling) == "2w98a160z"
   }
 }

@@ -1,6 +1,6 @@
 // The morning in words.
 import ./instant { Instant }
-import ./kept { ChapterMark, Presses }
+import ./kept { Presses, TakenBack }
 import ./mishaps { Mishap }
 import ./morning { Morning }
 import ./plan { Plan, bar }
@@ -24,9 +24,9 @@ pub fn tally(meddling: [Presses]) -> Text {
   "Meddling: {sprinkles.with_noun("sprinkle", "sprinkles")} and {mishaps.with_noun("mishap", "mishaps")}."
 }
 
-pub fn taken_back(mark: ChapterMark, is_rest_back: Bool) -> Text {
-  rest = if is_rest_back { " The rest is back." } else { "" }
-  match mark.press {
+pub fn taken_back(taken: TakenBack) -> Text {
+  rest = if taken.is_rest_back { " The rest is back." } else { "" }
+  match taken.mark.press {
     :sprinkles(tooth) => "Took back the sprinkles on {teeth.full_name(tooth)}.{rest}"
     :mishap(mishap) => "Took back the {mishap.label.lower_ascii()}.{rest}"
   }

@@ -20,10 +20,8 @@ pub action copy_link() {
 }
 
 pub fn take_back() {
-  mark = player.kept_morning.last_mark() else return
-  is_rest_back = player.kept_morning.would_bring_back_the_rest()
-  player.take_back()
-  toasts.show(story.taken_back(mark, is_rest_back), duration: 3s)
+  taken = player.take_back() else return
+  toasts.show(story.taken_back(taken), duration: 3s)
 }
 
 // A button that was really disabled would lose the keyboard's focus as soon as it was pressed.

@@ -32,6 +32,19 @@ proof fn earlier_steps_stay(seed: Seed, meddling: [Presses], fewer: Int, more: I
   if fewer < more { earlier_steps_stay(seed, meddling, fewer, more - 1, step) }
 }
 
+proof fn steps_before_a_change_stay(before: KeptMorning, after: KeptMorning, moment: Size) {
+  require identical(after.morning.plan, before.morning.plan)
+  require moment <= before.morning.steps.size and after.morning.steps.size == max(1, moment)
+  require every step in 0..moment { before.meddling[step] == after.meddling[step] }
+  claim every i, step in after.morning.steps { identical(step, before.morning.steps[i]) }
+
+  (seed, staying) = (before.morning.plan.seed, after.morning.steps.size)
+  later_meddling_changes_nothing(seed, before.meddling, after.meddling, moment)
+  prove every i in 0..staying { identical(after.morning.steps[i], before.morning.steps[i]) } by {
+    earlier_steps_stay(seed, before.meddling, staying, before.morning.steps.size, i)
+  }
+}
+
 // Taking back a press leaves exactly the meddling that was there before it. That leaves out a press
 // that's refused, and one that joins others which the morning has just had.
 pub proof fn a_stray_press_loses_nothing(kept: KeptMorning, press: Press) {
@@ -60,6 +73,6 @@ fn after_press(take kept: KeptMorning, press: Press) -> KeptMorning? {
 }
 
 fn after_taking_back(take kept: KeptMorning) -> KeptMorning? {
-  kept.take_back()
+  _ = kept.take_back()
   kept
 }

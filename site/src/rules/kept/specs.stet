@@ -85,3 +85,9 @@ pub spec fn takes_back(before: KeptMorning, after: KeptMorning) -> Bool {
     and mark_count(after.meddling) == max(0, mark_count(before.meddling) - 1)
     and after.takeover == before.takeover
 }
+
+// The answer names the last mark, and says that the rest is back just when a takeover is undone.
+pub spec fn tells_what_went(before: KeptMorning, answer: TakenBack?) -> Bool {
+  answer?.mark == before.last_mark()
+    and if answer is some(it) { it.is_rest_back == is_down_to_its_takeover(before) }
+}
