@@ -10,6 +10,7 @@ import ../player
 import ../rules/instant { Instant }
 import ../rules/story
 import ../rules/teeth
+import ./canvases { keep_drawn }
 import ./saving { SaveTheMarch }
 
 pub view Photograph() {
@@ -52,21 +53,12 @@ view Portrait() {
     height={portrait.height}
     role="img"
     aria-label="A school portrait, with a gap where “{teeth.name(player.now.plan.loose)}” was"
-    on.mount={await keep_developed(element)}
+    on.mount={await keep_drawn(element, develop)}
   ></canvas>
 }
 
 fn develop(pen: CanvasRenderingContext2D) {
   paint(pen, portrait.marks(Instant(player.morning, F64(player.morning.plan.shutter()))))
-}
-
-// The browser empties a canvas when its graphics restart.
-fn keep_developed(canvas: HTMLCanvasElement) {
-  pen = canvas.get_context("2d") else return
-  loop {
-    develop(pen)
-    _ = await canvas.next_contextrestored()
-  }
 }
 
 fn save() {

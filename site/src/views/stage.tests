@@ -1,5 +1,7 @@
 import test_tabs { BrowserTab, TestColor, css, wait }
+import ../drawing/space { pixel }
 import ../model/colonnade
+import ../model/viewpoint { Orbit }
 import ../music/speaker { Speaker }
 import ../test_helpers/mornings { played }
 import ../test_helpers/visits { FakeSpeaker, open_morning_seven }
