@@ -1,5 +1,6 @@
 import widgets/toasts
 import ./music/speaker { Speaker, WebAudio }
+import ./navigation
 import ./player
 import ./rules/story
 import ./views/controls { Chapters, Transport }
@@ -27,7 +28,7 @@ view Page() {
       <Gauge/>
       <Photograph/>
       <p class="caption" class.left-out={stage.is_caption_in_the_way} role="status">
-        if player.must_explain_link {
+        if navigation.must_explain_link {
           "That link’s meddling couldn’t be used, so the morning is left alone."
         } else {
           {story.caption(player.now)}

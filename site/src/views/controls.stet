@@ -1,4 +1,5 @@
 import icons { Icon }
+import ../navigation
 import ../playback { Phase }
 import ../player
 import ../rules/story
@@ -17,7 +18,7 @@ pub view Transport() {
       <Icon name={if player.phase == :playing { icons.pause } else { icons.play }}/>
       {play_label(player.phase)}
     </button>
-    <button on.click={player.start_another_morning()}>
+    <button on.click={navigation.start_another_morning()}>
       <Icon name={icons.dices}/>"New morning"
     </button>
     <button

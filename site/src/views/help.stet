@@ -2,6 +2,7 @@
 import icons { Icon }
 import widgets/dialog
 import widgets/shortcuts { Command }
+import ../navigation
 import ../player
 import ../rules/mishaps { Mishap }
 import ./keeping
@@ -36,9 +37,9 @@ pub fn press(event: KeyEvent) {
   match shortcut {
     :play_or_pause => player.play_or_pause()
     :mute => player.toggle_sound()
-    :new_morning => player.start_another_morning()
+    :new_morning => navigation.start_another_morning()
     :copy_link => keeping.copy_link()
-    :leave_alone => player.leave_alone()
+    :leave_alone => navigation.leave_alone()
     :take_back => keeping.take_back()
     :provoke(mishap) => player.provoke(mishap)
   }

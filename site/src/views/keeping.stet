@@ -3,6 +3,7 @@ import browser
 import icons { Icon }
 import widgets/dialog
 import widgets/toasts
+import ../navigation
 import ../player
 import ../rules/story
 
@@ -11,7 +12,7 @@ var link_to_show: Text? = none
 pub action copy_link() {
   overlap if running
 
-  link = player.link()
+  link = navigation.link()
   if await Clipboard.write(link) {
     toasts.show("Link copied.", kind: :success, duration: 3s)
   } else {
@@ -28,7 +29,7 @@ pub fn take_back() {
 pub view Keeping() {
   <div class="keeping">
     <button on.click={copy_link()}><Icon name={icons.link}/>"Copy link"</button>
-    <button class="leave" aria-disabled={player.is_left_alone} on.click={player.leave_alone()}>
+    <button class="leave" aria-disabled={player.is_left_alone} on.click={navigation.leave_alone()}>
       <Icon name={icons.eraser}/>"Leave it alone"
     </button>
     <button

@@ -6,6 +6,7 @@ import widgets/dialog
 import widgets/toasts
 import ../drawing/paint { paint }
 import ../model/portrait
+import ../navigation
 import ../player
 import ../rules/instant { Instant }
 import ../rules/story
@@ -38,7 +39,7 @@ view Print() {
           <Icon name={icons.download}/>"Save the photograph"
         </button>
         <SaveTheMarch/>
-        <button type="button" class="primary" on.click={player.start_another_morning()}>
+        <button type="button" class="primary" on.click={navigation.start_another_morning()}>
           "Next, please!"
         </button>
         <button type="button" autofocus on.click={@is_open = false}>"Close"</button>
