@@ -1,6 +1,6 @@
 // A whole morning as a sound file. The heavy work is done off the page's thread.
 import worker
-import ../rules/kept { KeptMorning }
+import ../rules/kept { KeptMorning, finished }
 import ./speaker
 import ./synth
 import ./wav
@@ -9,8 +9,8 @@ import ./wav
 const sample_rate = 48000
 
 // This is none if a worker couldn't be started.
-pub fn record(march: KeptMorning) -> List<u8>? {
-  dry = try await worker.run(() => synth.render_all(kept.finished(march), F64(sample_rate)))
+pub fn record(kept: KeptMorning) -> List<u8>? {
+  dry = try await worker.run(() => synth.render_all(finished(kept), F64(sample_rate)))
   wet = await speaker.with_echo(dry, F64(sample_rate))
   await worker.run(() => wav.encode(wet, sample_rate))
 }

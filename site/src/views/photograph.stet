@@ -1,9 +1,7 @@
 // The print that lands on the desk after the shutter, and opens when the morning ends.
 import browser
 import icons { Icon }
-import tasks
 import widgets/dialog
-import widgets/toasts
 import ../drawing/paint { paint }
 import ../model/portrait
 import ../navigation
@@ -12,7 +10,8 @@ import ../rules/instant { Instant }
 import ../rules/story
 import ../rules/teeth
 import ./canvases { keep_drawn }
-import ./saving { SaveTheMarch }
+import ./march_queue { SaveTheMarch }
+import ./saving
 
 pub view Photograph() {
   if player.now.step.number > player.now.plan.shutter() { <Print/> }
@@ -63,24 +62,19 @@ fn develop(pen: CanvasRenderingContext2D) {
 }
 
 fn save() {
-  is_saved = await tasks.isolated(() => await download()) catch _ { false }
-  if not is_saved {
-    toasts.show("The photograph couldn’t be saved.", kind: :error, duration: 10s)
-  }
+  await saving.save(:photograph, player.seed, () => await fresh_png())
 }
 
 // It's developed afresh, since the one on show may have been emptied a moment ago.
-fn download() -> Bool {
-  name = "picture-day-{player.morning.plan.seed}.png"
+fn fresh_png() -> List<u8>? {
   canvas = document.create_element("canvas")
   canvas.width = portrait.width
   canvas.height = portrait.height
-  pen = canvas.get_context("2d", will_read_frequently: true) else return false
+  pen = try canvas.get_context("2d", will_read_frequently: true)
   develop(pen)
 
   // A canvas that can't be painted says nothing, but its corner stays clear of the mount.
-  if pen.get_image_data(0, 0, 1, 1).data.list()[3] == 0 { return false }
-  picture = await canvas.blob("image/png") else return false
-  Files.download(Files.from_bytes(name, "image/png", (await picture.array_buffer()).list()))
-  true
+  if pen.get_image_data(0, 0, 1, 1).data.list()[3] == 0 { return none }
+  picture = try await canvas.blob("image/png")
+  (await picture.array_buffer()).list()
 }
