@@ -301,15 +301,16 @@ pub fn Playback.take_back(edit self) -> Undoing {
     if i * @kept.morning.plan.step_ms < @position { identical(@kept.morning.steps[i], step) }
   }
 
+  mark = @kept.last_mark() else return Undoing { sound: :goes_on, taken: none }
   var kept = @kept
-  taken = kept.take_back() else return Undoing { sound: :goes_on, taken: none }
-  if taken.mark.step >= @kept.morning.steps.size {
+  taken = kept.take_back()
+  if mark.step >= @kept.morning.steps.size {
     @kept = kept
     return Undoing { sound: :goes_on, taken }
   }
 
   phase = @phase
-  sound = @start(kept, min(@position, taken.mark.step * kept.morning.plan.step_ms))
+  sound = @start(kept, min(@position, mark.step * kept.morning.plan.step_ms))
   if phase == :playing { return Undoing { sound, taken } }
   @phase = if phase == :finished { :paused } else { phase }
   Undoing { sound: :stops, taken }
